@@ -1,0 +1,119 @@
+// One bit for each pin of a grid. Pictures and sensor readings are both Bitmaps.
+
+pub module
+
+// Row 0 is at the top, and column 0 is at the left.
+pub data Pin { row: Int, column: Int }
+
+// Each row takes `stride` words, and column c is bit c % 64 of its word c / 64. The bits past the
+// last column are always 0.
+pub type Bitmap {
+  pub readonly width: Size,
+  pub readonly height: Size,
+  pub readonly stride: Size,
+  pub readonly words: List<u64>,
+} where stride == (width + 63) / 64, words.size == height * stride
+
+Bitmap is Equal
+
+// Lines and columns count from 1, as they do in an editor.
+pub type ParseError = uneven_line(Int) | unknown_symbol(Int, Int)
+
+ParseError is Shown {
+  fn text(self) -> Text {
+    match self {
+      :uneven_line(line) => "line {line} isn't as long as the first line"
+      :unknown_symbol(line, column) => "line {line}, column {column} is neither # nor a period"
+    }
+  }
+}
+
+// Returns a bitmap with no bit set.
+pub fn Bitmap.new(width: Size, height: Size) -> Bitmap {
+  stride = (width + 63) / 64
+  Bitmap { width, height, stride, words: List.filled(height * stride, u64(0)) }
+}
+
+// Returns a bitmap of the pins that pass a test.
+pub fn Bitmap.drawn_by(width: Size, height: Size, is_set: fn(Pin) -> Bool) -> Bitmap {
+  var bitmap = Bitmap(width, height)
+  for row in 0..height {
+    for column in 0..width {
+      pin = Pin { row, column }
+      if is_set(pin) { bitmap.set(pin, true) }
+    }
+  }
+
+  bitmap
+}
+
+// Reads a drawing with a line for each row, in which # is a raised dot and a period is a flat one.
+pub fn Bitmap.parse(drawing: Str) -> Bitmap fails ParseError {
+  lines = drawing.lines()
+  width = lines.first()?.size else 0
+  for row, line in lines {
+    if line.bytes.find_where(symbol => symbol != '#' and symbol != '.') is some(column) {
+      fail :unknown_symbol(row + 1, column + 1)
+    }
+
+    if line.size != width { fail :uneven_line(row + 1) }
+  }
+
+  Bitmap.drawn_by(width, lines.size, pin => lines[pin.row][pin.column] == '#')
+}
+
+// The drawing that `parse` reads.
+pub fn Bitmap.drawing(self) -> Text {
+  var drawing = ""
+  for row in 0..@height {
+    for column in 0..@width {
+      drawing.push(if @has(Pin { row, column }) { '#' } else { '.' })
+    }
+
+    drawing.push('\n')
+  }
+
+  drawing
+}
+
+pub fn Bitmap.is_on_grid(self, pin: Pin) -> Bool {
+  0 <= pin.row < @height and 0 <= pin.column < @width
+}
+
+pub fn Bitmap.is_same_size(self, other: Bitmap) -> Bool {
+  @width == other.width and @height == other.height
+}
+
+// Whether the pin's bit is set. A pin that's off the grid has none.
+pub fn Bitmap.has(self, pin: Pin) -> Bool {
+  @is_on_grid(pin) and (@words[pin.row * @stride + pin.column / 64] >> (pin.column % 64)) & 1 == 1
+}
+
+pub fn Bitmap.set(edit self, pin: Pin, is_set: Bool) {
+  require @is_on_grid(pin)
+
+  bit = u64(1) << (pin.column % 64)
+  at = pin.row * @stride + pin.column / 64
+  @words[at] = if is_set { @words[at] | bit } else { @words[at] & ~bit }
+}
+
+// Replaces a whole row, as a sensor's registers give it. Bits past the last column are ignored,
+// since a register's unwired inputs can read as anything.
+pub fn Bitmap.set_row(edit self, row: Int, words: [u64]) {
+  require 0 <= row < @height, words.size == @stride
+
+  for index, word in words {
+    spare_bits = max(0, 64 * (index + 1) - @width)
+    @words[row * @stride + index] = word & (u64.max_value() >> spare_bits)
+  }
+}
+
+pub fn Bitmap.row(self, row: Int) -> [u64] {
+  require 0 <= row < @height
+
+  @words[row * @stride..(row + 1) * @stride]
+}
+
+pub fn Bitmap.is_blank(self) -> Bool { @words.all(word => word == 0) }
+
+pub fn Bitmap.clear(edit self) { @words.fill(0) }
