@@ -1,0 +1,54 @@
+import random
+
+// Draws the pins that a pulse from the given start would select.
+fn planned(drawing: Str, row: Int, column: Int, pin_limit: PinLimit) -> Text {
+  movable = Bitmap.parse(drawing)
+  pulse = plan(movable, Pin { row, column }, :raise, pin_limit)
+  Bitmap.drawn_by(movable.width, movable.height, pin => pulse.selects(pin)).drawing()
+}
+
+test "rows that need the same columns share a pulse" {
+  expect planned("#.#.\n##..\n#.##\n", 0, 0, 99) == "#.#.\n....\n#.#.\n"
+}
+
+test "a long row is cut to the pins that are nearest to the start" {
+  expect planned("##.####\n", 0, 4, 3) == "...###.\n"
+  expect planned("##.####\n", 0, 3, 4) == ".#.###.\n"
+  expect planned("##.####\n", 0, 6, 1) == "......#\n"
+}
+
+test "only whole rows are added, nearest first, and within the limit" {
+  expect planned("##\n##\n##\n##\n", 2, 0, 5) == "..\n##\n##\n..\n"
+}
+
+// The plain version sorts lists of lines, and uses no masks.
+fn plain_plan(movable: Bitmap, start: Pin, pin_limit: Int) -> List<Pin> {
+  columns = List
+    .filled_by(movable.width, column => column)
+    .filter(column => movable.has(Pin { row: start.row, column }))
+    .sorted_by(column => (column - start.column).abs())
+    .first_items(pin_limit)
+    .sorted()
+  rows = List
+    .filled_by(movable.height, row => row)
+    .filter(row => columns.all(column => movable.has(Pin { row, column })))
+    .sorted_by(row => (row - start.row).abs())
+    .first_items(pin_limit / columns.size)
+    .sorted()
+  rows.flat_map(row => columns.map(column => Pin { row, column }))
+}
+
+test "the masks select what the plain version does" (seed: Int) {
+  var rng = random.new(seed)
+  width = [1, 5, 64, 65, 130][rng.below(5)]
+  height = [1, 5, 64, 70][rng.below(4)]
+  pin_limit = [1, 2, 7, 24, 200, Int.max_value()][rng.below(6)]
+  percent = [3, 50, 98, 100][rng.below(4)]
+  start = Pin { row: rng.below(height), column: rng.below(width) }
+  movable = Bitmap.drawn_by(width, height, pin => pin == start or rng.below(100) < percent)
+
+  pulse = plan(movable, start, :lower, pin_limit)
+  expect pulse.pins() == plain_plan(movable, start, pin_limit)
+  expect pulse.selects(start) and pulse.pin_count() <= pin_limit
+  expect pulse.rows.size == height.ceil_div(64) and pulse.columns.size == width.ceil_div(64)
+}
