@@ -117,3 +117,10 @@ pub fn Bitmap.row(self, row: Int) -> [u64] {
 pub fn Bitmap.is_blank(self) -> Bool { @words.all(word => word == 0) }
 
 pub fn Bitmap.clear(edit self) { @words.fill(0) }
+
+// Returns a bitmap of the same size, made from each word and its position. `make` mustn't set a bit
+// past the last column.
+internal inline fn Bitmap.map_words(self, make: fn(Int, u64) -> u64) -> Bitmap {
+  words = List.filled_by(@words.size, at => make(at, @words[at]))
+  Bitmap { width: @width, height: @height, stride: @stride, words }
+}

@@ -1,0 +1,144 @@
+import ./simulator { Simulator }
+
+// A driver and the simulated tablet that it drives.
+type Rig { driver: Driver, grid: Simulator }
+
+fn Rig.new(drawing: Str, pin_limit: PinLimit = 99) -> Rig {
+  picture = Bitmap.parse(drawing)
+  grid = Simulator(picture.width, picture.height, pin_limit)
+  Rig { driver: Driver(picture, pin_limit), grid }
+}
+
+fn Rig.step(edit self) -> Progress {
+  with Tablet = edit @grid { @driver.step() }
+}
+
+// Steps until there's nothing to send.
+fn Rig.settle(edit self) -> Progress {
+  for _ in 0..1000 {
+    progress = @step()
+    if progress is not :pulsed(_) { return progress }
+  }
+
+  panic("the driver never stopped pulsing")
+}
+
+fn at(row: Int, column: Int) -> Pin { Pin { row, column } }
+
+test "a picture is raised in shared pulses, and then left alone" {
+  var rig = Rig("#.#.#\n#####\n#.#.#\n")
+  expect rig.settle() == :complete
+  expect rig.grid.raised == rig.driver.picture and rig.grid.pulse_count == 2
+  expect rig.step() == :complete and rig.grid.pulse_count == 2
+}
+
+test "a low limit takes more pulses" {
+  var rig = Rig("####\n####\n####\n", each(1, 2, 4))
+  expect rig.settle() == :complete
+  expect rig.grid.raised == rig.driver.picture
+  expect rig.grid.pulse_count == 12 / rig.driver.pin_limit
+}
+
+test "a new picture moves only the pins that differ" {
+  var rig = Rig("###.\n")
+  _ = rig.settle()
+  rig.driver.show(Bitmap.parse(".###\n"))
+  expect rig.step() == :pulsed(Pulse { direction: :lower, rows: [1], columns: [0b0001] })
+  expect rig.step() == :pulsed(Pulse { direction: :raise, rows: [1], columns: [0b1000] })
+  expect rig.step() == :complete
+}
+
+test "pins that were left up before the driver started come down" {
+  var rig = Rig("#..\n")
+  rig.grid.push(at(0, 2), true)
+  expect rig.settle() == :complete and rig.grid.raised.drawing() == "#..\n"
+}
+
+test "a tablet with no pins is complete" {
+  var rig = Rig(each("", "\n"))
+  expect rig.step() == :complete
+}
+
+test "the picture starts beside the hand, and follows it" {
+  var rig = Rig("#########\n", 2)
+  rig.grid.place_finger(at(0, 8), 0, :light)
+  _ = rig.step()
+  expect rig.grid.raised.drawing() == ".......##\n"
+
+  rig.grid.lift_fingers()
+  rig.grid.place_finger(at(0, 2), 0, :light)
+  _ = rig.step()
+  expect rig.grid.raised.drawing() == ".##....##\n"
+}
+
+test "a tap between two steps also says where the hand is" {
+  var rig = Rig("#####\n", 1)
+  rig.grid.place_finger(at(0, 3), 0, :light)
+  rig.grid.lift_fingers()
+  _ = rig.step()
+  expect rig.grid.raised.drawing() == "...#.\n"
+}
+
+test "a blocked pin isn't pushed again until the finger lifts" {
+  var rig = Rig("###\n")
+  rig.grid.place_finger(at(0, 1), 0, :firm)
+  for _ in 0..10 { expect rig.settle() == :waiting(1) }
+  expect rig.grid.raised.drawing() == "#.#\n" and rig.grid.pulse_count == 1
+
+  rig.grid.lift_fingers()
+  expect rig.settle() == :complete
+  expect rig.grid.raised.drawing() == "###\n" and rig.grid.pulse_count == 2
+}
+
+test "a pin that a finger pushes down later is raised again" {
+  var rig = Rig("#\n")
+  _ = rig.settle()
+  for _ in 0..10 {
+    rig.grid.place_finger(at(0, 0), 0, :firm)
+    expect rig.settle() == :waiting(1)
+    rig.grid.lift_fingers()
+    expect rig.settle() == :complete and rig.grid.raised.drawing() == "#\n"
+  }
+}
+
+test "a pin under a light finger keeps up with a changing picture" {
+  var rig = Rig("#\n")
+  rig.grid.place_finger(at(0, 0), 0, :light)
+  for drawing in [".\n", "#\n", ".\n", "#\n"] {
+    expect rig.step() is :pulsed(_)
+    rig.driver.show(Bitmap.parse(drawing))
+  }
+}
+
+test "a picture or a tablet of another size is refused" {
+  var rig = Rig("##\n")
+  other = Bitmap.parse(each("###\n", "##\n##\n"))
+  expect rig.driver.show(other) fails :wrong_picture_size
+  expect rig.driver.picture.drawing() == "##\n"
+
+  good = rig.grid.scan()
+  Tablet.read.answer_next(
+    :sensed(
+      each(
+        Reading { ..good, raised: other },
+        Reading { ..good, touching: other },
+        Reading { ..good, touched: other },
+      )
+    )
+  )
+  expect rig.step() fails :wrong_reading_size
+  expect rig.grid.pulse_count == 0
+}
+
+test "the driver reports a lost call, and carries on afterward" {
+  var rig = Rig("##\n")
+  Tablet.read.answer_next(:down)
+  expect rig.step() fails :tablet_down
+  Tablet.read.answer_next(each(:timed_out, :canceled, :malformed))
+  expect rig.step() fails :no_answer
+  Tablet.pulse.answer_next(:down)
+  expect rig.step() fails :tablet_down
+  Tablet.pulse.answer_next(each(:timed_out, :canceled, :malformed))
+  expect rig.step() fails :no_answer
+  expect rig.settle() == :complete and rig.grid.raised.drawing() == "##\n"
+}
