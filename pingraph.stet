@@ -26,8 +26,11 @@ pub type Progress =
   | pulsed(Pulse)
   // All that's left is this many pins that fingers are blocking. Step again after a pause.
   | waiting(Int)
-  // Every pin matches the picture.
-  | complete
+  // Every pin matches the picture or is in this list.
+  | complete(List<Fault>)
+
+// A stuck pin. It's misleading if the picture needs it in the other position.
+pub data Fault { pin: Pin, is_raised: Bool, is_misleading: Bool }
 
 pub type Problem = wrong_picture_size | wrong_reading_size | tablet_down | no_answer
 
@@ -58,13 +61,41 @@ pub fn Driver.show(edit self, take picture: Bitmap) fails Problem {
 // Reads the sensors, and sends the next pulse if there's one to send. After a failure it's safe to
 // step again.
 pub fn Driver.step(edit self) -> Progress fails Problem uses Tablet {
-  @observe(read_sensors(@picture))
+  reading = read_sensors(@picture) catch problem {
+    // The lost reading may have been the only one to show a finger.
+    for edit history in @histories { history.excuse(u64.max_value()) }
+    fail problem
+  }
+
+  @observe(reading)
   unfinished = @unfinished_count()
-  if unfinished == 0 { return :complete }
+  if unfinished == 0 { return :complete(@faults()) }
   pulse = @next_pulse() else return :waiting(unfinished)
   send(pulse)
   @record(pulse)
   :pulsed(pulse)
+}
+
+// The pins that are known to be stuck, in reading order.
+pub fn Driver.faults(self) -> List<Fault> {
+  var faults = List<Fault>()
+  for at, history in @histories {
+    var left = history.faulty
+    while left != 0 {
+      bit = left.trailing_zeros()
+      pin = Pin { row: at / @picture.stride, column: at % @picture.stride * 64 + bit }
+      is_raised = (history.raised >> bit) & 1 == 1
+      faults.push(Fault { pin, is_raised, is_misleading: is_raised != @picture.has(pin) })
+      left &= left - 1
+    }
+  }
+
+  faults
+}
+
+// Gives the faulty pins another three pulses each, as after the tablet has been cleaned.
+pub fn Driver.forget_faults(edit self) {
+  for edit history in @histories { history.forget_faults() }
 }
 
 fn read_sensors(picture: Bitmap) -> Reading fails Problem {
@@ -91,7 +122,8 @@ fn send(pulse: Pulse) fails Problem {
 
 fn Driver.observe(edit self, reading: Reading) {
   for at, wanted in @picture.words {
-    @histories[at].observe(wanted, reading.raised.words[at], reading.touching.words[at])
+    touching = reading.touching.words[at]
+    @histories[at].observe(wanted, reading.raised.words[at], touching, reading.touched.words[at])
   }
 
   @hand.move_to(if reading.touching.is_blank() { reading.touched } else { reading.touching })

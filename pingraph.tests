@@ -27,14 +27,14 @@ fn at(row: Int, column: Int) -> Pin { Pin { row, column } }
 
 test "a picture is raised in shared pulses, and then left alone" {
   var rig = Rig("#.#.#\n#####\n#.#.#\n")
-  expect rig.settle() == :complete
+  expect rig.settle() == :complete([])
   expect rig.grid.raised == rig.driver.picture and rig.grid.pulse_count == 2
-  expect rig.step() == :complete and rig.grid.pulse_count == 2
+  expect rig.step() == :complete([]) and rig.grid.pulse_count == 2
 }
 
 test "a low limit takes more pulses" {
   var rig = Rig("####\n####\n####\n", each(1, 2, 4))
-  expect rig.settle() == :complete
+  expect rig.settle() == :complete([])
   expect rig.grid.raised == rig.driver.picture
   expect rig.grid.pulse_count == 12 / rig.driver.pin_limit
 }
@@ -45,18 +45,18 @@ test "a new picture moves only the pins that differ" {
   rig.driver.show(Bitmap.parse(".###\n"))
   expect rig.step() == :pulsed(Pulse { direction: :lower, rows: [1], columns: [0b0001] })
   expect rig.step() == :pulsed(Pulse { direction: :raise, rows: [1], columns: [0b1000] })
-  expect rig.step() == :complete
+  expect rig.step() == :complete([])
 }
 
 test "pins that were left up before the driver started come down" {
   var rig = Rig("#..\n")
   rig.grid.push(at(0, 2), true)
-  expect rig.settle() == :complete and rig.grid.raised.drawing() == "#..\n"
+  expect rig.settle() == :complete([]) and rig.grid.raised.drawing() == "#..\n"
 }
 
 test "a tablet with no pins is complete" {
   var rig = Rig(each("", "\n"))
-  expect rig.step() == :complete
+  expect rig.step() == :complete([])
 }
 
 test "the picture starts beside the hand, and follows it" {
@@ -86,7 +86,7 @@ test "a blocked pin isn't pushed again until the finger lifts" {
   expect rig.grid.raised.drawing() == "#.#\n" and rig.grid.pulse_count == 1
 
   rig.grid.lift_fingers()
-  expect rig.settle() == :complete
+  expect rig.settle() == :complete([])
   expect rig.grid.raised.drawing() == "###\n" and rig.grid.pulse_count == 2
 }
 
@@ -97,7 +97,7 @@ test "a pin that a finger pushes down later is raised again" {
     rig.grid.place_finger(at(0, 0), 0, :firm)
     expect rig.settle() == :waiting(1)
     rig.grid.lift_fingers()
-    expect rig.settle() == :complete and rig.grid.raised.drawing() == "#\n"
+    expect rig.settle() == :complete([]) and rig.grid.raised.drawing() == "#\n"
   }
 }
 
@@ -140,5 +140,114 @@ test "the driver reports a lost call, and carries on afterward" {
   expect rig.step() fails :tablet_down
   Tablet.pulse.answer_next(each(:timed_out, :canceled, :malformed))
   expect rig.step() fails :no_answer
-  expect rig.settle() == :complete and rig.grid.raised.drawing() == "##\n"
+  expect rig.settle() == :complete([]) and rig.grid.raised.drawing() == "##\n"
+}
+
+fn stuck_down(pin: Pin) -> Fault { Fault { pin, is_raised: false, is_misleading: true } }
+
+test "a stuck pin is reported after three pulses, and the rest is finished" {
+  var rig = Rig("###\n")
+  rig.grid.set_jammed(at(0, 0), true)
+  expect rig.settle() == :complete([stuck_down(at(0, 0))])
+  expect rig.grid.raised.drawing() == ".##\n" and rig.grid.pulse_count == 3
+}
+
+test "a pin that moves at the third pulse isn't faulty" {
+  var rig = Rig("#\n")
+  rig.grid.set_jammed(at(0, 0), true)
+  for _ in 0..2 { _ = rig.step() }
+  rig.grid.set_jammed(at(0, 0), false)
+  expect rig.settle() == :complete([]) and rig.grid.raised.drawing() == "#\n"
+}
+
+test "a fault stays listed from picture to picture, and says whether it misleads" {
+  var rig = Rig("..\n")
+  rig.grid.push(at(0, 1), true)
+  rig.grid.set_jammed(at(0, 1), true)
+  fault = Fault { pin: at(0, 1), is_raised: true, is_misleading: true }
+  expect rig.settle() == :complete([fault])
+
+  rig.driver.show(Bitmap.parse(".#\n"))
+  expect rig.step() == :complete([Fault { ..fault, is_misleading: false }])
+  rig.driver.show(Bitmap.parse("..\n"))
+  rig.grid.place_finger(at(0, 1), 0, :light)
+  expect rig.step() == :complete([fault])
+}
+
+test "a stuck pin isn't judged until the finger on it has gone" {
+  var rig = Rig("#\n")
+  rig.grid.set_jammed(at(0, 0), true)
+  rig.grid.place_finger(at(0, 0), 0, each(:light, :firm))
+  for _ in 0..10 {
+    expect rig.settle() == :waiting(1) and rig.driver.faults() == []
+  }
+
+  rig.grid.lift_fingers()
+  expect rig.settle() == :complete([stuck_down(at(0, 0))]) and rig.grid.pulse_count == 4
+}
+
+// Presses the top left pin during each pulse, and is gone before the next reading.
+type Drummer { grid: Simulator }
+
+Drummer is Tablet {
+  fn read(edit self) -> Tablet.read { :sensed(@grid.scan()) }
+
+  fn pulse(edit self, pulse: Pulse) -> Tablet.pulse {
+    @grid.place_finger(at(0, 0), 0, :firm)
+    @grid.apply(pulse) catch _ { panic("a bad pulse") }
+    @grid.lift_fingers()
+    :sent
+  }
+}
+
+test "a finger that's only there during the pulses doesn't get a pin declared broken" {
+  var driver = Driver(Bitmap.parse("#\n"), 1)
+  with Tablet = Drummer { grid: Simulator(1, 1, 1) } {
+    for _ in 0..20 { expect driver.step() is :pulsed(_) and driver.faults() == [] }
+  }
+}
+
+test "a touch that was in a lost reading still excuses the pin" {
+  var rig = Rig("#\n")
+  rig.grid.set_jammed(at(0, 0), true)
+  for _ in 0..3 { _ = rig.step() }
+  rig.grid.place_finger(at(0, 0), 0, :firm)
+  rig.grid.lift_fingers()
+  _ = rig.grid.scan()
+  Tablet.read.answer_next(:timed_out)
+  expect rig.step() fails :no_answer
+  expect rig.step() is :pulsed(_) and rig.driver.faults() == []
+}
+
+test "pulses that never arrived aren't held against a pin" {
+  var rig = Rig("#\n")
+  for _ in 0..5 {
+    Tablet.pulse.answer_next(:down)
+    expect rig.step() fails :tablet_down
+  }
+
+  expect rig.settle() == :complete([]) and rig.grid.raised.drawing() == "#\n"
+}
+
+test "pins that keep slipping down are reported, and don't starve the others" {
+  // Raising either of the first two pins shakes the other down.
+  var rig = Rig("###\n", 1)
+  for turn in 0..6 {
+    expect rig.step() is :pulsed(pulse) and pulse.pins() == [at(0, turn % 2)]
+    rig.grid.push(at(0, 1 - turn % 2), false)
+  }
+
+  expect rig.settle() == :complete([stuck_down(at(0, 0))])
+  expect rig.grid.raised.drawing() == ".##\n"
+}
+
+test "a faulty pin is back in use once it's seen to move, or the faults are forgotten" {
+  var rig = Rig("#\n")
+  rig.grid.set_jammed(at(0, 0), true)
+  _ = rig.settle()
+  rig.grid.set_jammed(at(0, 0), false)
+  expect rig.settle() == :complete([stuck_down(at(0, 0))])
+
+  if each(true, false) { rig.grid.push(at(0, 0), true) } else { rig.driver.forget_faults() }
+  expect rig.settle() == :complete([]) and rig.grid.raised.drawing() == "#\n"
 }
