@@ -20,6 +20,8 @@ pub type Simulator {
   pub readonly touching: Bitmap,
   pressed: Bitmap,
   touched: Bitmap,
+  // The pins that have moved without a pulse since the last reading, which a driver can't know of.
+  disturbed: Bitmap,
   pub readonly pulse_count: Int = 0,
 }
 
@@ -33,6 +35,7 @@ pub fn Simulator.new(width: Size, height: Size, pin_limit: Int) -> Simulator {
     touching: blank,
     pressed: blank,
     touched: blank,
+    disturbed: blank,
   }
 }
 
@@ -61,13 +64,19 @@ pub fn Simulator.lift_fingers(edit self) {
 // Sticks a pin where it is now, or frees it.
 pub fn Simulator.set_jammed(edit self, pin: Pin, is_jammed: Bool) { @jammed.set(pin, is_jammed) }
 
-// Moves a pin unless something holds it. Call this to have a pin slip without a pulse or a touch.
+// Moves a pin without a pulse, as when it slips, unless something holds it.
 pub fn Simulator.push(edit self, pin: Pin, is_up: Bool) {
-  if @jammed.has(pin) or (is_up and @pressed.has(pin)) { return }
+  if @raised.has(pin) == is_up or @is_held(pin, is_up) { return }
   @raised.set(pin, is_up)
+  @disturbed.set(pin, true)
+}
+
+fn Simulator.is_held(self, pin: Pin, is_going_up: Bool) -> Bool {
+  @jammed.has(pin) or (is_going_up and @pressed.has(pin))
 }
 
 pub fn Simulator.scan(edit self) -> Reading {
+  @disturbed.clear()
   Reading { raised: @raised, touching: @touching, touched: replace(edit @touched, @touching) }
 }
 
@@ -77,8 +86,11 @@ pub fn Simulator.apply(edit self, pulse: Pulse) fails BadPulse {
   is_up = pulse.direction is :raise
   if pins.size > @pin_limit { fail :over_limit }
   if not pins.all(pin => @raised.is_on_grid(pin)) { fail :off_grid }
-  if pins.any(pin => @raised.has(pin) == is_up) { fail :already_there }
-  for pin in pins { @push(pin, is_up) }
+  if pins.any(pin => @raised.has(pin) == is_up and not @disturbed.has(pin)) { fail :already_there }
+  for pin in pins {
+    if not @is_held(pin, is_up) { @raised.set(pin, is_up) }
+  }
+
   @pulse_count += 1
 }
 

@@ -57,3 +57,13 @@ test "a pulse that breaks the hardware's rules moves nothing" {
   expect grid.apply(lower(1, 1)) fails :already_there
   expect grid.raised.is_blank() and grid.pulse_count == 0
 }
+
+test "a pulse isn't blamed for a pin that a finger moved after the last reading" {
+  var grid = Simulator(1, 1, 1)
+  grid.apply(raise(1, 1))
+  _ = grid.scan()
+  grid.place_finger(Pin { row: 0, column: 0 }, 0, :firm)
+  expect grid.apply(lower(1, 1)) succeeds
+  _ = grid.scan()
+  expect grid.apply(lower(1, 1)) fails :already_there
+}
