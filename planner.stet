@@ -6,7 +6,7 @@
 // took up to twice as many pulses on dense pictures.
 
 import ./bitmap { Bitmap, Pin }
-import ./tablet { Direction, Pulse, has_line, line_count }
+import ./tablet { Direction, Pulse, has_line, is_driven, is_selected, line_count, power_needed }
 
 // The most pins that the power supply can move at once.
 pub type PinLimit = Int where it >= 1
@@ -15,6 +15,11 @@ pub type PinLimit = Int where it >= 1
 // choice, it takes the columns and rows that are nearest to `start`.
 pub fn plan(movable: Bitmap, start: Pin, direction: Direction, pin_limit: PinLimit) -> Pulse {
   require movable.has(start)
+  claim result.direction == direction
+  claim power_needed(result) <= pin_limit
+  claim every pin: Pin {
+    if is_driven(result, pin) { movable.has(pin) }
+  }
 
   start_row = movable.row(start.row)
   columns =
@@ -32,10 +37,21 @@ pub fn plan(movable: Bitmap, start: Pin, direction: Direction, pin_limit: PinLim
 // are more. Of two that are equally near, the lower comes first.
 inline fn nearest_lines(size: Size, center: Int, limit: Int, fits: fn(Int) -> Bool) -> List<u64> {
   require 0 <= center < size
+  claim result.size == (size + 63) / 64
+  claim result.sum(word => word.count_ones()) <= max(limit, 0)
+  claim every line: Int {
+    if is_selected(result, line) { line < size and fits(line) }
+  }
 
   var mask = List.filled((size + 63) / 64, u64(0)), count = 0
   var below = center - 1, above = center
   while count < limit and (below >= 0 or above < size) {
+    invariant -1 <= below < center <= above <= size and mask.size == (size + 63) / 64
+    invariant mask.sum(word => word.count_ones()) <= count <= max(limit, 0)
+    invariant every other: Int {
+      if is_selected(mask, other) { other < size and fits(other) }
+    }
+
     is_below = above == size or (below >= 0 and center - below <= above - center)
     line = if is_below { below } else { above }
     if is_below { below -= 1 } else { above += 1 }
@@ -50,6 +66,9 @@ inline fn nearest_lines(size: Size, center: Int, limit: Int, fits: fn(Int) -> Bo
 
 fn has_all(row: [u64], columns: [u64]) -> Bool {
   require row.size == columns.size
+  claim if result {
+    every at in 0..row.size { columns[at] & ~row[at] == 0 }
+  }
 
   var missing: u64 = 0
   for index, word in columns { missing |= word & ~row[index] }

@@ -61,3 +61,18 @@ fn lines(mask: [u64]) -> List<Int> {
 
   selected
 }
+
+// What a pulse means to the hardware. The driver's claims are written in these terms, which the
+// code doesn't share.
+
+pub spec fn is_selected(mask: [u64], line: Int) -> Bool {
+  0 <= line < 64 * mask.size and has_bit(mask[line / 64], line % 64)
+}
+
+pub spec fn is_driven(pulse: Pulse, pin: Pin) -> Bool {
+  is_selected(pulse.rows, pin.row) and is_selected(pulse.columns, pin.column)
+}
+
+pub spec fn power_needed(pulse: Pulse) -> Int {
+  pulse.rows.sum(word => word.count_ones()) * pulse.columns.sum(word => word.count_ones())
+}
