@@ -9,7 +9,7 @@ import ./bitmap { Bitmap, Pin }
 import ./hand { Hand }
 import ./history { History }
 import ./planner
-import ./tablet { Direction, Pulse, Reading, Tablet, has_line }
+import ./tablet { Direction, Pulse, Reading, Tablet, has_line, is_driven, power_needed }
 
 pub type PinLimit = planner.PinLimit
 
@@ -61,6 +61,15 @@ pub fn Driver.show(edit self, take picture: Bitmap) fails Problem {
 // Reads the sensors, and sends the next pulse if there's one to send. After a failure it's safe to
 // step again.
 pub fn Driver.step(edit self) -> Progress fails Problem uses Tablet {
+  claim Tablet.pulse.calls.size <= 1
+  claim before Tablet.pulse(pulse) { power_needed(pulse) <= old @pin_limit }
+  claim before Tablet.pulse(pulse) {
+    last Tablet.read returned :sensed(reading)
+      and only_corrects(pulse, reading.raised, old @picture)
+  }
+
+  claim @picture == old @picture and @pin_limit == old @pin_limit
+
   reading = read_sensors(@picture) catch problem {
     // The lost reading may have been the only one to show a finger.
     for edit history in @histories { history.excuse(u64.max_value()) }
@@ -121,6 +130,8 @@ fn send(pulse: Pulse) fails Problem {
 }
 
 fn Driver.observe(edit self, reading: Reading) {
+  claim every at, history in @histories { history.raised == reading.raised.words[at] }
+
   for at, wanted in @picture.words {
     touching = reading.touching.words[at]
     @histories[at].observe(wanted, reading.raised.words[at], touching, reading.touched.words[at])
@@ -137,6 +148,17 @@ fn Driver.unfinished_count(self) -> Int {
 
 // Plans a pulse around the due pin that's nearest to the hand.
 fn Driver.next_pulse(self) -> Pulse? {
+  claim if result is some(pulse) { power_needed(pulse) <= @pin_limit }
+  claim if result is some(pulse) {
+    every pin: Pin {
+      if is_driven(pulse, pin) {
+        @picture.is_on_grid(pin)
+          and @picture.has(pin) == (pulse.direction is :raise)
+          and has_bit(@history_of(pin).raised, pin.column % 64) != @picture.has(pin)
+      }
+    }
+  }
+
   due = @picture.map_words((at, wanted) => @histories[at].due(wanted))
   start = try @hand.nearest(due)
   is_raising = @picture.has(start)
@@ -155,4 +177,19 @@ fn Driver.record(edit self, pulse: Pulse) {
       @histories[row * @picture.stride + index].record_pulse(selected)
     }
   }
+}
+
+// Every pin that the pulse drives is on the grid, is wrong, and is sent where the picture wants it.
+pub spec fn only_corrects(pulse: Pulse, raised: Bitmap, picture: Bitmap) -> Bool {
+  every pin: Pin {
+    if is_driven(pulse, pin) {
+      picture.is_on_grid(pin)
+        and raised.has(pin) != picture.has(pin)
+        and picture.has(pin) == (pulse.direction is :raise)
+    }
+  }
+}
+
+spec fn Driver.history_of(self, pin: Pin) -> History {
+  @histories.get(pin.row * @picture.stride + pin.column / 64) else History()
 }
