@@ -47,12 +47,19 @@ Problem is Shown {
 
 // The picture has to be the size of the tablet. No pulse will select more than `pin_limit` pins.
 pub fn Driver.new(take picture: Bitmap, pin_limit: PinLimit) -> Driver {
+  claim result.picture == old picture and result.pin_limit == pin_limit
+  claim every pin: Pin { not result.is_faulty(pin) }
+
   histories = List.filled(picture.words.size, History())
   Driver { picture, pin_limit, histories, hand: Hand() }
 }
 
 // Changes the picture, whether or not the last one was finished.
 pub fn Driver.show(edit self, take picture: Bitmap) fails Problem {
+  claim fails == not (old picture).is_same_size(old @picture)
+  claim @picture == if succeeds { old picture } else { old @picture }
+  claim every pin: Pin { @is_faulty(pin) == (old self).is_faulty(pin) }
+
   if not picture.is_same_size(@picture) { fail :wrong_picture_size }
   for at, wanted in picture.words { @histories[at].retarget(wanted ^ @picture.words[at]) }
   @picture = picture
@@ -66,6 +73,22 @@ pub fn Driver.step(edit self) -> Progress fails Problem uses Tablet {
   claim before Tablet.pulse(pulse) {
     last Tablet.read returned :sensed(reading)
       and only_corrects(pulse, reading.raised, old @picture)
+  }
+
+  claim if succeeds and result is :complete(faults) {
+    last Tablet.read returned :sensed(reading)
+      and is_accounted_for(reading.raised, @picture, faults)
+  }
+
+  claim if succeeds and result is :complete(faults) {
+    every fault in faults { @is_accurate(fault) }
+  }
+
+  // A pin only becomes faulty on a reading that shows no finger on it, then or since the last one.
+  claim every pin: Pin {
+    if @is_faulty(pin) and not (old self).is_faulty(pin) {
+      last Tablet.read returned :sensed(reading) and is_to_blame(pin, reading, @picture)
+    }
   }
 
   claim @picture == old @picture and @pin_limit == old @pin_limit
@@ -87,23 +110,77 @@ pub fn Driver.step(edit self) -> Progress fails Problem uses Tablet {
 
 // The pins that are known to be stuck, in reading order.
 pub fn Driver.faults(self) -> List<Fault> {
+  claim every pin: Pin {
+    if @is_faulty(pin) { is_listed(pin, result) }
+  }
+
+  claim every fault in result { @is_accurate(fault) }
+
   var faults = List<Fault>()
-  for at, history in @histories {
-    var left = history.faulty
-    while left != 0 {
-      bit = left.trailing_zeros()
-      pin = Pin { row: at / @picture.stride, column: at % @picture.stride * 64 + bit }
-      is_raised = (history.raised >> bit) & 1 == 1
-      faults.push(Fault { pin, is_raised, is_misleading: is_raised != @picture.has(pin) })
-      left &= left - 1
+  for row in 0..@picture.height {
+    invariant every fault in faults { @is_accurate(fault) }
+    invariant every pin: Pin {
+      if @is_faulty(pin) and pin.row < row { is_listed(pin, faults) }
+    }
+
+    for index in 0..@picture.stride {
+      invariant every fault in faults { @is_accurate(fault) }
+      invariant every pin: Pin {
+        if @is_faulty(pin) and (pin.row < row or (pin.row == row and pin.column < 64 * index)) {
+          is_listed(pin, faults)
+        }
+      }
+
+      @list_faults(row, index, edit faults)
     }
   }
 
   faults
 }
 
+// Adds the faults of one word of a row.
+fn Driver.list_faults(self, row: Int, index: Int, edit faults: List<Fault>) {
+  require 0 <= row < @picture.height, 0 <= index < @picture.stride
+  claim every pin: Pin {
+    if is_listed(pin, old faults) { is_listed(pin, faults) }
+  }
+
+  claim every pin: Pin {
+    if @is_faulty(pin) and pin.row == row and pin.column / 64 == index { is_listed(pin, faults) }
+  }
+
+  claim if every fault in old faults { @is_accurate(fault) } {
+    every fault in faults { @is_accurate(fault) }
+  }
+
+  history = @histories[row * @picture.stride + index]
+  if history.faulty == 0 { return }
+  for bit in 0..64 {
+    invariant every pin: Pin {
+      if is_listed(pin, old faults) { is_listed(pin, faults) }
+    }
+
+    invariant every pin: Pin {
+      if @is_faulty(pin) and pin.row == row and 64 * index <= pin.column < 64 * index + bit {
+        is_listed(pin, faults)
+      }
+    }
+
+    invariant if every fault in old faults { @is_accurate(fault) } {
+      every fault in faults { @is_accurate(fault) }
+    }
+
+    if (history.faulty >> bit) & 1 == 0 { continue }
+    pin = Pin { row, column: 64 * index + bit }
+    is_raised = (history.raised >> bit) & 1 == 1
+    faults.push(Fault { pin, is_raised, is_misleading: is_raised != @picture.has(pin) })
+  }
+}
+
 // Gives the faulty pins another three pulses each, as after the tablet has been cleaned.
 pub fn Driver.forget_faults(edit self) {
+  claim every pin: Pin { not @is_faulty(pin) }
+
   for edit history in @histories { history.forget_faults() }
 }
 
@@ -131,6 +208,11 @@ fn send(pulse: Pulse) fails Problem {
 
 fn Driver.observe(edit self, reading: Reading) {
   claim every at, history in @histories { history.raised == reading.raised.words[at] }
+  claim every at, history in @histories {
+    found = history.faulty & ~(old @histories)[at].faulty
+    found & (reading.touching.words[at] | reading.touched.words[at]) == 0
+      and found & ~(reading.raised.words[at] ^ @picture.words[at]) == 0
+  }
 
   for at, wanted in @picture.words {
     touching = reading.touching.words[at]
@@ -141,6 +223,10 @@ fn Driver.observe(edit self, reading: Reading) {
 }
 
 fn Driver.unfinished_count(self) -> Int {
+  claim if result == 0 {
+    every at, wanted in @picture.words { @histories[at].unfinished(wanted) == 0 }
+  }
+
   var count = 0
   for at, wanted in @picture.words { count += @histories[at].unfinished(wanted).count_ones() }
   count
@@ -154,7 +240,7 @@ fn Driver.next_pulse(self) -> Pulse? {
       if is_driven(pulse, pin) {
         @picture.is_on_grid(pin)
           and @picture.has(pin) == (pulse.direction is :raise)
-          and has_bit(@history_of(pin).raised, pin.column % 64) != @picture.has(pin)
+          and @was_raised(pin) != @picture.has(pin)
       }
     }
   }
@@ -171,6 +257,8 @@ fn Driver.next_pulse(self) -> Pulse? {
 }
 
 fn Driver.record(edit self, pulse: Pulse) {
+  claim every at, history in @histories { history.faulty == (old @histories)[at].faulty }
+
   for row in 0..@picture.height {
     if not has_line(pulse.rows, row) { continue }
     for index, selected in pulse.columns {
@@ -188,6 +276,41 @@ pub spec fn only_corrects(pulse: Pulse, raised: Bitmap, picture: Bitmap) -> Bool
         and picture.has(pin) == (pulse.direction is :raise)
     }
   }
+}
+
+// Every pin matches the picture or is listed, and the list says which of its pins are wrong.
+pub spec fn is_accounted_for(raised: Bitmap, picture: Bitmap, faults: [Fault]) -> Bool {
+  every pin: Pin {
+    raised.has(pin) == picture.has(pin) or is_listed(pin, faults)
+  }
+}
+
+// No finger can explain why the pin is wrong.
+pub spec fn is_to_blame(pin: Pin, reading: Reading, picture: Bitmap) -> Bool {
+  not reading.touching.has(pin)
+    and not reading.touched.has(pin)
+    and if picture.is_on_grid(pin) { reading.raised.has(pin) != picture.has(pin) }
+}
+
+pub spec fn is_listed(pin: Pin, faults: [Fault]) -> Bool {
+  any fault in faults { fault.pin == pin }
+}
+
+pub spec fn Driver.is_faulty(self, pin: Pin) -> Bool {
+  0 <= pin.row < @picture.height
+    and 0 <= pin.column < 64 * @picture.stride
+    and has_bit(@history_of(pin).faulty, pin.column % 64)
+}
+
+// The pin is faulty, and the fault says truly where it was last sensed and whether that's wrong.
+pub spec fn Driver.is_accurate(self, fault: Fault) -> Bool {
+  @is_faulty(fault.pin)
+    and fault.is_raised == @was_raised(fault.pin)
+    and fault.is_misleading == (fault.is_raised != @picture.has(fault.pin))
+}
+
+spec fn Driver.was_raised(self, pin: Pin) -> Bool {
+  has_bit(@history_of(pin).raised, pin.column % 64)
 }
 
 spec fn Driver.history_of(self, pin: Pin) -> History {
