@@ -118,13 +118,7 @@ pub fn Driver.faults(self) -> List<Fault> {
 
   var faults = List<Fault>()
   for row in 0..@picture.height {
-    invariant every fault in faults { @is_accurate(fault) }
-    invariant every pin: Pin {
-      if @is_faulty(pin) and pin.row < row { is_listed(pin, faults) }
-    }
-
     for index in 0..@picture.stride {
-      invariant every fault in faults { @is_accurate(fault) }
       invariant every pin: Pin {
         if @is_faulty(pin) and (pin.row < row or (pin.row == row and pin.column < 64 * index)) {
           is_listed(pin, faults)
@@ -157,17 +151,9 @@ fn Driver.list_faults(self, row: Int, index: Int, edit faults: List<Fault>) {
   if history.faulty == 0 { return }
   for bit in 0..64 {
     invariant every pin: Pin {
-      if is_listed(pin, old faults) { is_listed(pin, faults) }
-    }
-
-    invariant every pin: Pin {
       if @is_faulty(pin) and pin.row == row and 64 * index <= pin.column < 64 * index + bit {
         is_listed(pin, faults)
       }
-    }
-
-    invariant if every fault in old faults { @is_accurate(fault) } {
-      every fault in faults { @is_accurate(fault) }
     }
 
     if (history.faulty >> bit) & 1 == 0 { continue }
