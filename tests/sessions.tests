@@ -194,3 +194,25 @@ test "a picture takes no more pulses than sending it a row at a time" (seed: Int
 
   expect grid.raised == picture and grid.pulse_count <= row_by_row
 }
+
+test "a full-size tablet is finished around two hands and scattered stuck pins" {
+  picture = Bitmap.drawn_by(120, 60, pin => pin.row % 5 == 0 or pin.row == pin.column / 2)
+  var grid = Simulator(120, 60, 24), driver = Driver(picture, 24)
+  jammed = [(0, 0), (10, 63), (10, 64), (59, 119)].map(((row, column)) => Pin { row, column })
+  for pin in jammed { grid.set_jammed(pin, true) }
+  for column in [30, 90] { grid.place_finger(Pin { row: 41, column }, 2, :firm) }
+
+  // Each finger covers three pins of row 40.
+  expect settle(edit driver, edit grid) == :waiting(6)
+  grid.lift_fingers()
+  faults = jammed.map(pin => Fault { pin, is_raised: false, is_misleading: true })
+  expect settle(edit driver, edit grid) == :complete(faults)
+  expect grid.raised == Bitmap.drawn_by(120, 60, pin => picture.has(pin) and not jammed.has(pin))
+}
+
+fn settle(edit driver: Driver, edit grid: Simulator) -> Progress {
+  loop {
+    progress = with Tablet = edit grid { driver.step() }
+    if progress is not :pulsed(_) { return progress }
+  }
+}
