@@ -84,6 +84,10 @@ pub fn Driver.step(edit self) -> Progress fails Problem uses Tablet {
     every fault in faults { @is_accurate(fault) }
   }
 
+  claim if succeeds and result is :complete(faults) {
+    last Tablet.read returned :sensed(reading) and is_marked_truly(faults, reading.raised, @picture)
+  }
+
   // A pin only becomes faulty on a reading that shows no finger on it, then or since the last one.
   claim every pin: Pin {
     if @is_faulty(pin) and not (old self).is_faulty(pin) {
@@ -264,10 +268,19 @@ pub spec fn only_corrects(pulse: Pulse, raised: Bitmap, picture: Bitmap) -> Bool
   }
 }
 
-// Every pin matches the picture or is listed, and the list says which of its pins are wrong.
+// Every pin matches the picture or is listed.
 pub spec fn is_accounted_for(raised: Bitmap, picture: Bitmap, faults: [Fault]) -> Bool {
   every pin: Pin {
     raised.has(pin) == picture.has(pin) or is_listed(pin, faults)
+  }
+}
+
+// A listed pin is marked as misleading exactly when it's wrong.
+pub spec fn is_marked_truly(faults: [Fault], raised: Bitmap, picture: Bitmap) -> Bool {
+  every fault in faults {
+    if picture.is_on_grid(fault.pin) {
+      fault.is_misleading == (raised.has(fault.pin) != picture.has(fault.pin))
+    }
   }
 }
 
