@@ -9,7 +9,8 @@
   blocked only during the pulse.
 - **May a pulse select a pin that's already where the pulse would send it?** We say no, though it
   would save pulses. Every selected pin is taken to move and to draw power.
-- **When is a pin "permanently stuck"?** When it's still wrong after three pulses with no finger on it.
+- **When is a pin "permanently stuck"?** We say when it's wrong after three pulses with no finger on
+  it.
 
 ## Rules that must always hold
 1. A pulse never moves a pin that was already correct.
@@ -18,3 +19,17 @@
 4. A pin that I'm touching, or that my finger blocked, is never declared broken.
 5. The pins nearest to my hand change first.
 6. Once I lift my hand, the picture gets finished, whatever pins are stuck.
+
+## Other rules
+- A pin under a finger is pulsed once, since a light touch may let it move. If it doesn't, it's left
+  alone until the finger is off it. The driver says "waiting", not "complete", until then.
+- Raising and lowering take separate pulses, and the same limit applies to both.
+- Distance is measured to the nearest touched pin, so both hands count. With no hand on the tablet
+  it's measured from the last touch, and before any touch from the top left.
+- A pulse fills its spare budget with other pins that can share it, however far from the hand.
+- A pin's three pulses start over when it's touched, when the picture wants it the other way, and
+  when a reading is lost. A pulse that the tablet didn't confirm isn't counted.
+- Pulses that worked count too, so a pin that keeps slipping back by itself is reported as stuck.
+- A stuck pin isn't pulsed again, and stays listed from picture to picture, until it's seen to move
+  or the faults are forgotten. Faults aren't saved from one run to the next.
+- A pin that's stuck where the picture wants it can't be noticed, since correct pins are never moved.
