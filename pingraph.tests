@@ -229,6 +229,50 @@ test "pulses that never arrived aren't held against a pin" {
   expect rig.settle() == :complete([]) and rig.grid.raised.drawing() == "#\n"
 }
 
+// Carries out each pulse, but its answer is lost.
+type Mute { grid: Simulator }
+
+Mute is Tablet {
+  fn read(edit self) -> Tablet.read { :sensed(@grid.scan()) }
+
+  fn pulse(edit self, pulse: Pulse) -> Tablet.pulse {
+    @grid.apply(pulse) catch _ { panic("a bad pulse") }
+    :malformed
+  }
+}
+
+fn Rig.step_unconfirmed(edit self) {
+  var mute = Mute { grid: @grid }
+  with Tablet = edit mute { expect @driver.step() fails :no_answer }
+  @grid = mute.grid
+}
+
+test "a pulse that moved its pins but wasn't confirmed isn't sent again" {
+  var rig = Rig("###\n", 2)
+  rig.step_unconfirmed()
+  expect rig.grid.raised.drawing() == "##.\n"
+  expect rig.step() is :pulsed(pulse) and pulse.pins() == [at(0, 2)]
+  expect rig.step() == :complete([]) and rig.grid.pulse_count == 2
+}
+
+test "an unconfirmed pulse neither counts against a stuck pin nor excuses it" {
+  var rig = Rig("#\n")
+  rig.grid.set_jammed(at(0, 0), true)
+  for _ in 0..2 { _ = rig.step() }
+  for _ in 0..5 { rig.step_unconfirmed() }
+  expect rig.driver.faults() == []
+  expect rig.step() is :pulsed(_)
+  expect rig.step() == :complete([stuck_down(at(0, 0))])
+}
+
+test "a forgotten fault that's still stuck gets three more pulses, and is listed again" {
+  var rig = Rig("#\n")
+  rig.grid.set_jammed(at(0, 0), true)
+  _ = rig.settle()
+  rig.driver.forget_faults()
+  expect rig.settle() == :complete([stuck_down(at(0, 0))]) and rig.grid.pulse_count == 6
+}
+
 test "pins that keep slipping down are reported, and don't starve the others" {
   // Raising either of the first two pins shakes the other down.
   var rig = Rig("###\n", 1)

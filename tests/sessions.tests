@@ -1,8 +1,8 @@
 // Plays random reading sessions through the public interface, and checks the rules after each step.
 import random
 import ../bitmap { Bitmap, Pin }
-import ../pingraph { Driver, Fault, Progress }
-import ../simulator { Simulator }
+import ../pingraph { Driver, Fault, Problem, Progress }
+import ../simulator { Pressure, Simulator }
 import ../tablet { Pulse, Reading, Tablet }
 
 // The plain version of what the driver remembers, for one pin and with a counter.
@@ -25,21 +25,64 @@ fn PlainPin.observe(edit self, reading: Reading) {
   if @is_raised != @is_wanted and @pulses >= 3 { @is_faulty = true }
 }
 
-// A simulator that keeps its last reading, and can have a finger come and go during a pulse.
-type Bench { grid: Simulator, reading: Reading? = none, tap: Pin? = none }
+// A lost or garbled reading still uses up the tablet's memory of touches. A lost pulse moves
+// nothing, and an unconfirmed one moves its pins.
+table Mishap        | problem: Problem {
+  no_scan           | :tablet_down
+  lost_reading      | :no_answer
+  garbled_reading   | :wrong_reading_size
+  lost_pulse        | :tablet_down
+  unconfirmed_pulse | :no_answer
+}
+
+// A simulator that keeps what it was asked, and can have a finger come and go during a pulse.
+type Bench {
+  grid: Simulator,
+  // These are waiting for the next call that they apply to.
+  tap: Pin? = none,
+  mishap: Mishap? = none,
+  // What happened in this step.
+  reading: Reading? = none,
+  sent: Pulse? = none,
+  suffered: Mishap? = none,
+  // How many pulses have really reached each pin since a finger was last on it.
+  free_pulses: Map<Pin, Int> = Map(),
+}
+
+fn Bench.place_finger(edit self, center: Pin, radius: Size, pressure: Pressure) {
+  @grid.place_finger(center, radius, pressure)
+  touching = @grid.touching
+  @free_pulses.retain((pin, _) => not touching.has(pin))
+}
+
+fn Bench.suffers(edit self, mishap: Mishap) -> Bool {
+  if @mishap != mishap { return false }
+  @suffered = @mishap.take()
+  true
+}
 
 Bench is Tablet {
   fn read(edit self) -> Tablet.read {
+    (@reading, @sent, @suffered) = (none, none, none)
+    if @suffers(:no_scan) { return :down }
     reading = @grid.scan()
+    if @suffers(:lost_reading) { return :malformed }
+    if @suffers(:garbled_reading) { return :sensed(Reading { ..reading, touched: Bitmap(0, 0) }) }
     @reading = reading
     :sensed(reading)
   }
 
   fn pulse(edit self, pulse: Pulse) -> Tablet.pulse {
-    if @tap is some(pin) { @grid.place_finger(pin, 1, :firm) }
+    @sent = pulse
+    if @suffers(:lost_pulse) { return :down }
+    if @tap is some(pin) { @place_finger(pin, 1, :firm) }
     @grid.apply(pulse) catch _ { panic("a pulse broke the hardware's rules") }
+    for pin in pulse.pins() {
+      if not @grid.touching.has(pin) { @free_pulses.increment(pin) }
+    }
+
     if @tap.take() is not none { @grid.lift_fingers() }
-    :sent
+    if @suffers(:unconfirmed_pulse) { :malformed } else { :sent }
   }
 }
 
@@ -70,37 +113,76 @@ fn Session.show(edit self, picture: Bitmap) {
   }
 }
 
-fn Session.step(edit self) -> Progress {
-  known = @driver.faults().map(fault => fault.pin)
-  progress = with Tablet = edit @bench { @driver.step() }
-  reading = @bench.reading else panic("a step didn't read the sensors")
-  @check_harm(reading, known, progress)
-  @check_against_plain(reading, progress)
+fn Session.forget_faults(edit self) {
+  @driver.forget_faults()
+  expect @driver.faults() == []
+  for edit plain in @plain {
+    if not plain.is_faulty { continue }
+    plain = PlainPin { ..plain, pulses: 0, is_blocked: false, is_faulty: false }
+  }
+}
+
+// Returns none if the step failed.
+fn Session.step(edit self) -> Progress? {
+  known = @driver.faults()
+
+  // Pins are judged at the reading, so a tap during this step's own pulse comes too late to count.
+  free_pulses = @bench.free_pulses
+  progress = @try_step()
+  @check_harm(known, free_pulses, progress)
+  if @bench.reading is some(reading) {
+    @check_against_plain(reading, progress)
+  } else {
+    expect @bench.sent is none and @driver.faults() == known
+    for edit plain in @plain { plain.pulses = 0 }
+  }
+
+  progress
+}
+
+fn Session.try_step(edit self) -> Progress? {
+  progress = with Tablet = edit @bench { @driver.step() } catch problem {
+    expect @bench.suffered?.problem == problem
+    return none
+  }
+
+  expect @bench.suffered is none
   progress
 }
 
 // These checks use the spec's words and the simulated grid, and not the plain version.
-fn Session.check_harm(self, reading: Reading, known: [Pin], progress: Progress) {
+fn Session.check_harm(self, known: [Fault], free_pulses: Map<Pin, Int>, progress: Progress?) {
   picture = @driver.picture
-  for fault in @driver.faults() {
+  faults = @driver.faults()
+  for fault in faults {
     expect @damaged.has(fault.pin)
-    expect known.has(fault.pin) or not reading.touched.has(fault.pin)
+    if known.any(earlier => earlier.pin == fault.pin) { continue }
+    expect @bench.reading is some(reading) and not reading.touched.has(fault.pin)
+    expect (free_pulses.get(fault.pin) else 0) >= 3
   }
 
-  match progress {
-    :pulsed(pulse) => {
-      expect 1 <= pulse.pins().size <= @driver.pin_limit
-      expect pulse.pins().all(pin => reading.raised.has(pin) != picture.has(pin))
-    }
-    :waiting(_) => expect not @bench.grid.touching.is_blank()
-    :complete(faults) => for plain in @plain {
+  for fault in known {
+    if faults.any(later => later.pin == fault.pin) { continue }
+    expect @bench.reading is some(reading) and reading.raised.has(fault.pin) != fault.is_raised
+  }
+
+  if @bench.sent is some(pulse) {
+    expect 1 <= pulse.pins().size <= @driver.pin_limit
+    expect @bench.reading is some(reading)
+      and pulse.pins().all(pin => reading.raised.has(pin) != picture.has(pin))
+  }
+
+  match progress else return {
+    :pulsed(pulse) => expect @bench.sent == pulse
+    :waiting(_) => expect @bench.sent is none and not @bench.grid.touching.is_blank()
+    :complete(listed) => for plain in @plain {
       is_wrong = @bench.grid.raised.has(plain.pin) != picture.has(plain.pin)
-      expect is_wrong == faults.any(fault => fault.pin == plain.pin and fault.is_misleading)
+      expect is_wrong == listed.any(fault => fault.pin == plain.pin and fault.is_misleading)
     }
   }
 }
 
-fn Session.check_against_plain(edit self, reading: Reading, progress: Progress) {
+fn Session.check_against_plain(edit self, reading: Reading, progress: Progress?) {
   for edit plain in @plain { plain.observe(reading) }
   felt = if reading.touching.is_blank() { reading.touched } else { reading.touching }
   if not felt.is_blank() {
@@ -116,17 +198,18 @@ fn Session.check_against_plain(edit self, reading: Reading, progress: Progress) 
 
   unfinished = @plain.count(plain => plain.is_unfinished())
   due = @plain.filter(plain => plain.is_unfinished() and not plain.is_blocked).map(p => p.pin)
-  match progress {
+  if @bench.sent is some(pulse) {
+    expect due.min_by(pin => distance(@hand, pin)) is some(pin) and pulse.selects(pin)
+    expect pulse.pins().all(pin => due.has(pin))
+  }
+
+  match progress else return {
     :complete(listed) => expect unfinished == 0 and listed == faults
     :waiting(count) => expect due.is_empty() and count == unfinished and count > 0
-    :pulsed(pulse) => {
-      expect due.min_by(pin => distance(@hand, pin)) is some(pin) and pulse.selects(pin)
-      expect pulse.pins().all(pin => due.has(pin))
-      for edit plain in @plain {
-        if not pulse.selects(plain.pin) { continue }
-        plain.pulses += 1
-        plain.is_blocked = true
-      }
+    :pulsed(pulse) => for edit plain in @plain {
+      if not pulse.selects(plain.pin) { continue }
+      plain.pulses += 1
+      plain.is_blocked = true
     }
   }
 }
@@ -136,41 +219,65 @@ fn distance(hand: [Pin], pin: Pin) -> Int {
     else panic("the hand is always somewhere")
 }
 
-test "the rules hold whatever fingers and pins do" (seed: Int) {
-  var rng = random.new(seed)
-  (width, height) = [(1, 1), (4, 3), (66, 2), (2, 66)][rng.below(4)]
-  var session = Session(width, height, [1, 5, 40, 1000][rng.below(4)])
+fn Session.play(edit self, edit rng: random.Rng, has_mishaps: Bool) {
+  (width, height) = (@driver.picture.width, @driver.picture.height)
   for turn in 0..100 {
     pin = Pin { row: rng.below(height), column: rng.below(width) }
-    match if turn == 0 { 0 } else { rng.below(24) } {
+    match if turn == 0 {
+      0
+    } else {
+      rng.below(if has_mishaps { 28 } else { 24 })
+    } {
       0 => {
         percent = [10, 50, 100][rng.below(3)]
-        session.show(Bitmap.drawn_by(width, height, _ => rng.below(100) < percent))
+        @show(Bitmap.drawn_by(width, height, _ => rng.below(100) < percent))
       }
-      1 => session.bench.grid.place_finger(pin, rng.below(3), :firm)
-      2 => session.bench.grid.place_finger(pin, rng.below(3), :light)
-      3 | 4 => session.bench.grid.lift_fingers()
-      5 | 6 => session.bench.tap = pin
+      1 => @bench.place_finger(pin, rng.below(3), :firm)
+      2 => @bench.place_finger(pin, rng.below(3), :light)
+      3 | 4 => @bench.grid.lift_fingers()
+      5 | 6 => @bench.tap = pin
       7 | 8 => {
-        session.bench.grid.set_jammed(pin, rng.below(4) > 0)
-        session.damaged.add(pin)
+        @bench.grid.set_jammed(pin, rng.below(4) > 0)
+        @damaged.add(pin)
       }
       9 => {
-        session.bench.grid.push(pin, rng.below(2) == 0)
-        session.damaged.add(pin)
+        @bench.grid.push(pin, rng.below(2) == 0)
+        @damaged.add(pin)
       }
-      else => _ = session.step()
+      24 => @forget_faults()
+      25..=27 => @bench.mishap = rng.choice(Mishap.all)
+      else => _ = @step()
     }
   }
 
-  // With the hand gone, no pin needs more than three pulses.
-  session.bench.grid.lift_fingers()
-  session.bench.tap = none
+  // With the hand gone and the tablet answering, no pin needs more than three pulses.
+  @bench.grid.lift_fingers()
+  (@bench.tap, @bench.mishap) = (none, none)
   var pulses = 0
-  while session.step() is not :complete(_) {
+  while @step() is not some(:complete(_)) {
     pulses += 1
     expect pulses <= 3 * width * height
   }
+}
+
+test "the rules hold whatever fingers, pins and the tablet's link do" (seed: Int) {
+  var rng = random.new(seed)
+  (width, height) = [(1, 1), (4, 3), (66, 2), (2, 66)][rng.below(4)]
+  var session = Session(width, height, [1, 5, 40, 1000][rng.below(4)])
+  session.play(edit rng, has_mishaps: each(false, true))
+}
+
+// Stuck pins are rare above, so few mishaps there come in the middle of a pin's three pulses.
+test "the rules hold through mishaps when half of the pins are stuck" (seed: Int) {
+  var rng = random.new(seed), session = Session(3, 2, each(1, 6))
+  for pin in session.plain.map(plain => plain.pin) {
+    session.bench.grid.push(pin, rng.below(2) == 0)
+    if rng.below(2) == 0 { continue }
+    session.bench.grid.set_jammed(pin, true)
+    session.damaged.add(pin)
+  }
+
+  session.play(edit rng, has_mishaps: true)
 }
 
 test "a picture takes no more pulses than sending it a row at a time" (seed: Int) {
