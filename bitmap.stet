@@ -2,17 +2,20 @@
 
 pub module
 
+part proofs/bitmap
+
 // Row 0 is at the top, and column 0 is at the left.
 pub data Pin { row: Int, column: Int }
 
-// Each row takes `stride` words, and column c is bit c % 64 of its word c / 64. The bits past the
-// last column are always 0.
+// Each row takes `stride` words, and column c is bit c % 64 of its word c / 64.
 pub type Bitmap {
   pub readonly width: Size,
   pub readonly height: Size,
   pub readonly stride: Size,
   pub readonly words: List<u64>,
 } where stride == (width + 63) / 64, words.size == height * stride
+  // The bits past the last column are always 0.
+  claim every at, word in @words { word & spare_bits(@width, at) == 0 }
 
 Bitmap is Equal
 
@@ -30,6 +33,9 @@ ParseError is Shown {
 
 // Returns a bitmap with no bit set.
 pub fn Bitmap.new(width: Size, height: Size) -> Bitmap {
+  claim result.width == width and result.height == height
+  claim every pin: Pin { not result.has(pin) }
+
   stride = (width + 63) / 64
   Bitmap { width, height, stride, words: List.filled(height * stride, u64(0)) }
 }
@@ -91,9 +97,14 @@ pub fn Bitmap.has(self, pin: Pin) -> Bool {
 
 pub fn Bitmap.set(edit self, pin: Pin, is_set: Bool) {
   require @is_on_grid(pin)
+  claim every other: Pin {
+    @has(other) == if other == pin { is_set } else { (old self).has(other) }
+  }
 
   bit = u64(1) << (pin.column % 64)
   at = pin.row * @stride + pin.column / 64
+  proof spare_bits_of_row(@width, pin.row, pin.column / 64)
+  prove bit & spare_bits(@width, at) == 0
   @words[at] = if is_set { @words[at] | bit } else { @words[at] & ~bit }
 }
 
@@ -101,10 +112,18 @@ pub fn Bitmap.set(edit self, pin: Pin, is_set: Bool) {
 // since a register's unwired inputs can read as anything.
 pub fn Bitmap.set_row(edit self, row: Int, words: [u64]) {
   require 0 <= row < @height, words.size == @stride
+  claim every pin: Pin {
+    if pin.row == row and @is_on_grid(pin) {
+      @has(pin) == has_bit(words[pin.column / 64], pin.column % 64)
+    } else {
+      @has(pin) == (old self).has(pin)
+    }
+  }
 
   for index, word in words {
-    spare_bits = max(0, 64 * (index + 1) - @width)
-    @words[row * @stride + index] = word & (u64.max_value() >> spare_bits)
+    spare = max(0, 64 * (index + 1) - @width)
+    proof spare_bits_of_row(@width, row, index)
+    @words[row * @stride + index] = word & (u64.max_value() >> spare)
   }
 }
 
@@ -114,13 +133,35 @@ pub fn Bitmap.row(self, row: Int) -> [u64] {
   @words[row * @stride..(row + 1) * @stride]
 }
 
-pub fn Bitmap.is_blank(self) -> Bool { @words.all(word => word == 0) }
+pub fn Bitmap.is_blank(self) -> Bool {
+  claim result == every pin: Pin { not @has(pin) }
 
-pub fn Bitmap.clear(edit self) { @words.fill(0) }
+  proof blank_has_no_pins(self)
+  @words.all(word => word == 0)
+}
 
-// Returns a bitmap of the same size, made from each word and its position. `make` mustn't set a bit
-// past the last column.
+pub fn Bitmap.clear(edit self) {
+  claim every pin: Pin { not @has(pin) }
+
+  @words.fill(0)
+}
+
+// Returns a bitmap of the same size, made from each word and its position.
 internal inline fn Bitmap.map_words(self, make: fn(Int, u64) -> u64) -> Bitmap {
+  proved require every at, word in @words { make(at, word) & spare_bits(@width, at) == 0 }
+
   words = List.filled_by(@words.size, at => make(at, @words[at]))
   Bitmap { width: @width, height: @height, stride: @stride, words }
 }
+
+// The bits of word `at` that are past the last column.
+internal spec fn spare_bits(width: Int, at: Int) -> u64 {
+  opaque
+
+  stride = (width + 63) / 64
+  if width <= 0 or at % stride != stride - 1 { return 0 }
+  ~(u64.max_value() >> (64 * stride - width))
+}
+
+// The position of the word that has this pin's bit.
+internal spec fn Bitmap.word_of(self, pin: Pin) -> Int { pin.row * @stride + pin.column / 64 }

@@ -5,7 +5,7 @@
 
 pub module
 
-import ./bitmap { Bitmap, Pin }
+import ./bitmap { Bitmap, Pin, spare_bits }
 import ./hand { Hand }
 import ./history { History }
 import ./planner
@@ -20,6 +20,10 @@ pub type Driver {
   histories: List<History>,
   hand: Hand,
 } where histories.size == picture.words.size
+  // Nothing past the last column is ever sensed or found faulty.
+  claim every at, history in @histories {
+    (history.raised | history.faulty) & spare_bits(@picture.width, at) == 0
+  }
 
 pub type Progress =
   // A pulse was sent. Step again at once.
@@ -118,7 +122,7 @@ pub fn Driver.faults(self) -> List<Fault> {
     if @is_faulty(pin) { is_listed(pin, result) }
   }
 
-  claim every fault in result { @is_accurate(fault) }
+  claim every fault in result { @is_accurate(fault) and @picture.is_on_grid(fault.pin) }
 
   var faults = List<Fault>()
   for row in 0..@picture.height {
@@ -162,6 +166,7 @@ fn Driver.list_faults(self, row: Int, index: Int, edit faults: List<Fault>) {
 
     if (history.faulty >> bit) & 1 == 0 { continue }
     pin = Pin { row, column: 64 * index + bit }
+    proof bitmap.spare_bits_of_row(@picture.width, row, index)
     is_raised = (history.raised >> bit) & 1 == 1
     faults.push(Fault { pin, is_raised, is_misleading: is_raised != @picture.has(pin) })
   }
@@ -197,6 +202,7 @@ fn send(pulse: Pulse) fails Problem {
 }
 
 fn Driver.observe(edit self, reading: Reading) {
+  proved require is_readable(reading, @picture)
   claim every at, history in @histories { history.raised == reading.raised.words[at] }
   claim every at, history in @histories {
     found = history.faulty & ~(old @histories)[at].faulty
@@ -205,6 +211,11 @@ fn Driver.observe(edit self, reading: Reading) {
   }
 
   for at, wanted in @picture.words {
+    invariant every other, history in @histories {
+      (history.raised | history.faulty) & spare_bits(@picture.width, other) == 0
+    }
+
+    prove (wanted | reading.raised.words[at]) & spare_bits(@picture.width, at) == 0
     touching = reading.touching.words[at]
     @histories[at].observe(wanted, reading.raised.words[at], touching, reading.touched.words[at])
   }
@@ -257,6 +268,13 @@ fn Driver.record(edit self, pulse: Pulse) {
   }
 }
 
+// The reading is of a tablet that's the picture's size.
+pub spec fn is_readable(reading: Reading, picture: Bitmap) -> Bool {
+  reading.raised.is_same_size(picture)
+    and reading.touching.is_same_size(picture)
+    and reading.touched.is_same_size(picture)
+}
+
 // Every pin that the pulse drives is on the grid, is wrong, and is sent where the picture wants it.
 pub spec fn only_corrects(pulse: Pulse, raised: Bitmap, picture: Bitmap) -> Bool {
   every pin: Pin {
@@ -275,12 +293,11 @@ pub spec fn is_accounted_for(raised: Bitmap, picture: Bitmap, faults: [Fault]) -
   }
 }
 
-// A listed pin is marked as misleading exactly when it's wrong.
+// A listed pin is on the grid, and is marked as misleading exactly when it's wrong.
 pub spec fn is_marked_truly(faults: [Fault], raised: Bitmap, picture: Bitmap) -> Bool {
   every fault in faults {
-    if picture.is_on_grid(fault.pin) {
-      fault.is_misleading == (raised.has(fault.pin) != picture.has(fault.pin))
-    }
+    picture.is_on_grid(fault.pin)
+      and fault.is_misleading == (raised.has(fault.pin) != picture.has(fault.pin))
   }
 }
 
@@ -288,7 +305,7 @@ pub spec fn is_marked_truly(faults: [Fault], raised: Bitmap, picture: Bitmap) ->
 pub spec fn is_to_blame(pin: Pin, reading: Reading, picture: Bitmap) -> Bool {
   not reading.touching.has(pin)
     and not reading.touched.has(pin)
-    and if picture.is_on_grid(pin) { reading.raised.has(pin) != picture.has(pin) }
+    and reading.raised.has(pin) != picture.has(pin)
 }
 
 pub spec fn is_listed(pin: Pin, faults: [Fault]) -> Bool {
@@ -296,9 +313,7 @@ pub spec fn is_listed(pin: Pin, faults: [Fault]) -> Bool {
 }
 
 pub spec fn Driver.is_faulty(self, pin: Pin) -> Bool {
-  0 <= pin.row < @picture.height
-    and 0 <= pin.column < 64 * @picture.stride
-    and has_bit(@history_of(pin).faulty, pin.column % 64)
+  @picture.is_on_grid(pin) and has_bit(@history_of(pin).faulty, pin.column % 64)
 }
 
 // The pin is faulty, and the fault says truly where it was last sensed and whether that's wrong.
@@ -313,5 +328,5 @@ spec fn Driver.was_raised(self, pin: Pin) -> Bool {
 }
 
 spec fn Driver.history_of(self, pin: Pin) -> History {
-  @histories.get(pin.row * @picture.stride + pin.column / 64) else History()
+  @histories.get(@picture.word_of(pin)) else History()
 }

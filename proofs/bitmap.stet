@@ -1,0 +1,53 @@
+// Lemmas that take a proof from pins to bits and back.
+
+part of bitmap
+
+internal proof fn spare_bits_of_row(width: Size, row: Int, index: Int) {
+  require 0 <= row, 0 <= index < (width + 63) / 64
+
+  spec spare = spare_bits(width, row * ((width + 63) / 64) + index)
+
+  claim spare == ~(u64.max_value() >> max(0, 64 * (index + 1) - width))
+  claim every bit in 0..64 { has_bit(spare, bit) == (64 * index + bit >= width) }
+
+  prove (row * ((width + 63) / 64) + index) % ((width + 63) / 64) == index
+}
+
+// Each pin of the grid has a bit, and it isn't a spare one.
+internal proof fn pins_have_bits(bitmap: Bitmap) {
+  claim every pin: Pin {
+    if bitmap.is_on_grid(pin) {
+      0 <= bitmap.word_of(pin) < bitmap.words.size
+        and not has_bit(spare_bits(bitmap.width, bitmap.word_of(pin)), pin.column % 64)
+    }
+  } by {
+    if bitmap.is_on_grid(pin) { spare_bits_of_row(bitmap.width, pin.row, pin.column / 64) }
+  }
+}
+
+// A word with no spare bit set is either 0, or has the bit of some pin of the grid.
+internal proof fn word_has_a_pin(bitmap: Bitmap, at: Int, word: u64) {
+  require 0 <= at < bitmap.words.size, word != 0, word & spare_bits(bitmap.width, at) == 0
+  claim any pin: Pin {
+    bitmap.is_on_grid(pin) and bitmap.word_of(pin) == at and has_bit(word, pin.column % 64)
+  }
+
+  row = at / bitmap.stride
+  index = at % bitmap.stride
+  bit = word.trailing_zeros()
+  prove 0 <= row < bitmap.height and at == row * bitmap.stride + index
+  spare_bits_of_row(bitmap.width, row, index)
+  prove has_bit(word, bit) and not has_bit(spare_bits(bitmap.width, at), bit)
+  pin = Pin { row, column: 64 * index + bit }
+  prove bitmap.is_on_grid(pin) and bitmap.word_of(pin) == at and has_bit(word, pin.column % 64)
+}
+
+proof fn blank_has_no_pins(bitmap: Bitmap) {
+  claim bitmap.words.all(word => word == 0) == every pin: Pin { not bitmap.has(pin) }
+
+  pins_have_bits(bitmap)
+  if bitmap.words.find_where(word => word != 0) is some(at) {
+    word_has_a_pin(bitmap, at, bitmap.words[at])
+    prove any pin: Pin { bitmap.has(pin) }
+  }
+}
