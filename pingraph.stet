@@ -72,7 +72,20 @@ pub fn Driver.show(edit self, take picture: Bitmap) fails Problem {
 // Reads the sensors, and sends the next pulse if there's one to send. After a failure it's safe to
 // step again.
 pub fn Driver.step(edit self) -> Progress fails Problem uses Tablet {
-  claim Tablet.pulse.calls.size <= 1
+  claim Tablet.read.calls.size == 1 and Tablet.pulse.calls.size <= 1
+
+  // It fails just when the tablet lets it down.
+  claim succeeds == (was_read(old @picture) and (Tablet.pulse never called or was_confirmed()))
+
+  // The pulse that it reports is the one that it sent, and otherwise it sent none.
+  claim if succeeds {
+    if result is :pulsed(pulse) {
+      last Tablet.pulse(sent) returned :sent and sent == pulse
+    } else {
+      Tablet.pulse never called
+    }
+  }
+
   claim before Tablet.pulse(pulse) { power_needed(pulse) <= old @pin_limit }
   claim before Tablet.pulse(pulse) {
     last Tablet.read returned :sensed(reading)
@@ -267,6 +280,13 @@ fn Driver.record(edit self, pulse: Pulse) {
     }
   }
 }
+
+// The tablet's latest reading arrived, and was the right size.
+pub spec fn was_read(picture: Bitmap) -> Bool {
+  last Tablet.read returned :sensed(reading) and is_readable(reading, picture)
+}
+
+pub spec fn was_confirmed() -> Bool { last Tablet.pulse returned :sent }
 
 // The reading is of a tablet that's the picture's size.
 pub spec fn is_readable(reading: Reading, picture: Bitmap) -> Bool {
