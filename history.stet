@@ -1,6 +1,8 @@
 // What the driver remembers about the 64 pins of one word. Each field has a bit for each pin, so
 // every rule here is applied to all of them at once.
 
+import ./pin_state { PinState, Sensed }
+
 pub type History {
   // As last sensed.
   pub readonly raised: u64 = 0,
@@ -15,10 +17,19 @@ pub type History {
   pub readonly faulty: u64 = 0,
 }
 
-pub fn History.new() -> History { History {} }
+pub fn History.new() -> History {
+  claim every bit in 0..64 { result.pin(bit) == PinState {} }
+
+  History {}
+}
 
 // Takes in a reading.
 pub inline fn History.observe(edit self, wanted: u64, raised: u64, touching: u64, touched: u64) {
+  claim every bit in 0..64 {
+    sensed = sensed_bit(raised, touching, touched, bit)
+    @pin(bit) == (old self).pin(bit).observed(has_bit(wanted, bit), sensed)
+  }
+
   wrong = raised ^ wanted
   moved = raised ^ @raised
   @excuse(touching | touched)
@@ -29,6 +40,11 @@ pub inline fn History.observe(edit self, wanted: u64, raised: u64, touching: u64
 
 // The pins count as blocked from now, until a reading shows that they moved or have no finger on.
 pub inline fn History.record_pulse(edit self, selected: u64) {
+  claim every bit in 0..64 {
+    was = (old self).pin(bit)
+    @pin(bit) == if has_bit(selected, bit) { was.pulsed() } else { was }
+  }
+
   @blocked |= selected
   @pulsed_thrice |= @pulsed_twice & selected
   @pulsed_twice |= @pulsed_once & selected
@@ -37,6 +53,11 @@ pub inline fn History.record_pulse(edit self, selected: u64) {
 
 // Stops holding earlier pulses against these pins.
 pub inline fn History.excuse(edit self, pins: u64) {
+  claim every bit in 0..64 {
+    was = (old self).pin(bit)
+    @pin(bit) == if has_bit(pins, bit) { was.excused() } else { was }
+  }
+
   @pulsed_once &= ~pins
   @pulsed_twice &= ~pins
   @pulsed_thrice &= ~pins
@@ -44,11 +65,18 @@ pub inline fn History.excuse(edit self, pins: u64) {
 
 // These pins have a new place to go, so earlier pulses say nothing about them.
 pub inline fn History.retarget(edit self, changed: u64) {
+  claim every bit in 0..64 {
+    was = (old self).pin(bit)
+    @pin(bit) == if has_bit(changed, bit) { was.retargeted() } else { was }
+  }
+
   @blocked &= ~changed
   @excuse(changed)
 }
 
 pub inline fn History.forget_faults(edit self) {
+  claim every bit in 0..64 { @pin(bit) == (old self).pin(bit).forgiven() }
+
   @retarget(@faulty)
   @faulty = 0
 }
@@ -58,3 +86,36 @@ pub inline fn History.unfinished(self, wanted: u64) -> u64 { (@raised ^ wanted) 
 
 // The unfinished pins that are worth a pulse now.
 pub inline fn History.due(self, wanted: u64) -> u64 { @unfinished(wanted) & ~@blocked }
+
+// What the bits say about one pin.
+pub spec fn History.pin(self, bit: Int) -> PinState {
+  opaque
+
+  claim 0 <= result.pulses <= 3
+  claim result.is_raised == has_bit(@raised, bit) and result.is_faulty == has_bit(@faulty, bit)
+
+  pulses = if has_bit(@pulsed_thrice, bit) {
+    3
+  } else if has_bit(@pulsed_twice, bit) {
+    2
+  } else if has_bit(@pulsed_once, bit) {
+    1
+  } else {
+    0
+  }
+
+  PinState {
+    is_raised: has_bit(@raised, bit),
+    pulses,
+    is_blocked: has_bit(@blocked, bit),
+    is_faulty: has_bit(@faulty, bit),
+  }
+}
+
+pub spec fn sensed_bit(raised: u64, touching: u64, touched: u64, bit: Int) -> Sensed {
+  Sensed {
+    is_raised: has_bit(raised, bit),
+    is_touched_now: has_bit(touching, bit),
+    was_touched: has_bit(touched, bit),
+  }
+}

@@ -7,7 +7,8 @@ pub module
 
 import ./bitmap { Bitmap, Pin, spare_bits }
 import ./hand { Hand }
-import ./history { History }
+import ./history { History, sensed_bit }
+import ./pin_state { PinState, Sensed }
 import ./planner
 import ./tablet { Direction, Pulse, Reading, Tablet, has_line, is_driven, power_needed }
 
@@ -53,6 +54,7 @@ Problem is Shown {
 pub fn Driver.new(take picture: Bitmap, pin_limit: PinLimit) -> Driver {
   claim result.picture == old picture and result.pin_limit == pin_limit
   claim every pin: Pin { not result.is_faulty(pin) }
+  claim every pin: Pin { result.state(pin) == PinState {} }
 
   histories = List.filled(picture.words.size, History())
   Driver { picture, pin_limit, histories, hand: Hand() }
@@ -63,6 +65,10 @@ pub fn Driver.show(edit self, take picture: Bitmap) fails Problem {
   claim fails == not (old picture).is_same_size(old @picture)
   claim @picture == if succeeds { old picture } else { old @picture }
   claim every pin: Pin { @is_faulty(pin) == (old self).is_faulty(pin) }
+  claim every pin: Pin {
+    was = (old self).state(pin)
+    @state(pin) == if @picture.has(pin) == (old @picture).has(pin) { was } else { was.retargeted() }
+  }
 
   if not picture.is_same_size(@picture) { fail :wrong_picture_size }
   for at, wanted in picture.words { @histories[at].retarget(wanted ^ @picture.words[at]) }
@@ -112,11 +118,20 @@ pub fn Driver.step(edit self) -> Progress fails Problem uses Tablet {
     }
   }
 
+  // A pin stays listed until a reading shows that it has moved.
+  claim every pin: Pin {
+    if (old self).is_faulty(pin) and not @is_faulty(pin) {
+      last Tablet.read returned :sensed(reading)
+        and reading.raised.has(pin) != (old self).state(pin).is_raised
+    }
+  }
+
+  claim every pin: Pin { @state(pin) == (old self).state_after_step(pin) }
   claim @picture == old @picture and @pin_limit == old @pin_limit
 
   reading = read_sensors(@picture) catch problem {
     // The lost reading may have been the only one to show a finger.
-    for edit history in @histories { history.excuse(u64.max_value()) }
+    @excuse_all()
     fail problem
   }
 
@@ -188,6 +203,7 @@ fn Driver.list_faults(self, row: Int, index: Int, edit faults: List<Fault>) {
 // Gives the faulty pins another three pulses each, as after the tablet has been cleaned.
 pub fn Driver.forget_faults(edit self) {
   claim every pin: Pin { not @is_faulty(pin) }
+  claim every pin: Pin { @state(pin) == (old self).state(pin).forgiven() }
 
   for edit history in @histories { history.forget_faults() }
 }
@@ -216,16 +232,25 @@ fn send(pulse: Pulse) fails Problem {
 
 fn Driver.observe(edit self, reading: Reading) {
   proved require is_readable(reading, @picture)
-  claim every at, history in @histories { history.raised == reading.raised.words[at] }
-  claim every at, history in @histories {
-    found = history.faulty & ~(old @histories)[at].faulty
-    found & (reading.touching.words[at] | reading.touched.words[at]) == 0
-      and found & ~(reading.raised.words[at] ^ @picture.words[at]) == 0
-  }
+  claim every pin: Pin { @state(pin) == (old self).state_on_reading(pin, reading) }
 
   for at, wanted in @picture.words {
     invariant every other, history in @histories {
       (history.raised | history.faulty) & spare_bits(@picture.width, other) == 0
+    }
+
+    invariant every other in at..@histories.size { @histories[other] == (old @histories)[other] }
+    invariant every other in 0..at {
+      every bit in 0..64 {
+        sensed = sensed_bit(
+          reading.raised.words[other],
+          reading.touching.words[other],
+          reading.touched.words[other],
+          bit,
+        )
+        @histories[other].pin(bit)
+          == (old @histories)[other].pin(bit).observed(has_bit(@picture.words[other], bit), sensed)
+      }
     }
 
     prove (wanted | reading.raised.words[at]) & spare_bits(@picture.width, at) == 0
@@ -234,6 +259,12 @@ fn Driver.observe(edit self, reading: Reading) {
   }
 
   @hand.move_to(if reading.touching.is_blank() { reading.touched } else { reading.touching })
+}
+
+fn Driver.excuse_all(edit self) {
+  claim every pin: Pin { @state(pin) == (old self).state(pin).excused() }
+
+  for edit history in @histories { history.excuse(u64.max_value()) }
 }
 
 fn Driver.unfinished_count(self) -> Int {
@@ -248,13 +279,16 @@ fn Driver.unfinished_count(self) -> Int {
 
 // Plans a pulse around the due pin that's nearest to the hand.
 fn Driver.next_pulse(self) -> Pulse? {
-  claim if result is some(pulse) { power_needed(pulse) <= @pin_limit }
+  claim if result is some(pulse) {
+    power_needed(pulse) <= @pin_limit and pulse.columns.size == @picture.stride
+  }
+
   claim if result is some(pulse) {
     every pin: Pin {
       if is_driven(pulse, pin) {
         @picture.is_on_grid(pin)
           and @picture.has(pin) == (pulse.direction is :raise)
-          and @was_raised(pin) != @picture.has(pin)
+          and @state(pin).is_raised != @picture.has(pin)
       }
     }
   }
@@ -271,11 +305,30 @@ fn Driver.next_pulse(self) -> Pulse? {
 }
 
 fn Driver.record(edit self, pulse: Pulse) {
-  claim every at, history in @histories { history.faulty == (old @histories)[at].faulty }
+  proved require pulse.columns.size == @picture.stride
+  claim every pin: Pin {
+    was = (old self).state(pin)
+    @state(pin)
+      == if @picture.is_on_grid(pin) and is_driven(pulse, pin) { was.pulsed() } else { was }
+  }
 
   for row in 0..@picture.height {
+    invariant every pin: Pin {
+      was = (old self).state(pin)
+      is_done = @picture.is_on_grid(pin) and pin.row < row
+      @state(pin) == if is_done and is_driven(pulse, pin) { was.pulsed() } else { was }
+    }
+
     if not has_line(pulse.rows, row) { continue }
     for index, selected in pulse.columns {
+      invariant every pin: Pin {
+        was = (old self).state(pin)
+        is_done = @picture.is_on_grid(pin)
+          and (pin.row < row or (pin.row == row and pin.column < 64 * index))
+        @state(pin) == if is_done and is_driven(pulse, pin) { was.pulsed() } else { was }
+      }
+
+      proof bitmap.word_has_its_own_pins(@picture, row, index)
       @histories[row * @picture.stride + index].record_pulse(selected)
     }
   }
@@ -332,21 +385,42 @@ pub spec fn is_listed(pin: Pin, faults: [Fault]) -> Bool {
   any fault in faults { fault.pin == pin }
 }
 
-pub spec fn Driver.is_faulty(self, pin: Pin) -> Bool {
-  @picture.is_on_grid(pin) and has_bit(@history_of(pin).faulty, pin.column % 64)
-}
+pub spec fn Driver.is_faulty(self, pin: Pin) -> Bool { @state(pin).is_faulty }
 
 // The pin is faulty, and the fault says truly where it was last sensed and whether that's wrong.
 pub spec fn Driver.is_accurate(self, fault: Fault) -> Bool {
   @is_faulty(fault.pin)
-    and fault.is_raised == @was_raised(fault.pin)
+    and fault.is_raised == @state(fault.pin).is_raised
     and fault.is_misleading == (fault.is_raised != @picture.has(fault.pin))
 }
 
-spec fn Driver.was_raised(self, pin: Pin) -> Bool {
-  has_bit(@history_of(pin).raised, pin.column % 64)
+// What the driver remembers about a pin.
+pub spec fn Driver.state(self, pin: Pin) -> PinState {
+  if not @picture.is_on_grid(pin) { return PinState {} }
+  history = @histories.get(@picture.word_of(pin)) else return PinState {}
+  history.pin(pin.column % 64)
 }
 
-spec fn Driver.history_of(self, pin: Pin) -> History {
-  @histories.get(@picture.word_of(pin)) else History()
+pub spec fn Driver.state_on_reading(self, pin: Pin, reading: Reading) -> PinState {
+  sensed = Sensed {
+    is_raised: reading.raised.has(pin),
+    is_touched_now: reading.touching.has(pin),
+    was_touched: reading.touched.has(pin),
+  }
+
+  @state(pin).observed(@picture.has(pin), sensed)
+}
+
+// A pulse only counts if the tablet confirmed it.
+spec fn Driver.state_after_step(self, pin: Pin) -> PinState {
+  if last Tablet.read returned :sensed(reading) and is_readable(reading, @picture) {
+    seen = @state_on_reading(pin, reading)
+    if last Tablet.pulse(pulse) returned :sent and is_driven(pulse, pin) {
+      seen.pulsed()
+    } else {
+      seen
+    }
+  } else {
+    @state(pin).excused()
+  }
 }

@@ -15,7 +15,7 @@ pub type PinLimit = Int where it >= 1
 // choice, it takes the columns and rows that are nearest to `start`.
 pub fn plan(movable: Bitmap, start: Pin, direction: Direction, pin_limit: PinLimit) -> Pulse {
   require movable.has(start)
-  claim result.direction == direction
+  claim result.direction == direction and result.columns.size == movable.stride
   claim power_needed(result) <= pin_limit
   claim every pin: Pin {
     if is_driven(result, pin) { movable.has(pin) }

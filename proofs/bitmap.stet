@@ -25,7 +25,17 @@ internal proof fn pins_have_bits(bitmap: Bitmap) {
   }
 }
 
-// A word with no spare bit set is either 0, or has the bit of some pin of the grid.
+internal proof fn word_has_its_own_pins(bitmap: Bitmap, row: Int, index: Int) {
+  require 0 <= row < bitmap.height, 0 <= index < bitmap.stride
+  claim every pin: Pin {
+    if bitmap.is_on_grid(pin) {
+      (bitmap.word_of(pin) == row * bitmap.stride + index)
+        == (pin.row == row and pin.column / 64 == index)
+    }
+  }
+}
+
+// If a word has a bit set, and no spare one, then some pin of the grid has that bit.
 internal proof fn word_has_a_pin(bitmap: Bitmap, at: Int, word: u64) {
   require 0 <= at < bitmap.words.size, word != 0, word & spare_bits(bitmap.width, at) == 0
   claim any pin: Pin {

@@ -1,0 +1,44 @@
+// What the driver remembers about one pin, and how each event changes it. The claims are written in
+// these terms. The code does the same to 64 pins at once, in history.stet, and shares none of this.
+
+pub module
+
+pub spec data PinState {
+  // As last sensed.
+  is_raised: Bool = false,
+  // The confirmed pulses that are held against the pin, up to three.
+  pulses: Int = 0,
+  // Pulsed, and every reading since has shown it wrong with a finger on it.
+  is_blocked: Bool = false,
+  is_faulty: Bool = false,
+}
+
+// What one reading says of a pin.
+pub spec data Sensed { is_raised: Bool, is_touched_now: Bool, was_touched: Bool }
+
+pub spec fn PinState.observed(self, is_wanted: Bool, sensed: Sensed) -> PinState {
+  is_wrong = sensed.is_raised != is_wanted
+  pulses = if sensed.is_touched_now or sensed.was_touched { 0 } else { @pulses }
+  PinState {
+    is_raised: sensed.is_raised,
+    pulses,
+    is_blocked: @is_blocked and is_wrong and sensed.is_touched_now,
+    is_faulty: (@is_faulty and sensed.is_raised == @is_raised) or (is_wrong and pulses == 3),
+  }
+}
+
+pub spec fn PinState.pulsed(self) -> PinState {
+  PinState { ..self, pulses: min(@pulses + 1, 3), is_blocked: true }
+}
+
+// A reading was lost, and it may have shown a finger.
+pub spec fn PinState.excused(self) -> PinState { PinState { ..self, pulses: 0 } }
+
+// The picture now wants the pin the other way.
+pub spec fn PinState.retargeted(self) -> PinState {
+  PinState { ..self, pulses: 0, is_blocked: false }
+}
+
+pub spec fn PinState.forgiven(self) -> PinState {
+  if @is_faulty { PinState { is_raised: @is_raised } } else { self }
+}
