@@ -129,7 +129,12 @@ pub fn Bitmap.set_row(edit self, row: Int, words: [u64]) {
 
 pub fn Bitmap.row(self, row: Int) -> [u64] {
   require 0 <= row < @height
+  claim result.size == @stride
+  claim every column in 0..64 * @stride {
+    has_bit(result[column / 64], column % 64) == @has(Pin { row, column })
+  }
 
+  proof row_has_no_spare_bits(self, row)
   @words[row * @stride..(row + 1) * @stride]
 }
 

@@ -55,6 +55,7 @@ pub fn Driver.new(take picture: Bitmap, pin_limit: PinLimit) -> Driver {
   claim result.picture == old picture and result.pin_limit == pin_limit
   claim every pin: Pin { not result.is_faulty(pin) }
   claim every pin: Pin { result.state(pin) == PinState {} }
+  claim every pin: Pin { result.is_hand_on(pin) == (pin.row == 0 and pin.column == 0) }
 
   histories = List.filled(picture.words.size, History())
   Driver { picture, pin_limit, histories, hand: Hand() }
@@ -69,6 +70,8 @@ pub fn Driver.show(edit self, take picture: Bitmap) fails Problem {
     was = (old self).state(pin)
     @state(pin) == if @picture.has(pin) == (old @picture).has(pin) { was } else { was.retargeted() }
   }
+
+  claim @hand == old @hand and @pin_limit == old @pin_limit
 
   if not picture.is_same_size(@picture) { fail :wrong_picture_size }
   for at, wanted in picture.words { @histories[at].retarget(wanted ^ @picture.words[at]) }
@@ -127,6 +130,14 @@ pub fn Driver.step(edit self) -> Progress fails Problem uses Tablet {
   }
 
   claim every pin: Pin { @state(pin) == (old self).state_after_step(pin) }
+  claim every pin: Pin {
+    if last Tablet.read returned :sensed(reading) and is_readable(reading, @picture) {
+      @is_hand_on(pin) == (old self).is_felt(pin, reading)
+    } else {
+      @is_hand_on(pin) == (old self).is_hand_on(pin)
+    }
+  }
+
   claim @picture == old @picture and @pin_limit == old @pin_limit
 
   reading = read_sensors(@picture) catch problem {
@@ -204,6 +215,7 @@ fn Driver.list_faults(self, row: Int, index: Int, edit faults: List<Fault>) {
 pub fn Driver.forget_faults(edit self) {
   claim every pin: Pin { not @is_faulty(pin) }
   claim every pin: Pin { @state(pin) == (old self).state(pin).forgiven() }
+  claim @hand == old @hand and @picture == old @picture and @pin_limit == old @pin_limit
 
   for edit history in @histories { history.forget_faults() }
 }
@@ -233,6 +245,7 @@ fn send(pulse: Pulse) fails Problem {
 fn Driver.observe(edit self, reading: Reading) {
   proved require is_readable(reading, @picture)
   claim every pin: Pin { @state(pin) == (old self).state_on_reading(pin, reading) }
+  claim every pin: Pin { @is_hand_on(pin) == (old self).is_felt(pin, reading) }
 
   for at, wanted in @picture.words {
     invariant every other, history in @histories {
@@ -423,4 +436,14 @@ spec fn Driver.state_after_step(self, pin: Pin) -> PinState {
   } else {
     @state(pin).excused()
   }
+}
+
+pub spec fn Driver.is_hand_on(self, pin: Pin) -> Bool { @hand.covers(pin) }
+
+// Where this reading puts the hand: on the pins that are touched now, or else on those that were
+// touched since the last reading, or else where it was.
+pub spec fn Driver.is_felt(self, pin: Pin, reading: Reading) -> Bool {
+  if not reading.touching.is_blank() { return reading.touching.has(pin) }
+  if not reading.touched.is_blank() { return reading.touched.has(pin) }
+  @is_hand_on(pin)
 }

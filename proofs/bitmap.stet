@@ -13,6 +13,15 @@ internal proof fn spare_bits_of_row(width: Size, row: Int, index: Int) {
   prove (row * ((width + 63) / 64) + index) % ((width + 63) / 64) == index
 }
 
+proof fn row_has_no_spare_bits(bitmap: Bitmap, row: Int) {
+  require 0 <= row < bitmap.height
+  claim every column in bitmap.width..64 * bitmap.stride {
+    not has_bit(bitmap.words[row * bitmap.stride + column / 64], column % 64)
+  } by {
+    spare_bits_of_row(bitmap.width, row, column / 64)
+  }
+}
+
 // Each pin of the grid has a bit, and it isn't a spare one.
 internal proof fn pins_have_bits(bitmap: Bitmap) {
   claim every pin: Pin {
