@@ -6,6 +6,7 @@
 part proofs/hand
 
 import ./bitmap { Bitmap, Pin }
+import ./tablet { is_selected }
 
 // Touched pins that are side by side in one row.
 type Run { row: Int, first: Int, last: Int }
@@ -83,38 +84,113 @@ inline fn add_runs(edit runs: List<Run>, row: Size, index: Size, word: u64) {
 
 // Returns the nearest of `pins`, in a straight line. A tie goes to the first in reading order.
 pub fn Hand.nearest(self, pins: Bitmap) -> Pin? {
+  claim (result is none) == pins.is_blank()
+  claim if result is some(nearest) {
+    pins.has(nearest) and every other: Pin {
+      if pins.has(other) { @is_as_near(nearest, other) }
+    }
+  }
+
   if pins.is_blank() { return none }
   var best: Candidate? = none
-  for run in @runs {
+  for at, run in @runs {
+    invariant is_genuine(best, @runs, pins)
+    invariant every done in 0..at {
+      every pin: Pin {
+        if pins.has(pin) { beats(best, @runs[done], pin) }
+      }
+    }
+
     for gap in 0..pins.height {
+      invariant is_genuine(best, @runs, pins)
+      invariant every done in 0..at {
+        every pin: Pin {
+          if pins.has(pin) { beats(best, @runs[done], pin) }
+        }
+      }
+
+      invariant if gap > 0 { run.row < pins.height }
+      invariant every pin: Pin {
+        if pins.has(pin) and run.row - gap < pin.row < run.row + gap { beats(best, run, pin) }
+      }
+
+      proof far_rows_are_far(run, gap)
       if best is some(found) and gap * gap > found.squared_distance { break }
       if run.row - gap >= 0 { search_row(pins, run.row - gap, run, edit best) }
       if gap > 0 and run.row + gap < pins.height { search_row(pins, run.row + gap, run, edit best) }
     }
   }
 
+  prove every pin: Pin {
+    if pins.has(pin) { beats(best, @runs[0], pin) }
+  }
+
+  proof best_is_nearest(self, pins, best)
   best.map(found => Pin { row: found.row, column: found.column })
 }
 
 // Only two pins of a row can be nearest to a run: the last before it, and the first after that one.
 inline fn search_row(pins: Bitmap, row: Int, run: Run, edit best: Candidate?) {
+  proved require 0 <= run.first <= run.last
+  claim best == old best or is_measured(best, run, pins)
+  claim if old best is some(earlier) {
+    best is some(found) and found.squared_distance <= earlier.squared_distance
+  }
+
+  claim every pin: Pin {
+    if pins.has(pin) and pin.row == row { beats(best, run, pin) }
+  }
+
   words = pins.row(row)
-  if last_before(words, run.first) is some(column) { offer(row, column, run, edit best) }
-  if first_from(words, run.first) is some(column) { offer(row, column, run, edit best) }
+  prove every pin: Pin {
+    if pin.row == row { pins.has(pin) == is_selected(words, pin.column) }
+  }
+
+  if last_before(words, run.first) is some(column) {
+    proof outer_pins_are_farther(run, row, column)
+    offer(row, column, run, edit best)
+  }
+
+  if first_from(words, run.first) is some(column) {
+    proof outer_pins_are_farther(run, row, column)
+    offer(row, column, run, edit best)
+  }
 }
 
 inline fn offer(row: Int, column: Int, run: Run, edit best: Candidate?) {
+  claim beats(best, run, Pin { row, column })
+  claim if old best is some(earlier) {
+    best is some(found) and found.squared_distance <= earlier.squared_distance
+  }
+
+  claim best == old best
+    or (best is some(found)
+      and found.row == row
+      and found.column == column
+      and found.squared_distance == run.distance_to(Pin { row, column }))
+
   down = row - run.row
   across = column - column.clamp(run.first, run.last)
   candidate = Candidate { squared_distance: down * down + across * across, row, column }
+  prove candidate.squared_distance == run.distance_to(Pin { row, column })
   if best is some(found) and found <= candidate { return }
   best = candidate
 }
 
 inline fn first_from(words: [u64], column: Int) -> Int? {
+  proved require column >= 0
+  claim if result is some(found) { found >= column and is_selected(words, found) }
+  claim every other: Int {
+    if other >= column and is_selected(words, other) { result is some(found) and found <= other }
+  }
+
   var wanted = u64.max_value() <<% (column % 64)
   for index in column / 64..words.size {
+    invariant every bit in 0..64 { has_bit(wanted, bit) == (64 * index + bit >= column) }
+    invariant every other in column..64 * index { not is_selected(words, other) }
+
     word = words[index] & wanted
+    proof ends_of_word(word)
     if word != 0 { return 64 * index + word.trailing_zeros() }
     wanted = u64.max_value()
   }
@@ -123,14 +199,43 @@ inline fn first_from(words: [u64], column: Int) -> Int? {
 }
 
 inline fn last_before(words: [u64], column: Int) -> Int? {
+  proved require column >= 0
+  claim if result is some(found) { found < column and is_selected(words, found) }
+  claim every other: Int {
+    if other < column and is_selected(words, other) { result is some(found) and found >= other }
+  }
+
   var wanted = (u64(1) << (column % 64)) - 1
   for index in reverse 0..column / 64 + 1 {
+    invariant every bit in 0..64 { has_bit(wanted, bit) == (64 * (index - 1) + bit < column) }
+    invariant every other in 64 * index..column { not is_selected(words, other) }
+
     word = words[index] & wanted
+    proof ends_of_word(word)
     if word != 0 { return 64 * index + 63 - word.leading_zeros() }
     wanted = u64.max_value()
   }
 
   none
+}
+
+// No part of the hand is nearer to `other` than the hand's nearest part is to `pin`.
+pub spec fn Hand.is_as_near(self, pin: Pin, other: Pin) -> Bool {
+  opaque
+
+  any finger: Pin {
+    @covers(finger) and every touch: Pin {
+      if @covers(touch) {
+        squared_distance(pin, finger) <= squared_distance(other, touch)
+      }
+    }
+  }
+}
+
+spec fn squared_distance(a: Pin, b: Pin) -> Int {
+  opaque
+
+  (a.row - b.row) * (a.row - b.row) + (a.column - b.column) * (a.column - b.column)
 }
 
 // The hand is taken to be on this pin.
