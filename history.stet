@@ -93,6 +93,7 @@ pub spec fn History.pin(self, bit: Int) -> PinState {
 
   claim 0 <= result.pulses <= 3
   claim result.is_raised == has_bit(@raised, bit) and result.is_faulty == has_bit(@faulty, bit)
+  claim result.is_blocked == has_bit(@blocked, bit)
 
   pulses = if has_bit(@pulsed_thrice, bit) {
     3

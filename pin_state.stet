@@ -42,3 +42,13 @@ pub spec fn PinState.retargeted(self) -> PinState {
 pub spec fn PinState.forgiven(self) -> PinState {
   if @is_faulty { PinState { is_raised: @is_raised } } else { self }
 }
+
+// The pin still has to move.
+pub spec fn PinState.is_unfinished(self, is_wanted: Bool) -> Bool {
+  @is_raised != is_wanted and not @is_faulty
+}
+
+// The pin is worth a pulse now.
+pub spec fn PinState.is_due(self, is_wanted: Bool) -> Bool {
+  @is_unfinished(is_wanted) and not @is_blocked
+}

@@ -101,6 +101,35 @@ pub fn Driver.step(edit self) -> Progress fails Problem uses Tablet {
       and only_corrects(pulse, reading.raised, old @picture)
   }
 
+  // A pulse leaves out faulty and blocked pins.
+  claim before Tablet.pulse(pulse) {
+    last Tablet.read returned :sensed(reading) and every pin: Pin {
+      if is_driven(pulse, pin) { (old self).is_due_on(pin, reading) }
+    }
+  }
+
+  // Of the other wrong pins, it includes one that's nearest to the hand.
+  claim Tablet.pulse never called
+    or (last Tablet.pulse(pulse) returned _
+      and last Tablet.read returned :sensed(reading)
+      and any first: Pin {
+        is_driven(pulse, first) and every other: Pin {
+          if (old self).is_due_on(other, reading) { @is_as_near(first, other) }
+        }
+      })
+
+  // It only waits if there's work left, and all of it is under a finger and has been tried.
+  claim if succeeds and result is :waiting(count) {
+    last Tablet.read returned :sensed(reading)
+      and count > 0
+      and (any pin: Pin { @is_unfinished(pin) })
+      and every pin: Pin {
+        if reading.raised.has(pin) != @picture.has(pin) and not @is_faulty(pin) {
+          reading.touching.has(pin) and (old self).state(pin).is_blocked
+        }
+      }
+  }
+
   claim if succeeds and result is :complete(faults) {
     last Tablet.read returned :sensed(reading)
       and is_accounted_for(reading.raised, @picture, faults)
@@ -281,12 +310,19 @@ fn Driver.excuse_all(edit self) {
 }
 
 fn Driver.unfinished_count(self) -> Int {
-  claim if result == 0 {
-    every at, wanted in @picture.words { @histories[at].unfinished(wanted) == 0 }
-  }
+  claim result >= 0
+  claim (result > 0) == any pin: Pin { @is_unfinished(pin) }
 
   var count = 0
-  for at, wanted in @picture.words { count += @histories[at].unfinished(wanted).count_ones() }
+  for at, wanted in @picture.words {
+    invariant count >= 0
+    invariant (count == 0)
+      == every done in 0..at { @histories[done].unfinished(@picture.words[done]) == 0 }
+
+    count += @histories[at].unfinished(wanted).count_ones()
+  }
+
+  proof unfinished_words_have_pins(self)
   count
 }
 
@@ -296,23 +332,36 @@ fn Driver.next_pulse(self) -> Pulse? {
     power_needed(pulse) <= @pin_limit and pulse.columns.size == @picture.stride
   }
 
+  claim (result is none) == every pin: Pin { not @is_due(pin) }
   claim if result is some(pulse) {
     every pin: Pin {
       if is_driven(pulse, pin) {
-        @picture.is_on_grid(pin)
-          and @picture.has(pin) == (pulse.direction is :raise)
-          and @state(pin).is_raised != @picture.has(pin)
+        @is_due(pin) and @picture.has(pin) == (pulse.direction is :raise)
+      }
+    }
+  }
+
+  claim if result is some(pulse) {
+    any first: Pin {
+      is_driven(pulse, first) and every other: Pin {
+        if @is_due(other) { @is_as_near(first, other) }
       }
     }
   }
 
   due = @picture.map_words((at, wanted) => @histories[at].due(wanted))
+  proof bitmap.pins_have_bits(@picture)
+  prove every pin: Pin { due.has(pin) == @is_due(pin) }
   start = try @hand.nearest(due)
   is_raising = @picture.has(start)
   direction: Direction = if is_raising { :raise } else { :lower }
   movable = @picture.map_words((at, wanted) => {
     due.words[at] & if is_raising { wanted } else { ~wanted }
   })
+
+  prove every pin: Pin {
+    movable.has(pin) == (due.has(pin) and @picture.has(pin) == is_raising)
+  }
 
   planner.plan(movable, start, direction, @pin_limit)
 }
@@ -446,4 +495,30 @@ pub spec fn Driver.is_felt(self, pin: Pin, reading: Reading) -> Bool {
   if not reading.touching.is_blank() { return reading.touching.has(pin) }
   if not reading.touched.is_blank() { return reading.touched.has(pin) }
   @is_hand_on(pin)
+}
+
+pub spec fn Driver.is_unfinished(self, pin: Pin) -> Bool {
+  @state(pin).is_unfinished(@picture.has(pin))
+}
+
+spec fn Driver.is_due(self, pin: Pin) -> Bool { @state(pin).is_due(@picture.has(pin)) }
+
+pub spec fn Driver.is_due_on(self, pin: Pin, reading: Reading) -> Bool {
+  @state_on_reading(pin, reading).is_due(@picture.has(pin))
+}
+
+pub spec fn Driver.is_as_near(self, pin: Pin, other: Pin) -> Bool { @hand.is_as_near(pin, other) }
+
+proof fn unfinished_words_have_pins(driver: Driver) {
+  claim (any pin: Pin { driver.is_unfinished(pin) })
+    == any at, wanted in driver.picture.words { driver.histories[at].unfinished(wanted) != 0 }
+
+  bitmap.pins_have_bits(driver.picture)
+  prove every at, wanted in driver.picture.words {
+    if driver.histories[at].unfinished(wanted) != 0 {
+      any pin: Pin { driver.is_unfinished(pin) }
+    }
+  } by {
+    bitmap.word_has_a_pin(driver.picture, at, driver.histories[at].unfinished(wanted))
+  }
 }

@@ -17,6 +17,7 @@ pub fn plan(movable: Bitmap, start: Pin, direction: Direction, pin_limit: PinLim
   require movable.has(start)
   claim result.direction == direction and result.columns.size == movable.stride
   claim power_needed(result) <= pin_limit
+  claim is_driven(result, start)
   claim every pin: Pin {
     if is_driven(result, pin) { movable.has(pin) }
   }
@@ -25,7 +26,11 @@ pub fn plan(movable: Bitmap, start: Pin, direction: Direction, pin_limit: PinLim
   columns =
     nearest_lines(movable.width, start.column, pin_limit, column => { has_line(start_row, column) })
 
+  proof selection_is_inside(columns, start_row)
+  prove has_all(start_row, columns)
+  prove 1 <= line_count(columns) <= pin_limit
   row_limit = pin_limit / line_count(columns)
+  prove row_limit >= 1
   rows = nearest_lines(movable.height, start.row, row_limit, row => {
     has_all(movable.row(row), columns)
   })
@@ -39,6 +44,7 @@ inline fn nearest_lines(size: Size, center: Int, limit: Int, fits: fn(Int) -> Bo
   require 0 <= center < size
   claim result.size == (size + 63) / 64
   claim result.sum(word => word.count_ones()) <= max(limit, 0)
+  claim if limit > 0 and fits(center) { is_selected(result, center) }
   claim every line: Int {
     if is_selected(result, line) { line < size and fits(line) }
   }
@@ -48,6 +54,12 @@ inline fn nearest_lines(size: Size, center: Int, limit: Int, fits: fn(Int) -> Bo
   while count < limit and (below >= 0 or above < size) {
     invariant -1 <= below < center <= above <= size and mask.size == (size + 63) / 64
     invariant mask.sum(word => word.count_ones()) <= count <= max(limit, 0)
+    invariant if above == center {
+      below == center - 1 and count == 0
+    } else if fits(center) {
+      is_selected(mask, center)
+    }
+
     invariant every other: Int {
       if is_selected(mask, other) { other < size and fits(other) }
     }
@@ -66,11 +78,24 @@ inline fn nearest_lines(size: Size, center: Int, limit: Int, fits: fn(Int) -> Bo
 
 fn has_all(row: [u64], columns: [u64]) -> Bool {
   require row.size == columns.size
-  claim if result {
-    every at in 0..row.size { columns[at] & ~row[at] == 0 }
-  }
+  claim result == every at in 0..row.size { columns[at] & ~row[at] == 0 }
 
   var missing: u64 = 0
   for index, word in columns { missing |= word & ~row[index] }
   missing == 0
+}
+
+proof fn selection_is_inside(part: [u64], whole: [u64]) {
+  require part.size == whole.size
+  require every line in 0..64 * part.size {
+    if is_selected(part, line) { is_selected(whole, line) }
+  }
+
+  claim every at in 0..part.size { part[at] & ~whole[at] == 0 } by {
+    outside = part[at] & ~whole[at]
+    if outside != 0 {
+      line = 64 * at + outside.trailing_zeros()
+      prove is_selected(part, line) and not is_selected(whole, line)
+    }
+  }
 }
