@@ -1,8 +1,10 @@
 // Rules that span many calls. Each function here uses a real Driver as a program would, and is
 // proved for any tablet. They're only for the prover, and nothing calls them.
 
+part proofs/finishing
+
 import ./bitmap { Bitmap, Pin }
-import ./pingraph { Driver }
+import ./pingraph { Driver, Progress, is_readable }
 import ./tablet { Tablet, is_driven }
 
 pub type Call = step | show(Bitmap) | forget_faults
@@ -42,4 +44,36 @@ spec fn began_with_a_touch(pin: Pin) -> Bool {
 
 spec fn confirmed_pulses(pin: Pin) -> Int {
   Tablet.pulse.calls.count(call => call.result is some(:sent) and is_driven(call.args.pulse, pin))
+}
+
+// Once the hand is lifted, the picture gets finished. Take any driver, whatever it has been
+// through. If the tablet answers and feels no finger, it completes within three pulses for each
+// pin, however the pins stick or slip.
+pub fn after_the_hand_lifts(edit driver: Driver) -> Progress? uses Tablet {
+  claim if is_undisturbed(old driver.picture) { result is some(:complete(_)) }
+  claim driver.picture == old driver.picture
+
+  for pulses in 0..3 * driver.picture.width * driver.picture.height + 1 {
+    invariant driver.picture == old driver.picture
+    invariant if is_undisturbed(driver.picture) {
+      0 <= pulses_left(driver) <= 3 * driver.picture.width * driver.picture.height - pulses
+    }
+
+    spec earlier = driver
+    progress = advance(edit driver) catch _ { return none }
+    if progress is not :pulsed(_) { return progress }
+    proof fewer_pulses_are_left(earlier, driver)
+  }
+
+  none
+}
+
+// Every reading arrived and showed no finger, and every pulse was confirmed.
+spec fn is_undisturbed(picture: Bitmap) -> Bool {
+  (every Tablet.read returned answer {
+    answer is :sensed(reading)
+      and is_readable(reading, picture)
+      and reading.touching.is_blank()
+      and reading.touched.is_blank()
+  }) and every Tablet.pulse returned answer { answer is :sent }
 }
