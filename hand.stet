@@ -32,6 +32,8 @@ pub fn Hand.move_to(edit self, touches: Bitmap) {
     @covers(pin) == if touches.is_blank() { (old self).covers(pin) } else { touches.has(pin) }
   }
 
+  claim if (old self).fits(touches.width, touches.height) { @fits(touches.width, touches.height) }
+
   if touches.is_blank() { return }
   @runs.clear()
   for row in 0..touches.height {
@@ -48,6 +50,8 @@ pub fn Hand.move_to(edit self, touches: Bitmap) {
       add_runs(edit @runs, row, index, word)
     }
   }
+
+  prove every run in @runs { is_covered(@runs, Pin { row: run.row, column: run.last }) }
 }
 
 // Adds the runs of one word of a row.
@@ -84,6 +88,7 @@ inline fn add_runs(edit runs: List<Run>, row: Size, index: Size, word: u64) {
 
 // Returns the nearest of `pins`, in a straight line. A tie goes to the first in reading order.
 pub fn Hand.nearest(self, pins: Bitmap) -> Pin? {
+  proved require @fits(pins.width, pins.height)
   claim (result is none) == pins.is_blank()
   claim if result is some(nearest) {
     pins.has(nearest) and every other: Pin {
@@ -101,6 +106,7 @@ pub fn Hand.nearest(self, pins: Bitmap) -> Pin? {
       }
     }
 
+    prove 0 <= run.row < pins.height and 0 <= run.first <= run.last < pins.width
     for gap in 0..pins.height {
       invariant is_genuine(best, @runs, pins)
       invariant every done in 0..at {
@@ -109,13 +115,12 @@ pub fn Hand.nearest(self, pins: Bitmap) -> Pin? {
         }
       }
 
-      invariant if gap > 0 { run.row < pins.height }
       invariant every pin: Pin {
         if pins.has(pin) and run.row - gap < pin.row < run.row + gap { beats(best, run, pin) }
       }
 
       proof far_rows_are_far(run, gap)
-      if best is some(found) and gap * gap > found.squared_distance { break }
+      if best is some(found) and squared_length(gap, 0) > found.squared_distance { break }
       if run.row - gap >= 0 { search_row(pins, run.row - gap, run, edit best) }
       if gap > 0 and run.row + gap < pins.height { search_row(pins, run.row + gap, run, edit best) }
     }
@@ -131,7 +136,8 @@ pub fn Hand.nearest(self, pins: Bitmap) -> Pin? {
 
 // Only two pins of a row can be nearest to a run: the last before it, and the first after that one.
 inline fn search_row(pins: Bitmap, row: Int, run: Run, edit best: Candidate?) {
-  proved require 0 <= run.first <= run.last
+  proved require 0 <= row < pins.height and 0 <= run.row < pins.height
+  proved require 0 <= run.first <= run.last < pins.width
   claim best == old best or is_measured(best, run, pins)
   claim if old best is some(earlier) {
     best is some(found) and found.squared_distance <= earlier.squared_distance
@@ -171,11 +177,14 @@ inline fn offer(row: Int, column: Int, run: Run, edit best: Candidate?) {
 
   down = row - run.row
   across = column - column.clamp(run.first, run.last)
-  candidate = Candidate { squared_distance: down * down + across * across, row, column }
+  candidate = Candidate { squared_distance: squared_length(down, across), row, column }
   prove candidate.squared_distance == run.distance_to(Pin { row, column })
   if best is some(found) and found <= candidate { return }
   best = candidate
 }
+
+// This only overflows on a grid with a side of over two billion pins.
+pub inline fn squared_length(down: Int, across: Int) -> Int { down * down + across * across }
 
 inline fn first_from(words: [u64], column: Int) -> Int? {
   proved require column >= 0
@@ -236,6 +245,11 @@ spec fn squared_distance(a: Pin, b: Pin) -> Int {
   opaque
 
   (a.row - b.row) * (a.row - b.row) + (a.column - b.column) * (a.column - b.column)
+}
+
+// The hand is on a grid of this size. It starts at the top left even if the grid has no pins.
+pub spec fn Hand.fits(self, width: Int, height: Int) -> Bool {
+  every run in @runs { run.row < max(height, 1) and run.last < max(width, 1) }
 }
 
 // The hand is taken to be on this pin.

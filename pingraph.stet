@@ -25,6 +25,7 @@ pub type Driver {
   claim every at, history in @histories {
     (history.raised | history.faulty) & spare_bits(@picture.width, at) == 0
   }
+  claim @hand.fits(@picture.width, @picture.height)
 
 pub type Progress =
   // A pulse was sent. Step again at once.
@@ -273,6 +274,7 @@ fn send(pulse: Pulse) fails Problem {
 
 fn Driver.observe(edit self, reading: Reading) {
   proved require is_readable(reading, @picture)
+  claim terminates
   claim every pin: Pin { @state(pin) == (old self).state_on_reading(pin, reading) }
   claim every pin: Pin { @is_hand_on(pin) == (old self).is_felt(pin, reading) }
 
@@ -328,6 +330,7 @@ fn Driver.unfinished_count(self) -> Int {
 
 // Plans a pulse around the due pin that's nearest to the hand.
 fn Driver.next_pulse(self) -> Pulse? {
+  claim terminates
   claim if result is some(pulse) {
     power_needed(pulse) <= @pin_limit and pulse.columns.size == @picture.stride
   }
@@ -363,6 +366,7 @@ fn Driver.next_pulse(self) -> Pulse? {
     movable.has(pin) == (due.has(pin) and @picture.has(pin) == is_raising)
   }
 
+  prove movable.has(start)
   planner.plan(movable, start, direction, @pin_limit)
 }
 

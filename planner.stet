@@ -52,6 +52,7 @@ inline fn nearest_lines(size: Size, center: Int, limit: Int, fits: fn(Int) -> Bo
   var mask = List.filled((size + 63) / 64, u64(0)), count = 0
   var below = center - 1, above = center
   while count < limit and (below >= 0 or above < size) {
+    decreases below + 1 + size - above
     invariant -1 <= below < center <= above <= size and mask.size == (size + 63) / 64
     invariant mask.sum(word => word.count_ones()) <= count <= max(limit, 0)
     invariant if above == center {

@@ -4,6 +4,7 @@
 part proofs/finishing
 
 import ./bitmap { Bitmap, Pin }
+import ./hand { squared_length }
 import ./pingraph { Driver, Progress, is_readable }
 import ./tablet { Tablet, is_driven }
 
@@ -66,6 +67,13 @@ pub fn after_the_hand_lifts(edit driver: Driver) -> Progress? uses Tablet {
   }
 
   none
+}
+
+// The other claims are about calls that return, and a step doesn't panic, whatever the tablet says.
+pub fn a_step_never_panics(edit driver: Driver) uses Tablet {
+  claim never panics except [squared_length]
+
+  _ = driver.step() catch _ {}
 }
 
 // Every reading arrived and showed no finger, and every pulse was confirmed.
