@@ -10,7 +10,9 @@ import ./hand { Hand }
 import ./history { History, sensed_bit }
 import ./pin_state { PinState, Sensed }
 import ./planner
-import ./tablet { Direction, Pulse, Reading, Tablet, has_line, is_driven, power_needed }
+import ./tablet {
+  Direction, Pulse, Reading, Tablet, has_line, has_right_masks, is_driven, power_needed,
+}
 
 pub type PinLimit = planner.PinLimit
 
@@ -26,6 +28,13 @@ pub type Driver {
     (history.raised | history.faulty) & spare_bits(@picture.width, at) == 0
   }
   claim @hand.fits(@picture.width, @picture.height)
+  // Only a step can hold anything against a pin. This covers the methods that are added later too.
+  claim every pub method except [step] {
+    every pin: Pin {
+      @state(pin).pulses <= (old self).state(pin).pulses
+        and if @is_faulty(pin) { (old self).is_faulty(pin) }
+    }
+  }
 
 pub type Progress =
   // A pulse was sent. Step again at once.
@@ -97,6 +106,7 @@ pub fn Driver.step(edit self) -> Progress fails Problem uses Tablet {
   }
 
   claim before Tablet.pulse(pulse) { power_needed(pulse) <= old @pin_limit }
+  claim before Tablet.pulse(pulse) { has_right_masks(pulse, old @picture) }
   claim before Tablet.pulse(pulse) {
     last Tablet.read returned :sensed(reading)
       and only_corrects(pulse, reading.raised, old @picture)
@@ -332,7 +342,7 @@ fn Driver.unfinished_count(self) -> Int {
 fn Driver.next_pulse(self) -> Pulse? {
   claim terminates
   claim if result is some(pulse) {
-    power_needed(pulse) <= @pin_limit and pulse.columns.size == @picture.stride
+    power_needed(pulse) <= @pin_limit and has_right_masks(pulse, @picture)
   }
 
   claim (result is none) == every pin: Pin { not @is_due(pin) }
@@ -371,7 +381,7 @@ fn Driver.next_pulse(self) -> Pulse? {
 }
 
 fn Driver.record(edit self, pulse: Pulse) {
-  proved require pulse.columns.size == @picture.stride
+  proved require has_right_masks(pulse, @picture)
   claim every pin: Pin {
     was = (old self).state(pin)
     @state(pin)

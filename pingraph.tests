@@ -229,6 +229,20 @@ test "pulses that never arrived aren't held against a pin" {
   expect rig.settle() == :complete([]) and rig.grid.raised.drawing() == "#\n"
 }
 
+test "stuck pins are found and the rest is finished, though every fifth reading is lost" {
+  var rig = Rig("######\n", 1)
+  stuck = [at(0, 0), at(0, 2), at(0, 3)]
+  for pin in stuck { rig.grid.set_jammed(pin, true) }
+  for _ in 0..6 {
+    Tablet.read.answer_next(:down)
+    expect rig.step() fails :tablet_down
+    for _ in 0..4 { _ = rig.step() }
+  }
+
+  expect rig.step() == :complete(stuck.map(stuck_down))
+  expect rig.grid.raised.drawing() == ".#..##\n"
+}
+
 // Carries out each pulse, but its answer is lost.
 type Mute { grid: Simulator }
 

@@ -6,7 +6,9 @@
 // took up to twice as many pulses on dense pictures.
 
 import ./bitmap { Bitmap, Pin }
-import ./tablet { Direction, Pulse, has_line, is_driven, is_selected, line_count, power_needed }
+import ./tablet {
+  Direction, Pulse, has_line, has_right_masks, is_driven, is_selected, line_count, power_needed,
+}
 
 // The most pins that the power supply can move at once.
 pub type PinLimit = Int where it >= 1
@@ -15,7 +17,7 @@ pub type PinLimit = Int where it >= 1
 // choice, it takes the columns and rows that are nearest to `start`.
 pub fn plan(movable: Bitmap, start: Pin, direction: Direction, pin_limit: PinLimit) -> Pulse {
   require movable.has(start)
-  claim result.direction == direction and result.columns.size == movable.stride
+  claim result.direction == direction and has_right_masks(result, movable)
   claim power_needed(result) <= pin_limit
   claim is_driven(result, start)
   claim every pin: Pin {

@@ -31,11 +31,17 @@ pub type Direction = raise | lower
 pub data Pulse { direction: Direction, rows: List<u64>, columns: List<u64> }
 
 pub fn Pulse.selects(self, pin: Pin) -> Bool {
+  claim result == is_driven(self, pin)
+
   has_line(@rows, pin.row) and has_line(@columns, pin.column)
 }
 
 // How many pins the pulse selects, which is what it costs in power.
-pub fn Pulse.pin_count(self) -> Int { line_count(@rows) * line_count(@columns) }
+pub fn Pulse.pin_count(self) -> Int {
+  claim result == power_needed(self)
+
+  line_count(@rows) * line_count(@columns)
+}
 
 // The selected pins, in reading order.
 pub fn Pulse.pins(self) -> List<Pin> {
@@ -75,4 +81,9 @@ pub spec fn is_driven(pulse: Pulse, pin: Pin) -> Bool {
 
 pub spec fn power_needed(pulse: Pulse) -> Int {
   pulse.rows.sum(word => word.count_ones()) * pulse.columns.sum(word => word.count_ones())
+}
+
+// Each mask has just enough words for the grid.
+pub spec fn has_right_masks(pulse: Pulse, grid: Bitmap) -> Bool {
+  pulse.rows.size == (grid.height + 63) / 64 and pulse.columns.size == (grid.width + 63) / 64
 }
