@@ -18,7 +18,7 @@ pub fn after_a_touch(edit driver: Driver, pin: Pin, calls: [Call]) uses Tablet {
     confirmed_pulses(pin) >= 3
   }
 
-  _ = driver.step() catch _ {}
+  step_watching(edit driver, pin)
   for call in calls {
     invariant Tablet.read.calls.size >= 1
     invariant if began_with_a_touch(pin) {
@@ -27,10 +27,32 @@ pub fn after_a_touch(edit driver: Driver, pin: Pin, calls: [Call]) uses Tablet {
     }
 
     match call {
-      :step => _ = driver.step() catch _ {}
+      :step => step_watching(edit driver, pin)
       :show(picture) => driver.show(picture) catch _ {}
       :forget_faults => driver.forget_faults()
     }
+  }
+}
+
+// Takes a step, and says just what that does to one pin, which keeps the proof above short.
+fn step_watching(edit driver: Driver, pin: Pin) {
+  claim Tablet.read.calls.size == 1
+  claim driver.state(pin).pulses
+    <= confirmed_pulses(pin)
+      + if began_with_a_touch(pin) { 0 } else { (old driver).state(pin).pulses }
+  claim if driver.is_faulty(pin) and not (old driver).is_faulty(pin) {
+    not began_with_a_touch(pin) and (old driver).state(pin).pulses == 3
+  }
+
+  _ = driver.step() catch _ {}
+  prove if last Tablet.read returned :sensed(reading) {
+    began_with_a_touch(pin) == (reading.touching.has(pin) or reading.touched.has(pin))
+  } else {
+    began_with_a_touch(pin)
+  }
+
+  prove if last Tablet.pulse(pulse) returned :sent and is_driven(pulse, pin) {
+    confirmed_pulses(pin) >= 1
   }
 }
 
