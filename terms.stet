@@ -1,0 +1,118 @@
+// The terms that the driver's claims are written in. None of this runs.
+
+part of pingraph
+
+// The tablet's latest reading arrived, and was the right size.
+pub spec fn was_read(picture: Bitmap) -> Bool {
+  last Tablet.read returned :sensed(reading) and is_readable(reading, picture)
+}
+
+pub spec fn was_confirmed() -> Bool { last Tablet.pulse returned :sent }
+
+// The reading is of a tablet that's the picture's size.
+pub spec fn is_readable(reading: Reading, picture: Bitmap) -> Bool {
+  reading.raised.is_same_size(picture)
+    and reading.touching.is_same_size(picture)
+    and reading.touched.is_same_size(picture)
+}
+
+// Every pin that the pulse drives is on the grid, is wrong, and is sent where the picture wants it.
+pub spec fn only_corrects(pulse: Pulse, raised: Bitmap, picture: Bitmap) -> Bool {
+  every pin: Pin {
+    if is_driven(pulse, pin) {
+      picture.is_on_grid(pin)
+        and raised.has(pin) != picture.has(pin)
+        and picture.has(pin) == (pulse.direction is :raise)
+    }
+  }
+}
+
+// Every pin matches the picture or is listed.
+pub spec fn is_accounted_for(raised: Bitmap, picture: Bitmap, faults: [Fault]) -> Bool {
+  every pin: Pin {
+    raised.has(pin) == picture.has(pin) or is_listed(pin, faults)
+  }
+}
+
+// A listed pin is on the grid, and is marked as misleading exactly when it's wrong.
+pub spec fn is_marked_truly(faults: [Fault], raised: Bitmap, picture: Bitmap) -> Bool {
+  every fault in faults {
+    picture.is_on_grid(fault.pin)
+      and fault.is_misleading == (raised.has(fault.pin) != picture.has(fault.pin))
+  }
+}
+
+// No finger can explain why the pin is wrong.
+pub spec fn is_to_blame(pin: Pin, reading: Reading, picture: Bitmap) -> Bool {
+  not reading.touching.has(pin)
+    and not reading.touched.has(pin)
+    and reading.raised.has(pin) != picture.has(pin)
+}
+
+pub spec fn is_listed(pin: Pin, faults: [Fault]) -> Bool {
+  any fault in faults { fault.pin == pin }
+}
+
+pub spec fn Driver.is_faulty(self, pin: Pin) -> Bool { @state(pin).is_faulty }
+
+// The pin is faulty, and the fault says truly where it was last sensed and whether that's wrong.
+pub spec fn Driver.is_accurate(self, fault: Fault) -> Bool {
+  @is_faulty(fault.pin)
+    and fault.is_raised == @state(fault.pin).is_raised
+    and fault.is_misleading == (fault.is_raised != @picture.has(fault.pin))
+}
+
+// What the driver remembers about a pin.
+pub spec fn Driver.state(self, pin: Pin) -> PinState {
+  if not @picture.is_on_grid(pin) { return PinState {} }
+  history = @histories.get(@picture.word_of(pin)) else return PinState {}
+  history.pin(pin.column % 64)
+}
+
+pub spec fn Driver.state_on_reading(self, pin: Pin, reading: Reading) -> PinState {
+  sensed = Sensed {
+    is_raised: reading.raised.has(pin),
+    is_touched_now: reading.touching.has(pin),
+    was_touched: reading.touched.has(pin),
+  }
+
+  @state(pin).observed(@picture.has(pin), sensed)
+}
+
+// A pulse only counts if the tablet confirmed it.
+pub spec fn Driver.state_after_step(self, pin: Pin) -> PinState {
+  if last Tablet.read returned :sensed(reading) and is_readable(reading, @picture) {
+    seen = @state_on_reading(pin, reading)
+    if last Tablet.pulse(pulse) returned :sent and is_driven(pulse, pin) {
+      seen.pulsed()
+    } else {
+      seen
+    }
+  } else {
+    @state(pin).excused()
+  }
+}
+
+pub spec fn Driver.is_hand_on(self, pin: Pin) -> Bool { @hand.covers(pin) }
+
+// Where this reading puts the hand: on the pins that are touched now, or else on those that were
+// touched since the last reading, or else where it was.
+pub spec fn Driver.is_felt(self, pin: Pin, reading: Reading) -> Bool {
+  if not reading.touching.is_blank() { return reading.touching.has(pin) }
+  if not reading.touched.is_blank() { return reading.touched.has(pin) }
+  @is_hand_on(pin)
+}
+
+pub spec fn Driver.is_unfinished(self, pin: Pin) -> Bool {
+  @state(pin).is_unfinished(@picture.has(pin))
+}
+
+spec fn Driver.is_due(self, pin: Pin) -> Bool { @state(pin).is_due(@picture.has(pin)) }
+
+// After this reading, the pin is wrong, and is neither faulty nor blocked.
+pub spec fn Driver.is_due_on(self, pin: Pin, reading: Reading) -> Bool {
+  @state_on_reading(pin, reading).is_due(@picture.has(pin))
+}
+
+// The hand is at least as near to `pin` as it is to `other`, in a straight line.
+pub spec fn Driver.is_as_near(self, pin: Pin, other: Pin) -> Bool { @hand.is_as_near(pin, other) }
