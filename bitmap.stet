@@ -104,7 +104,6 @@ pub fn Bitmap.set(edit self, pin: Pin, is_set: Bool) {
   bit = u64(1) << (pin.column % 64)
   at = pin.row * @stride + pin.column / 64
   proof spare_bits_of_row(@width, pin.row, pin.column / 64)
-  prove bit & spare_bits(@width, at) == 0
   @words[at] = if is_set { @words[at] | bit } else { @words[at] & ~bit }
 }
 
@@ -134,7 +133,6 @@ pub fn Bitmap.row(self, row: Int) -> [u64] {
     has_bit(result[column / 64], column % 64) == @has(Pin { row, column })
   }
 
-  proof row_has_no_spare_bits(self, row)
   @words[row * @stride..(row + 1) * @stride]
 }
 

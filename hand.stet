@@ -37,10 +37,6 @@ pub fn Hand.move_to(edit self, touches: Bitmap) {
   if touches.is_blank() { return }
   @runs.clear()
   for row in 0..touches.height {
-    invariant every pin: Pin {
-      is_covered(@runs, pin) == (touches.has(pin) and pin.row < row)
-    }
-
     for index, word in touches.row(row) {
       invariant every pin: Pin {
         is_done = pin.row < row or (pin.row == row and pin.column < 64 * index)
@@ -99,6 +95,7 @@ pub fn Hand.nearest(self, pins: Bitmap) -> Pin? {
   if pins.is_blank() { return none }
   var best: Candidate? = none
   for at, run in @runs {
+    // The best so far is a real pin, and none is nearer to any of the runs that are done.
     invariant is_genuine(best, @runs, pins)
     invariant every done in 0..at {
       every pin: Pin {
@@ -106,9 +103,7 @@ pub fn Hand.nearest(self, pins: Bitmap) -> Pin? {
       }
     }
 
-    prove 0 <= run.row < pins.height and 0 <= run.first <= run.last < pins.width
     for gap in 0..pins.height {
-      invariant is_genuine(best, @runs, pins)
       invariant every done in 0..at {
         every pin: Pin {
           if pins.has(pin) { beats(best, @runs[done], pin) }
@@ -124,10 +119,6 @@ pub fn Hand.nearest(self, pins: Bitmap) -> Pin? {
       if run.row - gap >= 0 { search_row(pins, run.row - gap, run, edit best) }
       if gap > 0 and run.row + gap < pins.height { search_row(pins, run.row + gap, run, edit best) }
     }
-  }
-
-  prove every pin: Pin {
-    if pins.has(pin) { beats(best, @runs[0], pin) }
   }
 
   proof best_is_nearest(self, pins, best)
@@ -148,9 +139,6 @@ inline fn search_row(pins: Bitmap, row: Int, run: Run, edit best: Candidate?) {
   }
 
   words = pins.row(row)
-  prove every pin: Pin {
-    if pin.row == row { pins.has(pin) == is_selected(words, pin.column) }
-  }
 
   if last_before(words, run.first) is some(column) {
     proof outer_pins_are_farther(run, row, column)
@@ -178,7 +166,6 @@ inline fn offer(row: Int, column: Int, run: Run, edit best: Candidate?) {
   down = row - run.row
   across = column - column.clamp(run.first, run.last)
   candidate = Candidate { squared_distance: squared_length(down, across), row, column }
-  prove candidate.squared_distance == run.distance_to(Pin { row, column })
   if best is some(found) and found <= candidate { return }
   best = candidate
 }

@@ -247,7 +247,6 @@ fn Driver.list_faults(self, row: Int, index: Int, edit faults: List<Fault>) {
 
     if (history.faulty >> bit) & 1 == 0 { continue }
     pin = Pin { row, column: 64 * index + bit }
-    proof bitmap.spare_bits_of_row(@picture.width, row, index)
     is_raised = (history.raised >> bit) & 1 == 1
     faults.push(Fault { pin, is_raised, is_misleading: is_raised != @picture.has(pin) })
   }
@@ -391,12 +390,6 @@ fn Driver.record(edit self, pulse: Pulse) {
   }
 
   for row in 0..@picture.height {
-    invariant every pin: Pin {
-      was = (old self).state(pin)
-      is_done = @picture.is_on_grid(pin) and pin.row < row
-      @state(pin) == if is_done and is_driven(pulse, pin) { was.pulsed() } else { was }
-    }
-
     if not has_line(pulse.rows, row) { continue }
     for index, selected in pulse.columns {
       invariant every pin: Pin {

@@ -28,9 +28,6 @@ pub fn plan(movable: Bitmap, start: Pin, direction: Direction, pin_limit: PinLim
   columns =
     nearest_lines(movable.width, start.column, pin_limit, column => { has_line(start_row, column) })
 
-  proof selection_is_inside(columns, start_row)
-  prove has_all(start_row, columns)
-  prove 1 <= line_count(columns) <= pin_limit
   row_limit = pin_limit / line_count(columns)
   prove row_limit >= 1
   rows = nearest_lines(movable.height, start.row, row_limit, row => {
@@ -86,19 +83,4 @@ fn has_all(row: [u64], columns: [u64]) -> Bool {
   var missing: u64 = 0
   for index, word in columns { missing |= word & ~row[index] }
   missing == 0
-}
-
-proof fn selection_is_inside(part: [u64], whole: [u64]) {
-  require part.size == whole.size
-  require every line in 0..64 * part.size {
-    if is_selected(part, line) { is_selected(whole, line) }
-  }
-
-  claim every at in 0..part.size { part[at] & ~whole[at] == 0 } by {
-    outside = part[at] & ~whole[at]
-    if outside != 0 {
-      line = 64 * at + outside.trailing_zeros()
-      prove is_selected(part, line) and not is_selected(whole, line)
-    }
-  }
 }

@@ -20,7 +20,6 @@ pub fn after_a_touch(edit driver: Driver, pin: Pin, calls: [Call]) uses Tablet {
 
   step_watching(edit driver, pin)
   for call in calls {
-    invariant Tablet.read.calls.size >= 1
     invariant if began_with_a_touch(pin) {
       driver.state(pin).pulses <= confirmed_pulses(pin)
         and if driver.is_faulty(pin) { (old driver).is_faulty(pin) or confirmed_pulses(pin) >= 3 }
@@ -77,7 +76,6 @@ pub fn after_the_hand_lifts(edit driver: Driver) -> Progress? uses Tablet {
   claim driver.picture == old driver.picture
 
   for pulses in 0..3 * driver.picture.width * driver.picture.height + 1 {
-    invariant driver.picture == old driver.picture
     invariant if is_undisturbed(driver.picture) {
       0 <= pulses_left(driver) <= 3 * driver.picture.width * driver.picture.height - pulses
     }

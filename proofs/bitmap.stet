@@ -9,17 +9,6 @@ internal proof fn spare_bits_of_row(width: Size, row: Int, index: Int) {
 
   claim spare == ~(u64.max_value() >> max(0, 64 * (index + 1) - width))
   claim every bit in 0..64 { has_bit(spare, bit) == (64 * index + bit >= width) }
-
-  prove (row * ((width + 63) / 64) + index) % ((width + 63) / 64) == index
-}
-
-proof fn row_has_no_spare_bits(bitmap: Bitmap, row: Int) {
-  require 0 <= row < bitmap.height
-  claim every column in bitmap.width..64 * bitmap.stride {
-    not has_bit(bitmap.words[row * bitmap.stride + column / 64], column % 64)
-  } by {
-    spare_bits_of_row(bitmap.width, row, column / 64)
-  }
 }
 
 // Each pin of the grid has a bit, and it isn't a spare one.
@@ -29,8 +18,6 @@ internal proof fn pins_have_bits(bitmap: Bitmap) {
       0 <= bitmap.word_of(pin) < bitmap.words.size
         and not has_bit(spare_bits(bitmap.width, bitmap.word_of(pin)), pin.column % 64)
     }
-  } by {
-    if bitmap.is_on_grid(pin) { spare_bits_of_row(bitmap.width, pin.row, pin.column / 64) }
   }
 }
 
@@ -64,9 +51,7 @@ internal proof fn word_has_a_pin(bitmap: Bitmap, at: Int, word: u64) {
 proof fn blank_has_no_pins(bitmap: Bitmap) {
   claim bitmap.words.all(word => word == 0) == every pin: Pin { not bitmap.has(pin) }
 
-  pins_have_bits(bitmap)
   if bitmap.words.find_where(word => word != 0) is some(at) {
     word_has_a_pin(bitmap, at, bitmap.words[at])
-    prove any pin: Pin { bitmap.has(pin) }
   }
 }

@@ -68,8 +68,6 @@ proof fn far_rows_are_far(run: Run, gap: Int) {
   require gap >= 0
   claim every pin: Pin {
     if not run.row - gap < pin.row < run.row + gap { gap * gap <= run.distance_to(pin) }
-  } by {
-    squares_grow(gap, pin.row - run.row)
   }
 }
 
@@ -91,8 +89,6 @@ proof fn outer_pins_are_farther(run: Run, row: Int, column: Int) {
 proof fn no_touch_is_nearer(run: Run, pin: Pin, touch: Pin) {
   require touch.row == run.row, run.first <= touch.column <= run.last
   claim run.distance_to(pin) <= squared_distance(pin, touch)
-
-  squares_grow(pin.column - run.nearest_to(pin).column, pin.column - touch.column)
 }
 
 proof fn best_is_nearest(hand: Hand, pins: Bitmap, best: Candidate?) {
@@ -111,9 +107,6 @@ proof fn best_is_nearest(hand: Hand, pins: Bitmap, best: Candidate?) {
     if best is some(found)
         and pins.has(other)
         and hand.runs.find_where(run => is_measured(best, run, pins)) is some(at) {
-      nearest = Pin { row: found.row, column: found.column }
-      finger = hand.runs[at].nearest_to(nearest)
-      prove hand.covers(finger) and squared_distance(nearest, finger) == found.squared_distance
       prove every touch: Pin {
         if hand.covers(touch) { found.squared_distance <= squared_distance(other, touch) }
       } by {
@@ -121,7 +114,6 @@ proof fn best_is_nearest(hand: Hand, pins: Bitmap, best: Candidate?) {
           run => run.row == touch.row and run.first <= touch.column <= run.last
         ) is some(under) {
           no_touch_is_nearer(hand.runs[under], other, touch)
-          prove beats(best, hand.runs[under], other)
         }
       }
     }
