@@ -11,6 +11,10 @@
   would save pulses. Every selected pin is taken to move and to draw power.
 - **When is a pin "permanently stuck"?** We say when it's wrong after three pulses with no finger on
   it.
+- **Does rule 4 or rule 6 win when the tablet keeps losing readings?** We say rule 4. A lost reading
+  may have shown a finger, so it starts every pin's three pulses over. A tablet that never gets
+  four readings through in a row, or never confirms a pulse, can't have a stuck pin listed. If that
+  pin is the nearest, it can hold up the rest of the picture. Each loss is reported to the caller.
 
 ## Rules that must always hold
 1. A pulse never moves a pin that was already correct.

@@ -61,26 +61,53 @@ reading. `Bitmap.set_row` loads those from registers. If your tablet can't remem
 finger that comes and goes during three pulses running can get a sound pin listed as stuck.
 
 ## What's proved
-These hold for every picture, size and limit, whatever the sensors say. "Correct" and "touched" mean
-as shown by the reading that the same step has just taken.
-- A pulse never selects a pin that was already correct, or is off the grid, and it sends each pin
-  the way that the picture wants. There's at most one pulse for each reading.
-- A pulse never selects more pins than the limit.
-- When the driver reports completion, every pin matches the picture or is listed as faulty, and
-  each listed pin is marked as misleading exactly when it's wrong.
-- A pin only becomes faulty on a reading that shows it wrong, with no finger on it then or since the
-  reading before. `faults()` lists just the faulty pins, and a new picture adds none.
+These hold for every picture, size and limit, whatever the tablet answers. The claims are on
+`Driver` in pingraph.stet, and those that span many calls are in proved.stet.
+- **Pulses are safe.** A pulse never selects more pins than the limit, or a pin that's correct,
+  faulty or off the grid. It sends each pin the way that the picture wants.
+- **A step tells the truth.** It takes one reading and sends at most one pulse. The pulse that it
+  reports is the one that the tablet confirmed, and if it waits or completes it sent none. It fails
+  just when a reading is lost or is the wrong size, or a pulse isn't confirmed.
+- **It only waits for a finger.** Some pin is still to move, and every such pin is touched now and
+  is *blocked*: it was pulsed, and each reading since has shown it wrong and touched.
+- **Complete means complete.** Every pin matches the picture or is listed as faulty. Each listed pin
+  is on the grid, and is marked as misleading exactly when it's wrong.
+- **A finger never gets a pin blamed.** A pin only becomes faulty on a reading that shows it wrong
+  and untouched. It takes three confirmed pulses to that pin, all sent after the last reading that
+  showed a finger on it or was lost.
+- **A fault stays listed** until a reading shows that the pin has moved, or the faults are
+  forgotten. `faults()` lists just the faulty pins, and a new picture adds and removes none.
+- **The nearest pin goes first.** Of the wrong pins that are neither faulty nor blocked, each pulse
+  includes one that's nearest to the hand. Its other pins may be anywhere.
+- **The picture gets finished.** From any state, if readings arrive and show no finger and pulses
+  are confirmed, the driver completes within 3 x width x height pulses, however pins stick or slip.
+- **A step doesn't panic,** unless the tablet does or a squared distance overflows. That sum is
+  checked at run time, and fits unless a side has over two billion pins.
+- **A `Bitmap` has no bits past its last column,** and `set`, `set_row` and `clear` change just the
+  pins that they should.
+
+### Where the proofs stop
+- "Correct", "wrong" and "touched" mean as shown by the step's own reading. Nothing is proved about
+  sensors that lie, or a pin that moves between a reading and its pulse.
+- They don't promise a finished picture while fingers keep coming back, or while the tablet keeps
+  losing readings or confirmations (see NOTES.md).
+- The claims look at pins and sizes through `Bitmap.has`, `is_on_grid` and `is_same_size`, as the
+  code does. Those three are only tested.
+- The searches for the hand, the nearest pin and a pulse's lines are proved to end. A step's other
+  loops are plain `for` loops. It waits for the tablet for as long as that takes.
 
 ## What's only tested
-Random sessions of fingers, jams and changing pictures are checked against a plain pin-by-pin
-version, on a simulator that refuses bad pulses. They and the other tests cover these:
-- The driver gets there. With the hand lifted, it completes in at most three pulses for each pin.
-- Each pulse includes the pin that's nearest to the hand, of those that are ready to move.
-- A blocked pin is retried once the finger leaves, and a stuck one gets three pulses first.
-- A picture takes no more pulses than sending it a row at a time would, if no pin resists.
-- Building a `Bitmap` and looking up its pins, which the proofs take as given.
+Random sessions of fingers, jams, new pictures, forgotten faults, lost readings, and lost or
+unconfirmed pulses are checked against a plain pin-by-pin version, on a simulator that refuses bad
+pulses. They and the other tests also cover these:
+- How pins are grouped. A picture takes no more pulses than sending it a row at a time would, if no
+  pin resists.
+- The exact count in `:waiting`, which failure a step reports, that faults are listed once each in
+  reading order, and which of two equally near pins goes first.
+- `Bitmap.parse`, `drawn_by` and `drawing`, `Pulse.pins`, and the simulator.
 
-Indexes and sums that aren't proved safe are checked at run time.
+Outside `step`, indexes and sums that aren't proved safe are checked at run time. So are the pins and
+rows that you give to a `Bitmap`.
 
 ## Speed
 Pulses are the slow part. With a limit of 24 pins, bench/main.stet gave these on a 120 by 60 tablet.
