@@ -287,6 +287,24 @@ test "a forgotten fault that's still stuck gets three more pulses, and is listed
   expect rig.settle() == :complete([stuck_down(at(0, 0))]) and rig.grid.pulse_count == 6
 }
 
+test "a picture that's wiped flat at each cleaning is raised again each time" {
+  var rig = Rig("##\n")
+  for _ in 0..5 {
+    expect rig.settle() == :complete([]) and rig.grid.raised.drawing() == "##\n"
+    for column in 0..2 { rig.grid.push(at(0, column), false) }
+    rig.driver.forget_faults()
+  }
+}
+
+test "a pin that's cleaned just before it would be listed is tried again" {
+  var rig = Rig("#\n")
+  rig.grid.set_jammed(at(0, 0), true)
+  for _ in 0..3 { _ = rig.step() }
+  rig.grid.set_jammed(at(0, 0), false)
+  rig.driver.forget_faults()
+  expect rig.settle() == :complete([]) and rig.grid.raised.drawing() == "#\n"
+}
+
 test "pins that keep slipping down are reported, and don't starve the others" {
   // Raising either of the first two pins shakes the other down.
   var rig = Rig("###\n", 1)
