@@ -19,10 +19,29 @@ pub fn after_a_touch(edit driver: Driver, pin: Pin, calls: [Call]) uses Tablet {
   }
 
   step_watching(edit driver, pin)
+  carry_on(edit driver, pin, calls)
+}
+
+// A pin is never blamed for what happened before a cleaning. Take any driver, whatever it has been
+// through, and forget its faults. Whatever calls follow, a pin is only faulty once the tablet has
+// confirmed three new pulses to it.
+pub fn after_a_cleaning(edit driver: Driver, pin: Pin, calls: [Call]) uses Tablet {
+  claim if driver.is_faulty(pin) { confirmed_pulses(pin) >= 3 }
+
+  driver.forget_faults()
+  carry_on(edit driver, pin, calls)
+}
+
+// Makes the calls. Only the pulses that the tablet confirms bring a pin nearer to being faulty.
+fn carry_on(edit driver: Driver, pin: Pin, calls: [Call]) {
+  claim if driver.is_faulty(pin) and not (old driver).is_faulty(pin) {
+    (old driver).state(pin).pulses + confirmed_pulses(pin) >= 3
+  }
+
   for call in calls {
-    invariant if began_with_a_touch(pin) {
-      driver.state(pin).pulses <= confirmed_pulses(pin)
-        and if driver.is_faulty(pin) { (old driver).is_faulty(pin) or confirmed_pulses(pin) >= 3 }
+    invariant driver.state(pin).pulses <= (old driver).state(pin).pulses + confirmed_pulses(pin)
+    invariant if driver.is_faulty(pin) and not (old driver).is_faulty(pin) {
+      (old driver).state(pin).pulses + confirmed_pulses(pin) >= 3
     }
 
     match call {
@@ -33,7 +52,7 @@ pub fn after_a_touch(edit driver: Driver, pin: Pin, calls: [Call]) uses Tablet {
   }
 }
 
-// Takes a step, and says just what that does to one pin, which keeps the proof above short.
+// Takes a step, and says just what that does to one pin, which keeps the proofs above short.
 fn step_watching(edit driver: Driver, pin: Pin) {
   claim Tablet.read.calls.size == 1
   claim driver.state(pin).pulses

@@ -45,7 +45,7 @@ type Bench {
   reading: Reading? = none,
   sent: Pulse? = none,
   suffered: Mishap? = none,
-  // How many pulses have really reached each pin since a finger was last on it.
+  // How many pulses have really reached each pin since it was last touched or cleaned.
   free_pulses: Map<Pin, Int> = Map(),
 }
 
@@ -115,6 +115,7 @@ fn Session.show(edit self, picture: Bitmap) {
 
 fn Session.forget_faults(edit self) {
   @driver.forget_faults()
+  @bench.free_pulses = Map()
   expect @driver.faults() == []
   for edit plain in @plain {
     if not plain.is_faulty { continue }
