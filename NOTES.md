@@ -31,8 +31,9 @@
 - Distance is measured to the nearest touched pin, so both hands count. With no hand on the tablet
   it's measured from the last touch, and before any touch from the top left.
 - A pulse fills its spare budget with other pins that can share it, however far from the hand.
-- A pin's three pulses start over when it's touched, when the picture wants it the other way, and
-  when a reading is lost. A pulse that the tablet didn't confirm isn't counted.
+- A pin's three pulses start over when it's touched, and when the picture wants it the other way.
+  Every pin's start over when a reading is lost, and when the faults are forgotten. A pulse that the
+  tablet didn't confirm isn't counted.
 - Pulses that worked count too, so a pin that keeps slipping back by itself is reported as stuck.
 - A stuck pin isn't pulsed again, and stays listed from picture to picture, until it's seen to move
   or the faults are forgotten. Faults aren't saved from one run to the next.

@@ -49,7 +49,7 @@ fn main() {
 | `step()` | Reads the sensors and sends at most one pulse. If the tablet doesn't answer it fails, and you can step again. |
 | `show(picture)` | Changes the picture, even halfway through the last one. Only the pins that differ move. |
 | `faults()` | Lists the stuck pins. One `is_misleading` if this picture needs it the other way. |
-| `forget_faults()` | Tries the stuck pins again, as after a cleaning. |
+| `forget_faults()` | Tries the stuck pins again, and gives every pin a fresh three pulses. Call it after a cleaning. |
 | `Bitmap.parse`, `Bitmap.drawn_by` | Make a picture from a drawing, or from a test of each pin. |
 
 Keep stepping now and then after `:complete`, and pins that get pushed down are raised again.
@@ -77,6 +77,8 @@ These hold for every picture, size and limit, whatever the tablet answers. The c
   showed a finger on it or was lost.
 - **A fault stays listed** until a reading shows that the pin has moved, or the faults are
   forgotten. `faults()` lists just the faulty pins, and a new picture adds and removes none.
+- **A cleaning is a fresh start.** After `forget_faults()`, no pin is faulty until it has had three
+  new confirmed pulses.
 - **The nearest pin goes first.** Of the wrong pins that are neither faulty nor blocked, each pulse
   includes one that's nearest to the hand. Its other pins may be anywhere.
 - **The picture gets finished.** From any state, if readings arrive and show no finger and pulses

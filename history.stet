@@ -77,7 +77,7 @@ pub inline fn History.retarget(edit self, changed: u64) {
 pub inline fn History.forget_faults(edit self) {
   claim every bit in 0..64 { @pin(bit) == (old self).pin(bit).forgiven() }
 
-  @retarget(@faulty)
+  @excuse(u64.max_value())
   @faulty = 0
 }
 

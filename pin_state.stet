@@ -39,9 +39,8 @@ pub spec fn PinState.retargeted(self) -> PinState {
   PinState { ..self, pulses: 0, is_blocked: false }
 }
 
-pub spec fn PinState.forgiven(self) -> PinState {
-  if @is_faulty { PinState { is_raised: @is_raised } } else { self }
-}
+// The tablet was cleaned, so nothing from before is held against the pin.
+pub spec fn PinState.forgiven(self) -> PinState { PinState { ..self, pulses: 0, is_faulty: false } }
 
 // The pin still has to move.
 pub spec fn PinState.is_unfinished(self, is_wanted: Bool) -> Bool {

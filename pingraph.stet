@@ -252,7 +252,7 @@ fn Driver.list_faults(self, row: Int, index: Int, edit faults: List<Fault>) {
   }
 }
 
-// Gives the faulty pins another three pulses each, as after the tablet has been cleaned.
+// Empties the list of faults and gives every pin a fresh three pulses, as after a cleaning.
 pub fn Driver.forget_faults(edit self) {
   claim every pin: Pin { not @is_faulty(pin) }
   claim every pin: Pin { @state(pin) == (old self).state(pin).forgiven() }

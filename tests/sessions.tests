@@ -117,10 +117,7 @@ fn Session.forget_faults(edit self) {
   @driver.forget_faults()
   @bench.free_pulses = Map()
   expect @driver.faults() == []
-  for edit plain in @plain {
-    if not plain.is_faulty { continue }
-    plain = PlainPin { ..plain, pulses: 0, is_blocked: false, is_faulty: false }
-  }
+  for edit plain in @plain { plain = PlainPin { ..plain, pulses: 0, is_faulty: false } }
 }
 
 // Returns none if the step failed.
