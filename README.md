@@ -76,7 +76,8 @@ These hold for every picture, size and limit, whatever the tablet answers. The c
   and untouched. It takes three confirmed pulses to that pin, all sent after the last reading that
   showed a finger on it or was lost.
 - **A fault stays listed** until a reading shows that the pin has moved, or the faults are
-  forgotten. `faults()` lists just the faulty pins, and a new picture adds and removes none.
+  forgotten. `faults()` and `:complete` list just the faulty pins, and a new picture adds and
+  removes none.
 - **A cleaning is a fresh start.** After `forget_faults()`, no pin is faulty until it has had three
   new confirmed pulses.
 - **The nearest pin goes first.** Of the wrong pins that are neither faulty nor blocked, each pulse

@@ -148,8 +148,11 @@ pub fn Driver.step(edit self) -> Progress fails Problem uses Tablet {
       and is_accounted_for(reading.raised, @picture, faults)
   }
 
+  // It lists just the faulty pins, including those that this picture happens to agree with.
   claim if succeeds and result is :complete(faults) {
-    every fault in faults { @is_accurate(fault) }
+    (every fault in faults { @is_accurate(fault) }) and every pin: Pin {
+      if @is_faulty(pin) { is_listed(pin, faults) }
+    }
   }
 
   claim if succeeds and result is :complete(faults) {
