@@ -64,7 +64,8 @@ finger that comes and goes during three pulses running can get a sound pin liste
 These hold for every picture, size and limit, whatever the tablet answers. The claims are on
 `Driver` in pingraph.stet, and those that span many calls are in proved.stet.
 - **Pulses are safe.** A pulse never selects more pins than the limit, or a pin that's correct,
-  faulty or off the grid. It sends each pin the way that the picture wants.
+  faulty or off the grid. It sends each pin the way that the picture wants. No call of the driver
+  but `step` uses the tablet.
 - **A step tells the truth.** It takes one reading and sends at most one pulse. The pulse that it
   reports is the one that the tablet confirmed, and if it waits or completes it sent none. It fails
   just when a reading is lost or is the wrong size, or a pulse isn't confirmed.

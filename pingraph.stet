@@ -16,6 +16,10 @@ import ./tablet {
   Direction, Pulse, Reading, Tablet, has_line, has_right_masks, is_driven, power_needed,
 }
 
+// Only a step reaches the tablet. A pulse from elsewhere would escape the step's claims, and a
+// reading would use up the tablet's memory of a touch that the step has to see.
+claim never uses Tablet except [Driver.step]
+
 pub type PinLimit = planner.PinLimit
 
 pub type Driver {

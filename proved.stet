@@ -6,6 +6,7 @@ part proofs/finishing
 import ./bitmap { Bitmap, Pin }
 import ./hand { squared_length }
 import ./pingraph { Driver, Progress, is_readable }
+import ./simulator  // So that the claim about who uses the Tablet is checked against it too.
 import ./tablet { Tablet, is_driven }
 
 pub type Call = step | show(Bitmap) | forget_faults
