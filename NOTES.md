@@ -1,6 +1,19 @@
 # Notes
 
 ## Open questions
+- **Should a pulse that worked count against a pin for ever?** We say yes, so that a weak pin that
+  keeps slipping is reported. But if something other than a finger, such as a book, flattens the
+  same graph three times, all of its pins are listed as stuck and left down until the faults are
+  forgotten. A pin that took three pulses to move, or came off the list by moving, is listed at its
+  next slip with no retry. The alternative is to start the count over once a pin has held through a
+  finished picture. Then a pin that slips slowly would be raised each time, and never reported.
+- **May the pins at the hand hold up the rest of the picture?** We say yes, by rule 5. A firm finger
+  that keeps stroking a line pushes pins down as fast as they're raised, and one that taps during
+  each pulse gets the same pin pulsed for ever. Either can take every pulse until the hand rests or
+  lifts, and the steps just say `:pulsed`. The alternative is to give some pulses to farther pins.
+- **Should a blocked pin be retried while the finger is still on it?** We say no, so it isn't pushed
+  against her finger again and again. But if she only eases her pressure, that pin stays wrong until
+  she moves off it. The driver says "waiting", and doesn't say which pins it's waiting for.
 - **Is a pin that's already listed as faulty taken off the list while it's touched?** We say no.
   "Touched pins are never declared broken" is read as a rule about when a pin gets on the list. The
   reader needs the warning most when her finger is on that pin.
@@ -15,6 +28,7 @@
   may have shown a finger, so it starts every pin's three pulses over. A tablet that never gets
   four readings through in a row, or never confirms a pulse, can't have a stuck pin listed. If that
   pin is the nearest, it can hold up the rest of the picture. Each loss is reported to the caller.
+  The alternative is for a lost reading to void only the pulse just before it.
 
 ## Rules that must always hold
 1. A pulse never moves a pin that was already correct.
@@ -32,8 +46,8 @@
   it's measured from the last touch, and before any touch from the top left.
 - A pulse fills its spare budget with other pins that can share it, however far from the hand.
 - A pin's three pulses start over when it's touched, and when the picture wants it the other way.
-  Every pin's start over when a reading is lost, and when the faults are forgotten. A pulse that the
-  tablet didn't confirm isn't counted.
+  A lost reading or forgetting the faults does that for every pin, so a caller that forgets them at
+  each step never has a stuck pin listed. A pulse that the tablet didn't confirm isn't counted.
 - Pulses that worked count too, so a pin that keeps slipping back by itself is reported as stuck.
 - A stuck pin isn't pulsed again, and stays listed from picture to picture, until it's seen to move
   or the faults are forgotten. Faults aren't saved from one run to the next.

@@ -52,13 +52,16 @@ fn main() {
 | `forget_faults()` | Tries the stuck pins again, and gives every pin a fresh three pulses. Call it after a cleaning. |
 | `Bitmap.parse`, `Bitmap.drawn_by` | Make a picture from a drawing, or from a test of each pin. |
 
-Keep stepping now and then after `:complete`, and pins that get pushed down are raised again.
+Keep stepping now and then after `:complete`, and pins that a finger pushes down are raised again.
+If anything else knocks a pin down, it's only raised until it has had three pulses in all, even if
+each one worked. The next time, it's listed as stuck and left down until you call `forget_faults()`.
 
 For real hardware, provide the two operations of the `Tablet` port in tablet.stet. `pulse` gets a
 direction and two bitmasks, and moves the pins where the selected rows and columns cross. `read`
 says which pins are up, which are touched now, and which were touched at any moment since the last
 reading. `Bitmap.set_row` loads those from registers. If your tablet can't remember a touch, a
-finger that comes and goes during three pulses running can get a sound pin listed as stuck.
+finger that comes and goes during three pulses running can get a sound pin listed as stuck. The same
+goes if other code calls `read`, since the driver never sees the touches that were reported there.
 
 ## What's proved
 These hold for every picture, size and limit, whatever the tablet answers. The claims are on
@@ -93,8 +96,10 @@ These hold for every picture, size and limit, whatever the tablet answers. The c
 ### Where the proofs stop
 - "Correct", "wrong" and "touched" mean as shown by the step's own reading. Nothing is proved about
   sensors that lie, or a pin that moves between a reading and its pulse.
-- They don't promise a finished picture while fingers keep coming back, or while the tablet keeps
-  losing readings or confirmations (see NOTES.md).
+- They don't promise that a faulty pin is really stuck. Its three pulses may all have worked, with
+  any length of time between them.
+- They don't promise any progress away from the hand while fingers keep coming back, the tablet
+  keeps losing readings or confirmations, or you keep forgetting the faults (see NOTES.md).
 - The claims look at pins and sizes through `Bitmap.has`, `is_on_grid` and `is_same_size`, as the
   code does. Those three are only tested.
 - The searches for the hand, the nearest pin and a pulse's lines are proved to end. A step's other

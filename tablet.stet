@@ -7,7 +7,7 @@ import ./bitmap { Bitmap, Pin }
 
 pub port Tablet {
   // Scans the sensors. This ends the period that the reading's `touched` covers, and starts
-  // another.
+  // another. So leave it to the driver, which has to see every touch.
   read() within forever -> sensed(Reading) | down
 
   // Drives the selected pins, and returns once they've had time to move.
