@@ -327,3 +327,57 @@ test "a faulty pin is back in use once it's seen to move, or the faults are forg
   if each(true, false) { rig.grid.push(at(0, 0), true) } else { rig.driver.forget_faults() }
   expect rig.settle() == :complete([]) and rig.grid.raised.drawing() == "#\n"
 }
+
+// The pins of the top row go down with no touch sensed.
+fn Rig.knock_down(edit self, columns: [Int]) {
+  for column in columns { @grid.push(at(0, column), false) }
+}
+
+// Steps, and returns the columns that the pulse selected.
+fn Rig.pulsed_columns(edit self) -> List<Int> {
+  :pulsed(pulse) = @step() else panic("the step sent no pulse")
+  pulse.pins().map(pin => pin.column)
+}
+
+test "a finished picture that's knocked flat is raised again each time" {
+  var rig = Rig("###\n", 3)
+  expect rig.settle() == :complete([])
+  for _ in 0..10 {
+    rig.knock_down([0, 1, 2])
+    expect rig.pulsed_columns() == [0, 1, 2] and rig.grid.raised.drawing() == "###\n"
+    expect rig.step() == :complete([])
+  }
+}
+
+test "pins that are knocked down while the driver waits for a finger are raised again each time" {
+  var rig = Rig("###\n", 3)
+  rig.grid.place_finger(at(0, 0), 0, :firm)
+  expect rig.settle() == :waiting(1)
+  for _ in 0..10 {
+    rig.knock_down([1, 2])
+    expect rig.pulsed_columns() == [1, 2] and rig.grid.raised.drawing() == ".##\n"
+    expect rig.step() == :waiting(1) and rig.driver.faults() == []
+  }
+}
+
+test "a pin that keeps slipping during one drawing is listed" {
+  var rig = Rig("#####\n", 1)
+  for step, column in [0, 1, 0, 2, 0, 3, 4] {
+    expect rig.pulsed_columns() == [column]
+    if step + 1 is 2 | 4 | 6 { rig.knock_down([0]) }
+  }
+
+  expect rig.step() == :complete([stuck_down(at(0, 0))])
+}
+
+test "pins that are held down through three pulses with no touch sensed are listed" {
+  var rig = Rig("##\n")
+  expect rig.settle() == :complete([])
+  for _ in 0..3 {
+    rig.knock_down([0, 1])
+    expect rig.pulsed_columns() == [0, 1]
+  }
+
+  rig.knock_down([0, 1])
+  expect rig.step() == :complete([stuck_down(at(0, 0)), stuck_down(at(0, 1))])
+}
