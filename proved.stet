@@ -33,8 +33,24 @@ pub fn after_a_cleaning(edit driver: Driver, pin: Pin, calls: [Call]) uses Table
   carry_on(edit driver, pin, calls)
 }
 
+// A pin is never blamed for pulses from before it was seen in a finished picture. Take any driver,
+// whatever it has been through, whose next step completes or waits with a pin in place. Whatever
+// calls follow, a step only lists that pin anew once the tablet has confirmed three new pulses to
+// it. This returns whether the first step completed or waited, and the last one listed the pin.
+pub fn after_a_pause(edit driver: Driver, pin: Pin, calls: [Call]) -> Bool uses Tablet {
+  claim if result and began_in_place(pin, old driver.picture) { confirmed_pulses(pin) >= 3 }
+
+  progress = driver.step() catch _ { return false }
+  if progress is :pulsed(_) { return false }
+  carry_on(edit driver, pin, calls)
+  if driver.faults().any(fault => fault.pin == pin) { return false }
+  step_watching(edit driver, pin)
+  driver.faults().any(fault => fault.pin == pin)
+}
+
 // Makes the calls. Only the pulses that the tablet confirms bring a pin nearer to being faulty.
 fn carry_on(edit driver: Driver, pin: Pin, calls: [Call]) {
+  claim driver.state(pin).pulses <= (old driver).state(pin).pulses + confirmed_pulses(pin)
   claim if driver.is_faulty(pin) and not (old driver).is_faulty(pin) {
     (old driver).state(pin).pulses + confirmed_pulses(pin) >= 3
   }
@@ -82,6 +98,12 @@ spec fn began_with_a_touch(pin: Pin) -> Bool {
   } else {
     true
   }
+}
+
+// The first reading showed the pin where the picture wants it.
+spec fn began_in_place(pin: Pin, picture: Bitmap) -> Bool {
+  Tablet.read.calls.first()?.result is some(:sensed(reading))
+    and reading.raised.has(pin) == picture.has(pin)
 }
 
 spec fn confirmed_pulses(pin: Pin) -> Int {

@@ -45,7 +45,8 @@ type Bench {
   reading: Reading? = none,
   sent: Pulse? = none,
   suffered: Mishap? = none,
-  // How many pulses have really reached each pin since it was last touched or cleaned.
+  // How many pulses have really reached each pin since it was last touched, cleaned, or in
+  // place at a step that completed or waited.
   free_pulses: Map<Pin, Int> = Map(),
 }
 
@@ -133,6 +134,11 @@ fn Session.step(edit self) -> Progress? {
   } else {
     expect @bench.sent is none and @driver.faults() == known
     for edit plain in @plain { plain.pulses = 0 }
+  }
+
+  if progress is some(:complete(_) | :waiting(_)) {
+    (raised, picture) = (@bench.grid.raised, @driver.picture)
+    @bench.free_pulses.retain((pin, _) => raised.has(pin) != picture.has(pin))
   }
 
   progress
@@ -276,6 +282,26 @@ test "the rules hold through mishaps when half of the pins are stuck" (seed: Int
   }
 
   session.play(edit rng, has_mishaps: true)
+}
+
+test "pins that only slip after a step has completed or waited are never listed" (seed: Int) {
+  var rng = random.new(seed)
+  (width, height) = [(1, 1), (4, 3), (66, 2)][rng.below(3)]
+  var session = Session(width, height, [5, 40][rng.below(2)])
+  for turn in 0..12 {
+    pin = Pin { row: rng.below(height), column: rng.below(width) }
+    match if turn == 0 { 0 } else { rng.below(8) } {
+      0 => session.show(Bitmap.drawn_by(width, height, _ => rng.below(2) == 0))
+      1 => session.bench.place_finger(pin, rng.below(2), :firm)
+      2 => session.bench.grid.lift_fingers()
+      3 => session.bench.mishap = rng.choice(Mishap.all)
+      else => {}
+    }
+
+    while session.step() is not some(:complete(_) | :waiting(_)) {}
+    expect session.driver.faults() == []
+    for plain in session.plain { session.bench.grid.push(plain.pin, rng.below(4) == 0) }
+  }
 }
 
 test "a picture takes no more pulses than sending it a row at a time" (seed: Int) {
