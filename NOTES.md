@@ -1,12 +1,6 @@
 # Notes
 
 ## Open questions
-- **Should a pulse that worked count against a pin for ever?** We say yes, so that a weak pin that
-  keeps slipping is reported. But if something other than a finger, such as a book, flattens the
-  same graph three times, all of its pins are listed as stuck and left down until the faults are
-  forgotten. A pin that took three pulses to move, or came off the list by moving, is listed at its
-  next slip with no retry. The alternative is to start the count over once a pin has held through a
-  finished picture. Then a pin that slips slowly would be raised each time, and never reported.
 - **May the pins at the hand hold up the rest of the picture?** We say yes, by rule 5. A firm finger
   that keeps stroking a line pushes pins down as fast as they're raised, and one that taps during
   each pulse gets the same pin pulsed for ever. Either can take every pulse until the hand rests or
@@ -37,6 +31,8 @@
 4. A pin that I'm touching, or that my finger blocked, is never declared broken.
 5. The pins nearest to my hand change first.
 6. Once I lift my hand, the picture gets finished, whatever pins are stuck.
+7. A pin is never newly listed for pulses from before a step that said complete or waiting with that
+   pin in place.
 
 ## Other rules
 - A pin under a finger is pulsed once, since a light touch may let it move. If it doesn't, it's left
@@ -48,7 +44,9 @@
 - A pin's three pulses start over when it's touched, and when the picture wants it the other way.
   A lost reading or forgetting the faults does that for every pin, so a caller that forgets them at
   each step never has a stuck pin listed. A pulse that the tablet didn't confirm isn't counted.
-- Pulses that worked count too, so a pin that keeps slipping back by itself is reported as stuck.
+- A pin that took all three pulses to move, or came off the list by moving, is listed with no retry
+  if it slips before its pulses have started over.
 - A stuck pin isn't pulsed again, and stays listed from picture to picture, until it's seen to move
-  or the faults are forgotten. Faults aren't saved from one run to the next.
+  or the faults are forgotten. A fresh three pulses don't take it off the list. Faults aren't saved
+  from one run to the next.
 - A pin that's stuck where the picture wants it can't be noticed, since correct pins are never moved.

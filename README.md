@@ -52,9 +52,13 @@ fn main() {
 | `forget_faults()` | Tries the stuck pins again, and gives every pin a fresh three pulses. Call it after a cleaning. |
 | `Bitmap.parse`, `Bitmap.drawn_by` | Make a picture from a drawing, or from a test of each pin. |
 
-Keep stepping now and then after `:complete`, and pins that a finger pushes down are raised again.
-If anything else knocks a pin down, it's only raised until it has had three pulses in all, even if
-each one worked. The next time, it's listed as stuck and left down until you call `forget_faults()`.
+Keep stepping now and then after `:complete`, and pins that get knocked down are raised again. When
+a step says `:complete` or `:waiting`, every pin that's in place gets a fresh three pulses. Until
+then, pulses that worked count too, so a pin that keeps slipping during a drawing is listed as
+stuck. That leaves two limits:
+- A pin that only slips after the picture is finished is raised each time, and never listed.
+- Anything that the tablet can't feel, such as a book, gets a pin listed if it holds it down through
+  three pulses. The pin is then left down until it's seen to move or you call `forget_faults()`.
 
 For real hardware, provide the two operations of the `Tablet` port in tablet.stet. `pulse` gets a
 direction and two bitmasks, and moves the pins where the selected rows and columns cross. `read`
@@ -84,6 +88,8 @@ These hold for every picture, size and limit, whatever the tablet answers. The c
   removes none.
 - **A cleaning is a fresh start.** After `forget_faults()`, no pin is faulty until it has had three
   new confirmed pulses.
+- **So is a finished picture.** Once a step has completed or waited with a pin in place, that pin
+  is only newly listed after three new confirmed pulses.
 - **The nearest pin goes first.** Of the wrong pins that are neither faulty nor blocked, each pulse
   includes one that's nearest to the hand. Its other pins may be anywhere.
 - **The picture gets finished.** From any state, if readings arrive and show no finger and pulses
@@ -96,8 +102,8 @@ These hold for every picture, size and limit, whatever the tablet answers. The c
 ### Where the proofs stop
 - "Correct", "wrong" and "touched" mean as shown by the step's own reading. Nothing is proved about
   sensors that lie, or a pin that moves between a reading and its pulse.
-- They don't promise that a faulty pin is really stuck. Its three pulses may all have worked, with
-  any length of time between them.
+- They don't promise that a faulty pin is really stuck. Its three pulses may all have worked, if no
+  step completed or waited with it in place between them.
 - They don't promise any progress away from the hand while fingers keep coming back, the tablet
   keeps losing readings or confirmations, or you keep forgetting the faults (see NOTES.md).
 - The claims look at pins and sizes through `Bitmap.has`, `is_on_grid` and `is_same_size`, as the

@@ -8,8 +8,8 @@ pub type History {
   pub readonly raised: u64 = 0,
   // Pulsed in vain, and under a finger ever since.
   blocked: u64 = 0,
-  // Pulsed at least this often since the pin was last touched or given a new place to go. A pulse
-  // that works counts too, or pins that keep slipping back could use up every pulse forever.
+  // Pulsed at least this often since the pin was last excused. A pulse that works counts too, until
+  // a step completes or waits, or pins that keep slipping back could use up every pulse forever.
   pulsed_once: u64 = 0,
   pulsed_twice: u64 = 0,
   pulsed_thrice: u64 = 0,
@@ -61,6 +61,14 @@ pub inline fn History.excuse(edit self, pins: u64) {
   @pulsed_once &= ~pins
   @pulsed_twice &= ~pins
   @pulsed_thrice &= ~pins
+}
+
+pub inline fn History.excuse_in_place(edit self, wanted: u64) {
+  claim every bit in 0..64 {
+    @pin(bit) == (old self).pin(bit).paused(has_bit(wanted, bit))
+  }
+
+  @excuse(~(@raised ^ wanted))
 }
 
 // These pins have a new place to go, so earlier pulses say nothing about them.

@@ -34,6 +34,11 @@ pub spec fn PinState.pulsed(self) -> PinState {
 // A reading was lost, and it may have shown a finger.
 pub spec fn PinState.excused(self) -> PinState { PinState { ..self, pulses: 0 } }
 
+// A step completed or waited, so the pulses that put a pin in place are no longer held against it.
+pub spec fn PinState.paused(self, is_wanted: Bool) -> PinState {
+  if @is_raised == is_wanted { @excused() } else { self }
+}
+
 // The picture now wants the pin the other way.
 pub spec fn PinState.retargeted(self) -> PinState {
   PinState { ..self, pulses: 0, is_blocked: false }

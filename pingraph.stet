@@ -197,8 +197,16 @@ pub fn Driver.step(edit self) -> Progress fails Problem uses Tablet {
 
   @observe(reading)
   unfinished = @unfinished_count()
-  if unfinished == 0 { return :complete(@faults()) }
-  pulse = @next_pulse() else return :waiting(unfinished)
+  if unfinished == 0 {
+    @excuse_in_place()
+    return :complete(@faults())
+  }
+
+  pulse = @next_pulse() else {
+    @excuse_in_place()
+    return :waiting(unfinished)
+  }
+
   send(pulse)
   @record(pulse)
   :pulsed(pulse)
@@ -327,6 +335,14 @@ fn Driver.excuse_all(edit self) {
   claim every pin: Pin { @state(pin) == (old self).state(pin).excused() }
 
   for edit history in @histories { history.excuse(u64.max_value()) }
+}
+
+fn Driver.excuse_in_place(edit self) {
+  claim every pin: Pin {
+    @state(pin) == (old self).state(pin).paused(@picture.has(pin))
+  }
+
+  for at, wanted in @picture.words { @histories[at].excuse_in_place(wanted) }
 }
 
 fn Driver.unfinished_count(self) -> Int {

@@ -83,7 +83,9 @@ pub spec fn Driver.state_on_reading(self, pin: Pin, reading: Reading) -> PinStat
 pub spec fn Driver.state_after_step(self, pin: Pin) -> PinState {
   if last Tablet.read returned :sensed(reading) and is_readable(reading, @picture) {
     seen = @state_on_reading(pin, reading)
-    if last Tablet.pulse(pulse) returned :sent and is_driven(pulse, pin) {
+    if Tablet.pulse never called {
+      seen.paused(@picture.has(pin))
+    } else if last Tablet.pulse(pulse) returned :sent and is_driven(pulse, pin) {
       seen.pulsed()
     } else {
       seen

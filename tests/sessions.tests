@@ -207,6 +207,12 @@ fn Session.check_against_plain(edit self, reading: Reading, progress: Progress?)
     expect pulse.pins().all(pin => due.has(pin))
   }
 
+  if due.is_empty() {
+    for edit plain in @plain {
+      if plain.is_raised == plain.is_wanted { plain.pulses = 0 }
+    }
+  }
+
   match progress else return {
     :complete(listed) => expect unfinished == 0 and listed == faults
     :waiting(count) => expect due.is_empty() and count == unfinished and count > 0
