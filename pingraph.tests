@@ -381,3 +381,52 @@ test "pins that are held down through three pulses with no touch sensed are list
   rig.knock_down([0, 1])
   expect rig.step() == :complete([stuck_down(at(0, 0)), stuck_down(at(0, 1))])
 }
+
+// The columns of all the pulses so far, whether or not they were confirmed.
+fn sent_columns() -> List<Int> {
+  Tablet.pulse.calls.flat_map(call => call.args.pulse.pins().map(pin => pin.column))
+}
+
+// Four pins with a limit of one, and the nearest is jammed.
+fn jammed_rig() -> Rig {
+  var rig = Rig("####\n", 1)
+  rig.grid.set_jammed(at(0, 0), true)
+  rig
+}
+
+test "after a repeat, a pin that hasn't had its turn goes next" {
+  var rig = jammed_rig()
+  for column in [0, 0, 1, 0, 2, 3] { expect rig.pulsed_columns() == [column] }
+  expect rig.step() == :complete([stuck_down(at(0, 0))])
+}
+
+test "a stuck pin doesn't hold up the rest when every fourth reading is lost" {
+  var rig = jammed_rig()
+  for _ in 0..3 {
+    for _ in 0..3 { expect rig.step() is :pulsed(_) }
+    Tablet.read.answer_next(:down)
+    expect rig.step() fails :tablet_down
+  }
+
+  expect sent_columns() == [0, 0, 1, 0, 2, 0, 3, 0, 0]
+  expect rig.grid.raised.drawing() == ".###\n" and rig.driver.faults() == []
+}
+
+test "a stuck pin doesn't hold up the rest when no pulse is confirmed" {
+  var rig = jammed_rig()
+  for _ in 0..9 { rig.step_unconfirmed() }
+  expect sent_columns() == [0, 0, 1, 0, 2, 0, 3, 0, 0]
+  expect rig.grid.raised.drawing() == ".###\n" and rig.driver.faults() == []
+}
+
+test "a finger that taps during each pulse doesn't hold up the rest" {
+  var rig = Rig("####\n", 1), drummer = Drummer { grid: rig.grid }
+  with Tablet = edit drummer {
+    for _ in 0..7 { expect rig.driver.step() is :pulsed(_) }
+  }
+
+  expect sent_columns() == [0, 0, 1, 0, 2, 0, 3]
+  rig.grid = drummer.grid
+  expect rig.pulsed_columns() == [0]
+  expect rig.step() == :complete([]) and rig.grid.raised.drawing() == "####\n"
+}

@@ -25,3 +25,39 @@ test "graph paper is drawn again each time that a book flattens it" {
     }
   }
 }
+
+test "graph paper appears while a firm finger strokes a line" {
+  var lesson = Lesson(), stroked = Bitmap(120, 60)
+  for step in 0..220 {
+    lesson.grid.lift_fingers()
+    lesson.grid.place_finger(Pin { row: 30, column: 40 - (step % 40 - 20).abs() }, 2, :firm)
+    stroked = Bitmap.drawn_by(120, 60, pin => stroked.has(pin) or lesson.grid.touching.has(pin))
+    _ = lesson.step()
+  }
+
+  expect lesson.count_down_except(pin => stroked.has(pin)) == 0 and lesson.driver.faults() == []
+}
+
+test "graph paper appears though the top left pin is stuck and every fourth reading is lost" {
+  var lesson = Lesson()
+  stuck = Pin { row: 0, column: 0 }
+  lesson.grid.set_jammed(stuck, true)
+
+  // That's 225 pulses, and at most every second one goes back to the stuck pin.
+  for _ in 0..75 {
+    for _ in 0..3 { expect lesson.step() is :pulsed(_) }
+    Tablet.read.answer_next(:down)
+    expect lesson.step() fails :tablet_down
+  }
+
+  expect lesson.count_down_except(pin => pin == stuck) == 0 and lesson.driver.faults() == []
+}
+
+// How many of the picture's pins are still down, apart from those that have an excuse.
+fn Lesson.count_down_except(self, is_excused: fn(Pin) -> Bool) -> Int {
+  down = Bitmap.drawn_by(120, 60, pin => {
+    @driver.picture.has(pin) and not @grid.raised.has(pin) and not is_excused(pin)
+  })
+
+  down.words.sum(word => word.count_ones())
+}
