@@ -140,6 +140,45 @@ pub fn after_the_hand_lifts(edit driver: Driver) -> Progress? uses Tablet {
   none
 }
 
+// No pin is held up for ever. Take any driver, whatever it has been through, and any calls that
+// leave the picture as it is. A pin that stays due is passed over on at most four readings for each
+// pin of the grid, whatever the hand and the other pins do, and whichever answers are lost.
+pub fn while_a_pin_is_due(edit driver: Driver, pin: Pin, calls: [Call]) uses Tablet {
+  claim if keeps_picture(calls, old driver.picture) and is_passed_over(old driver, pin) {
+    readings(old driver.picture) <= 4 * driver.picture.width * driver.picture.height
+  }
+
+  for call in calls {
+    match call {
+      :step => _ = driver.step() catch _ {}
+      :show(picture) => driver.show(picture) catch _ {}
+      :forget_faults => driver.forget_faults()
+    }
+  }
+}
+
+spec fn keeps_picture(calls: [Call], picture: Bitmap) -> Bool {
+  every call in calls {
+    if call is :show(shown) { shown == picture }
+  }
+}
+
+// Each reading that arrived showed the pin due, and no pulse selected it.
+spec fn is_passed_over(driver: Driver, pin: Pin) -> Bool {
+  (every Tablet.read returned answer {
+    if answer is :sensed(reading) and is_readable(reading, driver.picture) {
+      driver.is_due_on(pin, reading)
+    }
+  }) and every Tablet.pulse(pulse) returned _ { not is_driven(pulse, pin) }
+}
+
+// How many readings arrived, and were the right size.
+spec fn readings(picture: Bitmap) -> Int {
+  Tablet.read.calls.count(call => {
+    call.result is some(:sensed(reading)) and is_readable(reading, picture)
+  })
+}
+
 // The other claims are about calls that return, and a step doesn't panic, whatever the tablet says.
 pub fn a_step_never_panics(edit driver: Driver) uses Tablet {
   claim never panics except [squared_length]

@@ -94,6 +94,8 @@ type Session {
   hand: List<Pin> = [Pin { row: 0, column: 0 }],
   // The pins that have ever jammed or slipped.
   damaged: Set<Pin> = Set(),
+  // On how many readings in a row each pin has been due, with no pulse and no new picture.
+  passed_over: Map<Pin, Int> = Map(),
 }
 
 fn Session.new(width: Size, height: Size, pin_limit: Int) -> Session {
@@ -107,6 +109,7 @@ fn Session.new(width: Size, height: Size, pin_limit: Int) -> Session {
 }
 
 fn Session.show(edit self, picture: Bitmap) {
+  if picture != @driver.picture { @passed_over = Map() }
   @driver.show(picture)
   for edit plain in @plain {
     if picture.has(plain.pin) == plain.is_wanted { continue }
@@ -205,9 +208,11 @@ fn Session.check_against_plain(edit self, reading: Reading, progress: Progress?)
   if @bench.sent is some(pulse) {
     expect due.min_by(pin => distance(@hand, pin)) is some(pin) and pulse.selects(pin)
     expect pulse.pins().all(pin => due.has(pin))
+    @check_nothing_is_held_up(due.filter(pin => not pulse.selects(pin)))
   }
 
   if due.is_empty() {
+    @passed_over = Map()
     for edit plain in @plain {
       if plain.is_raised == plain.is_wanted { plain.pulses = 0 }
     }
@@ -222,6 +227,11 @@ fn Session.check_against_plain(edit self, reading: Reading, progress: Progress?)
       plain.is_blocked = true
     }
   }
+}
+
+fn Session.check_nothing_is_held_up(edit self, left_out: [Pin]) {
+  @passed_over = Map.of(left_out, pin => (pin, 1 + (@passed_over.get(pin) else 0)))
+  for _, readings in @passed_over { expect readings <= 4 * @plain.size }
 }
 
 fn distance(hand: [Pin], pin: Pin) -> Int {
@@ -288,6 +298,37 @@ test "the rules hold through mishaps when half of the pins are stuck" (seed: Int
   }
 
   session.play(edit rng, has_mishaps: true)
+}
+
+test "no pin is held up by troubles that keep coming back" (seed: Int) {
+  var rng = random.new(seed), session = Session(3, 2, each(1, 2))
+  pins = session.plain.map(plain => plain.pin)
+  picture = Bitmap.drawn_by(3, 2, _ => rng.below(4) > 0)
+  session.damaged = Set.of(pins)
+  for pin in pins {
+    session.bench.grid.push(pin, not picture.has(pin))
+    session.bench.grid.set_jammed(pin, rng.below(4) == 0)
+  }
+
+  habit = List.filled_by(1 + rng.below(4), _ => {
+    (rng.below(6), pins[rng.below(6)], rng.choice(Mishap.all))
+  })
+
+  for turn in 0..80 {
+    (trouble, pin, mishap) = habit[turn % habit.size]
+    session.show(picture)
+    session.bench.grid.lift_fingers()
+    match trouble {
+      0 => session.bench.place_finger(pin, 0, :firm)
+      1 => session.bench.tap = pin
+      2 => session.bench.grid.push(pin, not picture.has(pin))
+      3 => session.bench.mishap = mishap
+      4 => session.forget_faults()
+      else => {}
+    }
+
+    _ = session.step()
+  }
 }
 
 test "pins that only slip after a step has completed or waited are never listed" (seed: Int) {
