@@ -1,10 +1,12 @@
 # Notes
 
 ## Open questions
-- **May the pins at the hand hold up the rest of the picture?** We say yes, by rule 5. A firm finger
-  that keeps stroking a line pushes pins down as fast as they're raised, and one that taps during
-  each pulse gets the same pin pulsed for ever. Either can take every pulse until the hand rests or
-  lifts, and the steps just say `:pulsed`. The alternative is to give some pulses to farther pins.
+- **May several stuck pins go unlisted on a link that loses every fifth or sixth reading?** We say
+  yes, since the order of pulses and the effect of a lost reading are both given. Stuck pins that
+  can't share a pulse take turns, so none may get its three between two losses. The sound pins are
+  all drawn, but the driver keeps pulsing and doesn't say "complete" until the link improves. With
+  every seventh reading lost, they were all listed in each case that we tried. The alternative is to
+  let repeats run on while only pins that have already failed to move are due.
 - **Should a blocked pin be retried while the finger is still on it?** We say no, so it isn't pushed
   against her finger again and again. But if she only eases her pressure, that pin stays wrong until
   she moves off it. The driver says "waiting", and doesn't say which pins it's waiting for.
@@ -20,19 +22,24 @@
   it.
 - **Does rule 4 or rule 6 win when the tablet keeps losing readings?** We say rule 4. A lost reading
   may have shown a finger, so it starts every pin's three pulses over. A tablet that never gets
-  four readings through in a row, or never confirms a pulse, can't have a stuck pin listed. If that
-  pin is the nearest, it can hold up the rest of the picture. Each loss is reported to the caller.
-  The alternative is for a lost reading to void only the pulse just before it.
+  four readings through in a row, or never confirms a pulse, can't have a stuck pin listed. Each
+  loss is reported to the caller. The alternative is for a lost reading to void only the pulse just
+  before it.
 
 ## Rules that must always hold
 1. A pulse never moves a pin that was already correct.
 2. A pulse never moves more pins at once than the limit allows.
 3. When the driver says it's complete, every pin matches the picture or is listed as faulty.
 4. A pin that I'm touching, or that my finger blocked, is never declared broken.
-5. The pins nearest to my hand change first.
+5. The pins nearest to my hand change first, except in the pulse after a repeat. So at least every
+   second pulse includes a due pin that's nearest to my hand.
 6. Once I lift my hand, the picture gets finished, whatever pins are stuck.
 7. A pin is never newly listed for pulses from before a step that said complete or waiting with that
    pin in place.
+8. While the picture stays the same and readings keep arriving, a pin that stays due gets a pulse in
+   the end, whatever my hand and the other pins do.
+
+README.md says what *due*, a *round* and a *repeat* are.
 
 ## Other rules
 - A pin under a finger is pulsed once, since a light touch may let it move. If it doesn't, it's left
@@ -40,7 +47,8 @@
 - Raising and lowering take separate pulses, and the same limit applies to both.
 - Distance is measured to the nearest touched pin, so both hands count. With no hand on the tablet
   it's measured from the last touch, and before any touch from the top left.
-- A pulse fills its spare budget with other pins that can share it, however far from the hand.
+- A pulse fills its spare budget with any due pins that can share it, however far from the hand,
+  and whether or not they've had their turn.
 - A pin's three pulses start over when it's touched, and when the picture wants it the other way.
   A lost reading or forgetting the faults does that for every pin, so a caller that forgets them at
   each step never has a stuck pin listed. A pulse that the tablet didn't confirm isn't counted.

@@ -60,6 +60,14 @@ stuck. That leaves two limits:
 - Anything that the tablet can't feel, such as a book, gets a pin listed if it holds it down through
   three pulses. The pin is then left down until it's seen to move or you call `forget_faults()`.
 
+Pulses go in *rounds*, so that the pins at the hand can't hold up the rest. A pin is *due* if it's
+wrong, and is neither listed nor blocked by a finger.
+- A pin has *had its turn* once a pulse of this round has selected it, confirmed or not. If a new
+  picture wants it the other way, it hasn't had its turn.
+- A pulse starts from the due pin that's nearest to the hand. If that pin had had its turn, the
+  pulse is a *repeat*, and the next one starts from the nearest due pin that hasn't.
+- A new round begins when a reading leaves no due pin that hasn't had its turn, and only then.
+
 For real hardware, provide the two operations of the `Tablet` port in tablet.stet. `pulse` gets a
 direction and two bitmasks, and moves the pins where the selected rows and columns cross. `read`
 says which pins are up, which are touched now, and which were touched at any moment since the last
@@ -90,8 +98,9 @@ These hold for every picture, size and limit, whatever the tablet answers. The c
   new confirmed pulses.
 - **So is a finished picture.** Once a step has completed or waited with a pin in place, that pin
   is only newly listed after three new confirmed pulses.
-- **The nearest pin goes first.** Of the wrong pins that are neither faulty nor blocked, each pulse
-  includes one that's nearest to the hand. Its other pins may be anywhere.
+- **The nearest pin goes first.** Each pulse includes a due pin that's nearest to the hand, or after
+  a repeat, a nearest of those that haven't had their turn. Its other pins may be anywhere. Turns
+  and rounds follow the rules above.
 - **The picture gets finished.** From any state, if readings arrive and show no finger and pulses
   are confirmed, the driver completes within 3 x width x height pulses, however pins stick or slip.
 - **A step doesn't panic,** unless the tablet does or a squared distance overflows. That sum is

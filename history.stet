@@ -15,6 +15,8 @@ pub type History {
   pulsed_thrice: u64 = 0,
   // Found wrong after three such pulses, and not seen to move since.
   pub readonly faulty: u64 = 0,
+  // Selected by a pulse of this round, and not given a new place to go since.
+  pub readonly had_turn: u64 = 0,
 }
 
 pub fn History.new() -> History {
@@ -38,17 +40,26 @@ pub inline fn History.observe(edit self, wanted: u64, raised: u64, touching: u64
   @raised = raised
 }
 
-// The pins count as blocked from now, until a reading shows that they moved or have no finger on.
-pub inline fn History.record_pulse(edit self, selected: u64) {
+// The pins have had their turn. If the pulse was confirmed they also count as blocked from now,
+// until a reading shows that they moved or have no finger on.
+pub inline fn History.record_pulse(edit self, selected: u64, is_confirmed: Bool) {
   claim every bit in 0..64 {
     was = (old self).pin(bit)
-    @pin(bit) == if has_bit(selected, bit) { was.pulsed() } else { was }
+    @pin(bit) == if has_bit(selected, bit) { was.pulsed(is_confirmed) } else { was }
   }
 
+  @had_turn |= selected
+  if not is_confirmed { return }
   @blocked |= selected
   @pulsed_thrice |= @pulsed_twice & selected
   @pulsed_twice |= @pulsed_once & selected
   @pulsed_once |= selected
+}
+
+pub inline fn History.start_round(edit self) {
+  claim every bit in 0..64 { @pin(bit) == (old self).pin(bit).in_new_round() }
+
+  @had_turn = 0
 }
 
 // Stops holding earlier pulses against these pins.
@@ -79,6 +90,7 @@ pub inline fn History.retarget(edit self, changed: u64) {
   }
 
   @blocked &= ~changed
+  @had_turn &= ~changed
   @excuse(changed)
 }
 
@@ -95,6 +107,9 @@ pub inline fn History.unfinished(self, wanted: u64) -> u64 { (@raised ^ wanted) 
 // The unfinished pins that are worth a pulse now.
 pub inline fn History.due(self, wanted: u64) -> u64 { @unfinished(wanted) & ~@blocked }
 
+// The due pins that haven't had their turn.
+pub inline fn History.owed(self, wanted: u64) -> u64 { @due(wanted) & ~@had_turn }
+
 // What the bits say about one pin.
 pub spec fn History.pin(self, bit: Int) -> PinState {
   opaque
@@ -102,6 +117,7 @@ pub spec fn History.pin(self, bit: Int) -> PinState {
   claim 0 <= result.pulses <= 3
   claim result.is_raised == has_bit(@raised, bit) and result.is_faulty == has_bit(@faulty, bit)
   claim result.is_blocked == has_bit(@blocked, bit)
+  claim result.has_had_turn == has_bit(@had_turn, bit)
 
   pulses = if has_bit(@pulsed_thrice, bit) {
     3
@@ -118,6 +134,7 @@ pub spec fn History.pin(self, bit: Int) -> PinState {
     pulses,
     is_blocked: has_bit(@blocked, bit),
     is_faulty: has_bit(@faulty, bit),
+    has_had_turn: has_bit(@had_turn, bit),
   }
 }
 

@@ -11,6 +11,8 @@ pub spec data PinState {
   // Pulsed, and every reading since has shown it wrong with a finger on it.
   is_blocked: Bool = false,
   is_faulty: Bool = false,
+  // A pulse of this round selected it, whether or not the tablet confirmed that pulse.
+  has_had_turn: Bool = false,
 }
 
 // What one reading says of a pin.
@@ -24,12 +26,17 @@ pub spec fn PinState.observed(self, is_wanted: Bool, sensed: Sensed) -> PinState
     pulses,
     is_blocked: @is_blocked and is_wrong and sensed.is_touched_now,
     is_faulty: (@is_faulty and sensed.is_raised == @is_raised) or (is_wrong and pulses == 3),
+    has_had_turn: @has_had_turn,
   }
 }
 
-pub spec fn PinState.pulsed(self) -> PinState {
-  PinState { ..self, pulses: min(@pulses + 1, 3), is_blocked: true }
+// Any pulse is the pin's turn, but it's only held against the pin if the tablet confirmed it.
+pub spec fn PinState.pulsed(self, is_confirmed: Bool) -> PinState {
+  if not is_confirmed { return PinState { ..self, has_had_turn: true } }
+  PinState { ..self, pulses: min(@pulses + 1, 3), is_blocked: true, has_had_turn: true }
 }
+
+pub spec fn PinState.in_new_round(self) -> PinState { PinState { ..self, has_had_turn: false } }
 
 // A reading was lost, and it may have shown a finger.
 pub spec fn PinState.excused(self) -> PinState { PinState { ..self, pulses: 0 } }
@@ -41,7 +48,7 @@ pub spec fn PinState.paused(self, is_wanted: Bool) -> PinState {
 
 // The picture now wants the pin the other way.
 pub spec fn PinState.retargeted(self) -> PinState {
-  PinState { ..self, pulses: 0, is_blocked: false }
+  PinState { ..self, pulses: 0, is_blocked: false, has_had_turn: false }
 }
 
 // The tablet was cleaned, so nothing from before is held against the pin.

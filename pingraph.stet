@@ -2,6 +2,9 @@
 //
 // Each step reads the sensors and then sends at most one pulse. Nothing is planned further ahead,
 // so the driver follows the hand as it moves, and the picture can change between any two steps.
+//
+// Pulses go in rounds, so that the pins at the hand can't take them all. A pulse that starts from a
+// pin that has had its turn in this round is a repeat, and the next starts from one that hasn't.
 
 pub module
 
@@ -28,6 +31,8 @@ pub type Driver {
   // There's one for each word of the picture.
   histories: List<History>,
   hand: Hand,
+  // Whether the last pulse was a repeat.
+  was_repeat: Bool = false,
 } where histories.size == picture.words.size
   // Nothing past the last column is ever sensed or found faulty.
   claim every at, history in @histories {
@@ -41,6 +46,16 @@ pub type Driver {
         and if @is_faulty(pin) { (old self).is_faulty(pin) }
     }
   }
+  // Only a step can end a round or give a pin its turn. A pin only gets its turn back by being
+  // wanted the other way.
+  claim every pub method except [step] {
+    @was_repeat == old @was_repeat and every pin: Pin {
+      @state(pin).has_had_turn
+        == ((old self).state(pin).has_had_turn and @picture.has(pin) == (old @picture).has(pin))
+    }
+  }
+
+type Plan { pulse: Pulse, is_repeat: Bool }
 
 pub type Progress =
   // A pulse was sent. Step again at once.
@@ -72,6 +87,7 @@ pub fn Driver.new(take picture: Bitmap, pin_limit: PinLimit) -> Driver {
   claim every pin: Pin { not result.is_faulty(pin) }
   claim every pin: Pin { result.state(pin) == PinState {} }
   claim every pin: Pin { result.is_hand_on(pin) == (pin.row == 0 and pin.column == 0) }
+  claim not result.is_after_repeat()
 
   histories = List.filled(picture.words.size, History())
   Driver { picture, pin_limit, histories, hand: Hand() }
@@ -125,15 +141,21 @@ pub fn Driver.step(edit self) -> Progress fails Problem uses Tablet {
     }
   }
 
-  // Of the other wrong pins, it includes one that's nearest to the hand.
+  // Of the pins that it may start from, it includes one that's nearest to the hand. It's a repeat
+  // just if that pin had had its turn.
   claim Tablet.pulse never called
     or (last Tablet.pulse(pulse) returned _
       and last Tablet.read returned :sensed(reading)
       and any first: Pin {
-        is_driven(pulse, first) and every other: Pin {
-          if (old self).is_due_on(other, reading) { @is_as_near(first, other) }
-        }
+        is_driven(pulse, first)
+          and (old self).may_start_on(first, reading)
+          and @is_after_repeat() == (old self).has_had_turn_on(first, reading)
+          and every other: Pin {
+            if (old self).may_start_on(other, reading) { @is_as_near(first, other) }
+          }
       })
+
+  claim if Tablet.pulse never called { @is_after_repeat() == (old self).is_after_repeat() }
 
   // It only waits if there's work left, and all of it is under a finger and has been tried.
   claim if succeeds and result is :waiting(count) {
@@ -196,19 +218,35 @@ pub fn Driver.step(edit self) -> Progress fails Problem uses Tablet {
   }
 
   @observe(reading)
+  prove every pin: Pin {
+    @is_owed(pin) == ((old self).is_due_on(pin, reading) and not (old self).state(pin).has_had_turn)
+  }
+
+  prove (every pin: Pin { not @is_owed(pin) }) == (old self).is_round_over_on(reading)
+  if @is_round_over() { @start_round() }
+  prove every pin: Pin {
+    @state(pin).has_had_turn == (old self).has_had_turn_on(pin, reading)
+  }
+
+  prove every pin: Pin { @may_start(pin) == (old self).may_start_on(pin, reading) }
   unfinished = @unfinished_count()
   if unfinished == 0 {
     @excuse_in_place()
     return :complete(@faults())
   }
 
-  pulse = @next_pulse() else {
+  Plan { pulse, is_repeat } = @next_pulse() else {
     @excuse_in_place()
     return :waiting(unfinished)
   }
 
-  send(pulse)
-  @record(pulse)
+  @was_repeat = is_repeat
+  send(pulse) catch problem {
+    @record(pulse, is_confirmed: false)
+    fail problem
+  }
+
+  @record(pulse, is_confirmed: true)
   :pulsed(pulse)
 }
 
@@ -345,6 +383,24 @@ fn Driver.excuse_in_place(edit self) {
   for at, wanted in @picture.words { @histories[at].excuse_in_place(wanted) }
 }
 
+fn Driver.is_round_over(self) -> Bool {
+  claim result == every pin: Pin { not @is_owed(pin) }
+
+  for at, wanted in @picture.words {
+    if @histories[at].owed(wanted) == 0 { continue }
+    proof bitmap.word_has_a_pin(@picture, at, @histories[at].owed(wanted))
+    return false
+  }
+
+  true
+}
+
+fn Driver.start_round(edit self) {
+  claim every pin: Pin { @state(pin) == (old self).state(pin).in_new_round() }
+
+  for edit history in @histories { history.start_round() }
+}
+
 fn Driver.unfinished_count(self) -> Int {
   claim result >= 0
   claim (result > 0) == any pin: Pin { @is_unfinished(pin) }
@@ -362,34 +418,38 @@ fn Driver.unfinished_count(self) -> Int {
   count
 }
 
-// Plans a pulse around the due pin that's nearest to the hand.
-fn Driver.next_pulse(self) -> Pulse? {
+// Plans a pulse around the due pin that's nearest to the hand, or after a repeat, around the
+// nearest that hasn't had its turn.
+fn Driver.next_pulse(self) -> Plan? {
   claim terminates
-  claim if result is some(pulse) {
-    power_needed(pulse) <= @pin_limit and has_right_masks(pulse, @picture)
+  claim if result is some(plan) {
+    power_needed(plan.pulse) <= @pin_limit and has_right_masks(plan.pulse, @picture)
   }
 
-  claim (result is none) == every pin: Pin { not @is_due(pin) }
-  claim if result is some(pulse) {
+  claim (result is none) == every pin: Pin { not @may_start(pin) }
+  claim if result is some(plan) {
     every pin: Pin {
-      if is_driven(pulse, pin) {
-        @is_due(pin) and @picture.has(pin) == (pulse.direction is :raise)
+      if is_driven(plan.pulse, pin) {
+        @is_due(pin) and @picture.has(pin) == (plan.pulse.direction is :raise)
       }
     }
   }
 
-  claim if result is some(pulse) {
+  claim if result is some(plan) {
     any first: Pin {
-      is_driven(pulse, first) and every other: Pin {
-        if @is_due(other) { @is_as_near(first, other) }
-      }
+      is_driven(plan.pulse, first)
+        and @may_start(first)
+        and plan.is_repeat == @state(first).has_had_turn
+        and every other: Pin {
+          if @may_start(other) { @is_as_near(first, other) }
+        }
     }
   }
 
   due = @picture.map_words((at, wanted) => @histories[at].due(wanted))
   proof bitmap.pins_have_bits(@picture)
   prove every pin: Pin { due.has(pin) == @is_due(pin) }
-  start = try @hand.nearest(due)
+  start = try if @was_repeat { @hand.nearest(@owed_pins()) } else { @hand.nearest(due) }
   is_raising = @picture.has(start)
   direction: Direction = if is_raising { :raise } else { :lower }
   movable = @picture.map_words((at, wanted) => {
@@ -401,15 +461,36 @@ fn Driver.next_pulse(self) -> Pulse? {
   }
 
   prove movable.has(start)
-  planner.plan(movable, start, direction, @pin_limit)
+  pulse = planner.plan(movable, start, direction, @pin_limit)
+  Plan { pulse, is_repeat: @has_had_turn(start) }
 }
 
-fn Driver.record(edit self, pulse: Pulse) {
+fn Driver.owed_pins(self) -> Bitmap {
+  claim result.is_same_size(@picture)
+  claim every pin: Pin { result.has(pin) == @is_owed(pin) }
+
+  proof bitmap.pins_have_bits(@picture)
+  @picture.map_words((at, wanted) => @histories[at].owed(wanted))
+}
+
+fn Driver.has_had_turn(self, pin: Pin) -> Bool {
+  proved require @picture.is_on_grid(pin)
+  claim result == @state(pin).has_had_turn
+
+  history = @histories[pin.row * @picture.stride + pin.column / 64]
+  (history.had_turn >> (pin.column % 64)) & 1 == 1
+}
+
+fn Driver.record(edit self, pulse: Pulse, is_confirmed: Bool) {
   proved require has_right_masks(pulse, @picture)
   claim every pin: Pin {
     was = (old self).state(pin)
     @state(pin)
-      == if @picture.is_on_grid(pin) and is_driven(pulse, pin) { was.pulsed() } else { was }
+      == if @picture.is_on_grid(pin) and is_driven(pulse, pin) {
+        was.pulsed(is_confirmed)
+      } else {
+        was
+      }
   }
 
   for row in 0..@picture.height {
@@ -419,11 +500,12 @@ fn Driver.record(edit self, pulse: Pulse) {
         was = (old self).state(pin)
         is_done = @picture.is_on_grid(pin)
           and (pin.row < row or (pin.row == row and pin.column < 64 * index))
-        @state(pin) == if is_done and is_driven(pulse, pin) { was.pulsed() } else { was }
+        @state(pin)
+          == if is_done and is_driven(pulse, pin) { was.pulsed(is_confirmed) } else { was }
       }
 
       proof bitmap.word_has_its_own_pins(@picture, row, index)
-      @histories[row * @picture.stride + index].record_pulse(selected)
+      @histories[row * @picture.stride + index].record_pulse(selected, is_confirmed)
     }
   }
 }

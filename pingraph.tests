@@ -229,17 +229,38 @@ test "pulses that never arrived aren't held against a pin" {
   expect rig.settle() == :complete([]) and rig.grid.raised.drawing() == "#\n"
 }
 
-test "stuck pins are found and the rest is finished, though every fifth reading is lost" {
+// Six pins with a limit of one, after seven runs of readings that each begin with a lost one.
+fn lossy_rig(stuck: [Pin], readings_in_a_row: Int) -> Rig {
   var rig = Rig("######\n", 1)
-  stuck = [at(0, 0), at(0, 2), at(0, 3)]
   for pin in stuck { rig.grid.set_jammed(pin, true) }
-  for _ in 0..6 {
+  for _ in 0..7 {
     Tablet.read.answer_next(:down)
     expect rig.step() fails :tablet_down
-    for _ in 0..4 { _ = rig.step() }
+    for _ in 0..readings_in_a_row { _ = rig.step() }
   }
 
+  expect rig.grid.raised == Bitmap.drawn_by(6, 1, pin => not stuck.has(pin))
+  rig
+}
+
+test "a stuck pin is found and the rest is finished, though every fifth reading is lost" {
+  stuck = at(0, each(0..6))
+  var rig = lossy_rig([stuck], 4)
+  expect rig.step() == :complete([stuck_down(stuck)])
+}
+
+test "any stuck pins are found and the rest is finished, though every seventh reading is lost" {
+  stuck = List.filled_by(6, column => at(0, column)).filter(_ => each(false, true))
+  var rig = lossy_rig(stuck, 6)
   expect rig.step() == :complete(stuck.map(stuck_down))
+}
+
+// They take turns, so none gets three pulses between two losses. See the question in NOTES.md.
+test "if every fifth reading is lost, several stuck pins are only found once the link recovers" {
+  stuck = [at(0, 0), at(0, 2), at(0, 3)]
+  var rig = lossy_rig(stuck, 4)
+  expect rig.driver.faults() == []
+  expect rig.settle() == :complete(stuck.map(stuck_down))
   expect rig.grid.raised.drawing() == ".#..##\n"
 }
 
@@ -308,9 +329,9 @@ test "a pin that's cleaned just before it would be listed is tried again" {
 test "pins that keep slipping down are reported, and don't starve the others" {
   // Raising either of the first two pins shakes the other down.
   var rig = Rig("###\n", 1)
-  for turn in 0..6 {
-    expect rig.step() is :pulsed(pulse) and pulse.pins() == [at(0, turn % 2)]
-    rig.grid.push(at(0, 1 - turn % 2), false)
+  for column in [0, 1, 0, 2, 1, 0, 1] {
+    expect rig.step() is :pulsed(pulse) and pulse.pins() == [at(0, column)]
+    if column < 2 { rig.grid.push(at(0, 1 - column), false) }
   }
 
   expect rig.settle() == :complete([stuck_down(at(0, 0))])
@@ -429,4 +450,38 @@ test "a finger that taps during each pulse doesn't hold up the rest" {
   rig.grid = drummer.grid
   expect rig.pulsed_columns() == [0]
   expect rig.step() == :complete([]) and rig.grid.raised.drawing() == "####\n"
+}
+
+test "a touch, a lost reading, a new picture and a cleaning neither end a round nor undo a repeat" {
+  var rig = jammed_rig()
+  for _ in 0..2 { _ = rig.step() }
+  match each(0..4) {
+    0 => {
+      rig.grid.place_finger(at(0, 0), 0, :light)
+      rig.grid.lift_fingers()
+    }
+    1 => {
+      Tablet.read.answer_next(:down)
+      expect rig.step() fails :tablet_down
+    }
+    2 => rig.driver.show(Bitmap.parse("###.\n"))
+    else => rig.driver.forget_faults()
+  }
+
+  for column in [1, 0, 2] { expect rig.pulsed_columns() == [column] }
+}
+
+test "a pin that a new picture wants the other way hasn't had its turn" {
+  var rig = jammed_rig()
+  for column in [0, 0, 1, 0] { expect rig.pulsed_columns() == [column] }
+  rig.driver.show(Bitmap.parse("#.##\n"))
+  expect rig.step() == :pulsed(Pulse { direction: :lower, rows: [1], columns: [0b0010] })
+}
+
+test "the pulse after a repeat fills its spare budget from any due pins" {
+  // The first two pulses take columns 0 and 1. The third starts from column 2.
+  var rig = Rig("####\n", 2)
+  for column in 0..2 { rig.grid.set_jammed(at(0, column), true) }
+  for _ in 0..2 { expect rig.pulsed_columns() == [0, 1] }
+  expect rig.pulsed_columns() == [1, 2]
 }

@@ -79,16 +79,16 @@ pub spec fn Driver.state_on_reading(self, pin: Pin, reading: Reading) -> PinStat
   @state(pin).observed(@picture.has(pin), sensed)
 }
 
-// A pulse only counts if the tablet confirmed it.
 pub spec fn Driver.state_after_step(self, pin: Pin) -> PinState {
   if last Tablet.read returned :sensed(reading) and is_readable(reading, @picture) {
     seen = @state_on_reading(pin, reading)
+    ready = if @is_round_over_on(reading) { seen.in_new_round() } else { seen }
     if Tablet.pulse never called {
-      seen.paused(@picture.has(pin))
-    } else if last Tablet.pulse(pulse) returned :sent and is_driven(pulse, pin) {
-      seen.pulsed()
+      ready.paused(@picture.has(pin))
+    } else if last Tablet.pulse(pulse) returned _ and is_driven(pulse, pin) {
+      ready.pulsed(was_confirmed())
     } else {
-      seen
+      ready
     }
   } else {
     @state(pin).excused()
@@ -114,6 +114,33 @@ spec fn Driver.is_due(self, pin: Pin) -> Bool { @state(pin).is_due(@picture.has(
 // After this reading, the pin is wrong, and is neither faulty nor blocked.
 pub spec fn Driver.is_due_on(self, pin: Pin, reading: Reading) -> Bool {
   @state_on_reading(pin, reading).is_due(@picture.has(pin))
+}
+
+// The pin is due, and hasn't had its turn.
+spec fn Driver.is_owed(self, pin: Pin) -> Bool { @is_due(pin) and not @state(pin).has_had_turn }
+
+// This reading leaves no due pin that hasn't had its turn, so a new round begins.
+pub spec fn Driver.is_round_over_on(self, reading: Reading) -> Bool {
+  every pin: Pin {
+    if @is_due_on(pin, reading) { @state(pin).has_had_turn }
+  }
+}
+
+// The pin has had its turn, in a round that this reading doesn't end.
+pub spec fn Driver.has_had_turn_on(self, pin: Pin, reading: Reading) -> Bool {
+  @state(pin).has_had_turn and not @is_round_over_on(reading)
+}
+
+// The last pulse started from a pin that had already had its turn.
+pub spec fn Driver.is_after_repeat(self) -> Bool { @was_repeat }
+
+// A pulse may start from any due pin, but after a repeat only from one that hasn't had its turn.
+pub spec fn Driver.may_start_on(self, pin: Pin, reading: Reading) -> Bool {
+  @is_due_on(pin, reading) and not (@was_repeat and @has_had_turn_on(pin, reading))
+}
+
+spec fn Driver.may_start(self, pin: Pin) -> Bool {
+  if @was_repeat { @is_owed(pin) } else { @is_due(pin) }
 }
 
 // The hand is at least as near to `pin` as it is to `other`, in a straight line.

@@ -13,6 +13,7 @@ type PlainPin {
   pulses: Int = 0,
   is_blocked: Bool = false,
   is_faulty: Bool = false,
+  has_had_turn: Bool = false,
 }
 
 fn PlainPin.is_unfinished(self) -> Bool { @is_raised != @is_wanted and not @is_faulty }
@@ -92,6 +93,7 @@ type Session {
   bench: Bench,
   plain: List<PlainPin>,
   hand: List<Pin> = [Pin { row: 0, column: 0 }],
+  was_repeat: Bool = false,
   // The pins that have ever jammed or slipped.
   damaged: Set<Pin> = Set(),
   // On how many readings in a row each pin has been due, with no pulse and no new picture.
@@ -114,6 +116,7 @@ fn Session.show(edit self, picture: Bitmap) {
   for edit plain in @plain {
     if picture.has(plain.pin) == plain.is_wanted { continue }
     plain = PlainPin { ..plain, is_wanted: not plain.is_wanted, pulses: 0, is_blocked: false }
+    plain.has_had_turn = false
   }
 }
 
@@ -205,8 +208,12 @@ fn Session.check_against_plain(edit self, reading: Reading, progress: Progress?)
 
   unfinished = @plain.count(plain => plain.is_unfinished())
   due = @plain.filter(plain => plain.is_unfinished() and not plain.is_blocked).map(p => p.pin)
-  if @bench.sent is some(pulse) {
-    expect due.min_by(pin => distance(@hand, pin)) is some(pin) and pulse.selects(pin)
+  if @plain.all(plain => plain.has_had_turn or not due.has(plain.pin)) {
+    for edit plain in @plain { plain.has_had_turn = false }
+  }
+
+  if copy @bench.sent is some(pulse) {
+    @check_turn(pulse, due)
     expect pulse.pins().all(pin => due.has(pin))
     @check_nothing_is_held_up(due.filter(pin => not pulse.selects(pin)))
   }
@@ -226,6 +233,17 @@ fn Session.check_against_plain(edit self, reading: Reading, progress: Progress?)
       plain.pulses += 1
       plain.is_blocked = true
     }
+  }
+}
+
+fn Session.check_turn(edit self, pulse: Pulse, due: [Pin]) {
+  had_turn = @plain.filter(plain => plain.has_had_turn).map(plain => plain.pin)
+  starts = due.filter(pin => not (@was_repeat and had_turn.has(pin)))
+  start = starts.min_by(pin => distance(@hand, pin)) else panic("no pulse was called for")
+  expect pulse.selects(start)
+  @was_repeat = had_turn.has(start)
+  for edit plain in @plain {
+    if pulse.selects(plain.pin) { plain.has_had_turn = true }
   }
 }
 
