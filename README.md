@@ -101,6 +101,9 @@ These hold for every picture, size and limit, whatever the tablet answers. The c
 - **The nearest pin goes first.** Each pulse includes a due pin that's nearest to the hand, or after
   a repeat, a nearest of those that haven't had their turn. Its other pins may be anywhere. Turns
   and rounds follow the rules above.
+- **No pin is held up for ever.** While the picture stays the same, a pin that stays due is passed
+  over on at most 4 x width x height readings, whatever the hand and the other pins do, and
+  whichever readings or confirmations are lost.
 - **The picture gets finished.** From any state, if readings arrive and show no finger and pulses
   are confirmed, the driver completes within 3 x width x height pulses, however pins stick or slip.
 - **A step doesn't panic,** unless the tablet does or a squared distance overflows. That sum is
@@ -113,8 +116,9 @@ These hold for every picture, size and limit, whatever the tablet answers. The c
   sensors that lie, or a pin that moves between a reading and its pulse.
 - They don't promise that a faulty pin is really stuck. Its three pulses may all have worked, if no
   step completed or waited with it in place between them.
-- They don't promise any progress away from the hand while fingers keep coming back, the tablet
-  keeps losing readings or confirmations, or you keep forgetting the faults (see NOTES.md).
+- They don't promise that a step says `:complete`, or lists a stuck pin, while fingers keep coming
+  back, the tablet keeps losing readings or confirmations, or you keep forgetting the faults (see
+  NOTES.md). Every due pin is still sent its pulses.
 - The claims look at pins and sizes through `Bitmap.has`, `is_on_grid` and `is_same_size`, as the
   code does. Those three are only tested.
 - The searches for the hand, the nearest pin and a pulse's lines are proved to end. A step's other

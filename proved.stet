@@ -1,11 +1,12 @@
 // Rules that span many calls. Each function here uses a real Driver as a program would, and is
 // proved for any tablet. They're only for the prover, and nothing calls them.
 
-part proofs/finishing
+part proofs/finishing, proofs/turns
 
 import ./bitmap { Bitmap, Pin }
 import ./hand { squared_length }
-import ./pingraph { Driver, Progress, is_readable }
+import ./pin_state { PinState }
+import ./pingraph { Driver, Progress, is_readable, was_read }
 import ./simulator  // So that the claim about who uses the Tablet is checked against it too.
 import ./tablet { Tablet, is_driven }
 
@@ -148,12 +149,30 @@ pub fn while_a_pin_is_due(edit driver: Driver, pin: Pin, calls: [Call]) uses Tab
     readings(old driver.picture) <= 4 * driver.picture.width * driver.picture.height
   }
 
+  proof some_turn_is_taken(driver)
   for call in calls {
+    invariant if keeps_picture(calls, old driver.picture) { driver.picture == old driver.picture }
+    invariant driver.picture.is_same_size(old driver.picture)
+    invariant if keeps_picture(calls, old driver.picture) and is_passed_over(old driver, pin) {
+      is_no_worse((old driver).state(pin), driver.state(pin))
+    }
+
+    invariant if keeps_picture(calls, old driver.picture) and is_passed_over(old driver, pin) {
+      readings(old driver.picture) + wait_left(driver, pin) <= wait_left(old driver, pin)
+    }
+
+    invariant if is_passed_over(old driver, pin) and readings(old driver.picture) > 0 {
+      (old driver).picture.is_on_grid(pin)
+    }
+
+    spec earlier = driver
     match call {
-      :step => _ = driver.step() catch _ {}
+      :step => step_past(edit driver, pin)
       :show(picture) => driver.show(picture) catch _ {}
       :forget_faults => driver.forget_faults()
     }
+
+    proof fewer_turns_are_left(earlier, driver)
   }
 }
 
