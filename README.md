@@ -100,7 +100,8 @@ These hold for every picture, size and limit, whatever the tablet answers. The c
   is only newly listed after three new confirmed pulses.
 - **The nearest pin goes first.** Each pulse includes a due pin that's nearest to the hand, or after
   a repeat, a nearest of those that haven't had their turn. Its other pins may be anywhere. Turns
-  and rounds follow the rules above.
+  and rounds follow the rules above. Of any two pulses in a row, at least one includes a due pin
+  that's nearest to the hand.
 - **No pin is held up for ever.** While the picture stays the same, a pin that stays due is passed
   over on at most 4 x width x height readings, whatever the hand and the other pins do, and
   whichever readings or confirmations are lost.

@@ -155,7 +155,15 @@ pub fn Driver.step(edit self) -> Progress fails Problem uses Tablet {
           }
       })
 
-  claim if Tablet.pulse never called { @is_after_repeat() == (old self).is_after_repeat() }
+  // So at least every second pulse includes a due pin that's nearest to the hand: only the pulse
+  // after a repeat may leave it out, that pulse is never a repeat, and nothing else makes one.
+  claim if Tablet.pulse never called {
+    @is_after_repeat() == (old self).is_after_repeat()
+  } else if (old self).is_after_repeat() {
+    not @is_after_repeat()
+  } else {
+    included_nearest(old self, self)
+  }
 
   // It only waits if there's work left, and all of it is under a finger and has been tried.
   claim if succeeds and result is :waiting(count) {

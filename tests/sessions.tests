@@ -2,6 +2,7 @@
 import random
 import ../bitmap { Bitmap, Pin }
 import ../pingraph { Driver, Fault, Problem, Progress }
+import ../planner
 import ../simulator { Pressure, Simulator }
 import ../tablet { Pulse, Reading, Tablet }
 
@@ -94,6 +95,8 @@ type Session {
   plain: List<PlainPin>,
   hand: List<Pin> = [Pin { row: 0, column: 0 }],
   was_repeat: Bool = false,
+  // Whether the last pulse left out the nearest due pin.
+  missed_nearest: Bool = false,
   // The pins that have ever jammed or slipped.
   damaged: Set<Pin> = Set(),
   // On how many readings in a row each pin has been due, with no pulse and no new picture.
@@ -214,6 +217,9 @@ fn Session.check_against_plain(edit self, reading: Reading, progress: Progress?)
 
   if copy @bench.sent is some(pulse) {
     @check_turn(pulse, due)
+    is_missed = due.min_by(pin => distance(@hand, pin)) is some(pin) and not pulse.selects(pin)
+    expect not (is_missed and @missed_nearest)
+    @missed_nearest = is_missed
     expect pulse.pins().all(pin => due.has(pin))
     @check_nothing_is_held_up(due.filter(pin => not pulse.selects(pin)))
   }
@@ -240,11 +246,19 @@ fn Session.check_turn(edit self, pulse: Pulse, due: [Pin]) {
   had_turn = @plain.filter(plain => plain.has_had_turn).map(plain => plain.pin)
   starts = due.filter(pin => not (@was_repeat and had_turn.has(pin)))
   start = starts.min_by(pin => distance(@hand, pin)) else panic("no pulse was called for")
-  expect pulse.selects(start)
+  expect pulse.selects(start) and pulse == @pulse_from(start, due)
   @was_repeat = had_turn.has(start)
   for edit plain in @plain {
     if pulse.selects(plain.pin) { plain.has_had_turn = true }
   }
+}
+
+// The spare budget goes to any due pins, whether or not they've had their turn.
+fn Session.pulse_from(self, start: Pin, due: [Pin]) -> Pulse {
+  picture = @driver.picture
+  var movable = Bitmap(picture.width, picture.height)
+  for pin in due { movable.set(pin, picture.has(pin) == picture.has(start)) }
+  planner.plan(movable, start, if picture.has(start) { :raise } else { :lower }, @driver.pin_limit)
 }
 
 fn Session.check_nothing_is_held_up(edit self, left_out: [Pin]) {
@@ -346,6 +360,20 @@ test "no pin is held up by troubles that keep coming back" (seed: Int) {
     }
 
     _ = session.step()
+  }
+}
+
+test "if no pin needs a second pulse, every pulse starts from the nearest" (seed: Int) {
+  var rng = random.new(seed), session = Session(7, 4, each(1, 5))
+  for turn in 0..60 {
+    if turn == 0 or rng.below(10) == 0 {
+      session.show(Bitmap.drawn_by(7, 4, _ => rng.below(2) == 0))
+    }
+
+    session.bench.grid.lift_fingers()
+    session.bench.place_finger(Pin { row: rng.below(4), column: rng.below(7) }, 1, :light)
+    _ = session.step()
+    expect not session.was_repeat and not session.missed_nearest
   }
 }
 
