@@ -7,24 +7,6 @@
   all drawn, but the driver keeps pulsing and doesn't say "complete" until the link improves. With
   every seventh reading lost, they were all listed in each case that we tried. The alternative is to
   let repeats run on while only pins that have already failed to move are due.
-- **Should a blocked pin be retried while the finger is still on it?** We say no, so it isn't pushed
-  against her finger again and again. But if she only eases her pressure, that pin stays wrong until
-  she moves off it. The driver says "waiting", and doesn't say which pins it's waiting for.
-- **Is a pin that's already listed as faulty taken off the list while it's touched?** We say no.
-  "Touched pins are never declared broken" is read as a rule about when a pin gets on the list. The
-  reader needs the warning most when her finger is on that pin.
-- **Can the tablet remember a touch?** We ask it to report each pin that was touched at any moment
-  since the last reading. Without that, no driver can tell a stuck pin from one that a finger
-  blocked only during the pulse.
-- **May a pulse select a pin that's already where the pulse would send it?** We say no, though it
-  would save pulses. Every selected pin is taken to move and to draw power.
-- **When is a pin "permanently stuck"?** We say when it's wrong after three pulses with no finger on
-  it.
-- **Does rule 4 or rule 6 win when the tablet keeps losing readings?** We say rule 4. A lost reading
-  may have shown a finger, so it starts every pin's three pulses over. A tablet that never gets
-  four readings through in a row, or never confirms a pulse, can't have a stuck pin listed. Each
-  loss is reported to the caller. The alternative is for a lost reading to void only the pulse just
-  before it.
 
 ## Rules that must always hold
 1. A pulse never moves a pin that was already correct.
@@ -42,8 +24,19 @@
 README.md says what *due*, a *round* and a *repeat* are.
 
 ## Other rules
-- A pin under a finger is pulsed once, since a light touch may let it move. If it doesn't, it's left
-  alone until the finger is off it. The driver says "waiting", not "complete", until then.
+- A pin under a finger is pulsed once, since a light touch may let it move. If it doesn't, it isn't
+  retried until the finger is off it, even if the pressure eases. The driver says "waiting", not
+  "complete", until then, and doesn't say which pins it's waiting for.
+- A listed pin stays listed while it's touched, which is when the reader needs the warning most.
+  Rule 4 is about when a pin gets on the list.
+- The tablet has to report each pin that was touched at any moment since the last reading. Without
+  that, no driver can tell a stuck pin from one that a finger blocked only during the pulse.
+- A pulse selects no pin that's in place, though that would save pulses. Every selected pin is taken
+  to move and to draw power.
+- A pin is stuck when it's wrong after three pulses with no finger on it.
+- Rule 4 wins over rule 6 when readings are lost, since a lost reading may have shown a finger. A
+  tablet that never gets four readings through in a row, or never confirms a pulse, can't have a
+  stuck pin listed. The other pins are still drawn, and each loss is reported to the caller.
 - Raising and lowering take separate pulses, and the same limit applies to both.
 - Distance is measured to the nearest touched pin, so both hands count. With no hand on the tablet
   it's measured from the last touch, and before any touch from the top left.
