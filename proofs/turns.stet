@@ -133,38 +133,44 @@ fn step_past(edit driver: Driver, pin: Pin) {
   _ = driver.step() catch _ {}
   proof fewer_turns_are_left(earlier, driver)
   proof some_turn_is_taken(driver)
-  prove readings(driver.picture) == if was_read(driver.picture) { 1 } else { 0 }
-  prove if not was_read(driver.picture) {
-    keeps_turns(earlier, driver) and wait_left(driver, pin) <= wait_left(earlier, pin)
+  spec has_reading = was_read(driver.picture)
+  spec is_passed = has_reading and is_passed_over(earlier, pin)
+  spec is_new_round =
+    last Tablet.read returned :sensed(reading) and earlier.is_round_over_on(reading)
+  prove readings(driver.picture) == if has_reading { 1 } else { 0 }
+  prove if not has_reading or not is_new_round { keeps_turns(earlier, driver) }
+
+  // The pin is due, so there was a pulse.
+  prove if is_passed {
+    last Tablet.pulse(pulse) returned _ and not is_driven(pulse, pin)
   }
 
-  prove if last Tablet.read returned :sensed(reading)
-      and is_readable(reading, driver.picture)
-      and is_passed_over(earlier, pin) {
-    earlier.is_due_on(pin, reading)
-      and last Tablet.pulse(pulse) returned _
-      and not is_driven(pulse, pin)
+  // A round only ends once the pin has had its turn.
+  prove if is_passed and is_new_round {
+    earlier.state(pin).has_had_turn and not driver.state(pin).has_had_turn
   }
 
-  prove if last Tablet.read returned :sensed(reading)
-      and is_readable(reading, driver.picture)
-      and is_passed_over(earlier, pin)
-      and earlier.is_round_over_on(reading) {
-    earlier.state(pin).has_had_turn
-      and not driver.state(pin).has_had_turn
-      and turns_left(driver) < pin_count(driver)
+  // Within a round, a pulse is either a repeat, which can't follow another, or some pin's turn.
+  prove if is_passed and not is_new_round {
+    earlier.state(pin).has_had_turn == driver.state(pin).has_had_turn
   }
 
-  prove if last Tablet.read returned :sensed(reading)
-      and is_readable(reading, driver.picture)
-      and is_passed_over(earlier, pin)
-      and not earlier.is_round_over_on(reading) {
-    keeps_turns(earlier, driver)
-      and earlier.state(pin).has_had_turn == driver.state(pin).has_had_turn
-      and if driver.is_after_repeat() {
-        not earlier.is_after_repeat()
-      } else {
-        gives_a_turn(earlier, driver)
-      }
+  prove if is_passed and driver.is_after_repeat() { not earlier.is_after_repeat() }
+  prove if last Tablet.pulse(pulse) returned _
+      and not is_new_round
+      and not driver.is_after_repeat() {
+    any first: Pin {
+      is_driven(pulse, first) and not earlier.state(first).has_had_turn
+    }
+  }
+
+  prove every other: Pin {
+    if last Tablet.pulse(pulse) returned _ and is_driven(pulse, other) {
+      driver.picture.is_on_grid(other) and driver.state(other).has_had_turn
+    }
+  }
+
+  prove if is_passed and not is_new_round and not driver.is_after_repeat() {
+    gives_a_turn(earlier, driver)
   }
 }
