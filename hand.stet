@@ -95,8 +95,10 @@ pub fn Hand.nearest(self, pins: Bitmap) -> Pin? {
   if pins.is_blank() { return none }
   var best: Candidate? = none
   for at, run in @runs {
-    // The best so far is a real pin, and none is nearer to any of the runs that are done.
+    // The best so far is a real pin.
     invariant is_genuine(best, @runs, pins)
+
+    // None is nearer to any of the runs that are done.
     invariant every done in 0..at {
       every pin: Pin {
         if pins.has(pin) { beats(best, @runs[done], pin) }
@@ -104,6 +106,7 @@ pub fn Hand.nearest(self, pins: Bitmap) -> Pin? {
     }
 
     for gap in 0..pins.height {
+      // Searching this run keeps that true of the earlier ones.
       invariant every done in 0..at {
         every pin: Pin {
           if pins.has(pin) { beats(best, @runs[done], pin) }

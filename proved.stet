@@ -43,12 +43,10 @@ pub fn after_a_pause(edit driver: Driver, pin: Pin, calls: [Call]) -> Bool uses 
 
   progress = driver.step() catch _ { return false }
   if progress is :pulsed(_) { return false }
-  prove Tablet.read.calls.size == 1
   prove last Tablet.read returned :sensed(reading)
     and began_in_place(pin, old driver.picture)
       == (reading.raised.has(pin) == driver.picture.has(pin))
   spec was_in_place = began_in_place(pin, old driver.picture)
-  prove if was_in_place { driver.state(pin).pulses == 0 }
   carry_on(edit driver, pin, calls)
   if driver.faults().any(fault => fault.pin == pin) { return false }
   prove not driver.is_faulty(pin)

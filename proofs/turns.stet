@@ -75,7 +75,6 @@ proof fn fewer_turns_are_left(earlier: Driver, later: Driver) {
         column => turns_left_at(later, pin.row, column),
         column => turns_left_at(earlier, pin.row, column),
       )
-      prove turns_left_in_row(later, pin.row) < turns_left_in_row(earlier, pin.row)
       sum_is_less(
         later.picture.height,
         pin.row,
@@ -94,14 +93,12 @@ proof fn some_turn_is_taken(driver: Driver) {
   prove every pin: Pin {
     if driver.state(pin).has_had_turn { turns_left(driver) < pin_count(driver) }
   } by {
-    prove driver.picture.is_on_grid(pin)
     sum_is_less(
       driver.picture.width,
       pin.column,
       column => turns_left_at(driver, pin.row, column),
       _ => 1,
     )
-    prove turns_left_in_row(driver, pin.row) < driver.picture.width
     sum_is_less(
       driver.picture.height,
       pin.row,
