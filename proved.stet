@@ -97,6 +97,12 @@ fn step_watching(edit driver: Driver, pin: Pin) {
   prove if last Tablet.pulse(pulse) returned :sent and is_driven(pulse, pin) {
     confirmed_pulses(pin) >= 1
   }
+
+  // Only the reading makes a pin faulty. The round and the pulse have no part in it.
+  prove if driver.is_faulty(pin) and not (old driver).is_faulty(pin) {
+    last Tablet.read returned :sensed(reading)
+      and (old driver).state_on_reading(pin, reading).is_faulty
+  }
 }
 
 // The first reading showed a finger on the pin, or was lost and so may have.

@@ -16,6 +16,13 @@ fn advance(edit driver: Driver) -> Progress {
     any pin: Pin { is_driven(pulse, pin) }
   }
 
+  // Counts only start over on a touch, a lost reading or a step that sends no pulse.
+  prove every pin: Pin {
+    if is_undisturbed(driver.picture) and progress is :pulsed(_) {
+      earlier.state(pin).pulses <= driver.state(pin).pulses
+    }
+  }
+
   prove every pin: Pin {
     if is_undisturbed(driver.picture) and progress is :pulsed(pulse) and is_driven(pulse, pin) {
       driver.picture.is_on_grid(pin) and earlier.state(pin).pulses < driver.state(pin).pulses

@@ -142,6 +142,17 @@ fn step_past(edit driver: Driver, pin: Pin) {
     last Tablet.pulse(pulse) returned _ and not is_driven(pulse, pin)
   }
 
+  // It's due and wasn't pulsed, so it's neither blocked nor faulty.
+  prove if is_passed {
+    last Tablet.read returned :sensed(reading) and earlier.is_due_on(pin, reading)
+  }
+
+  prove if is_passed {
+    not driver.state(pin).is_blocked and not driver.is_faulty(pin)
+  }
+
+  prove if is_passed { driver.state(pin).pulses <= earlier.state(pin).pulses }
+
   // A round only ends once the pin has had its turn.
   prove if is_passed and is_new_round {
     earlier.state(pin).has_had_turn and not driver.state(pin).has_had_turn
