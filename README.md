@@ -119,7 +119,7 @@ These hold for every picture, size and limit, whatever the tablet answers. The c
   step completed or waited with it in place between them.
 - They don't promise that a step says `:complete`, or lists a stuck pin, while fingers keep coming
   back, the tablet keeps losing readings or confirmations, or you keep forgetting the faults (see
-  NOTES.md). Every due pin is still sent its pulses.
+  NOTES.md). A pin that stays due is still sent a pulse, though that pulse may be lost too.
 - The claims look at pins and sizes through `Bitmap.has`, `is_on_grid` and `is_same_size`, as the
   code does. Those three are only tested.
 - The searches for the hand, the nearest pin and a pulse's lines are proved to end. A step's other
@@ -130,9 +130,9 @@ Random sessions of fingers, jams, new pictures, forgotten faults, lost readings,
 unconfirmed pulses are checked against a plain pin-by-pin version, on a simulator that refuses bad
 pulses. They and the other tests also cover these:
 - How pins are grouped. A picture takes no more pulses than sending it a row at a time would, if no
-  pin resists.
+  pin resists. Spare budget goes to any due pins, whether or not they've had their turn.
 - The exact count in `:waiting`, which failure a step reports, that faults are listed once each in
-  reading order, and which of two equally near pins goes first.
+  reading order, and which of two equally near pins goes first, and so decides if it's a repeat.
 - `Bitmap.parse`, `drawn_by` and `drawing`, `Pulse.pins`, and the simulator.
 
 Outside `step`, indexes and sums that aren't proved safe are checked at run time. So are the pins and
