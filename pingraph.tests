@@ -255,7 +255,7 @@ test "any stuck pins are found and the rest is finished, though every seventh re
   expect rig.step() == :complete(stuck.map(stuck_down))
 }
 
-// They take turns, so none gets three pulses between two losses. See the question in NOTES.md.
+// They take turns, so none gets three pulses between two losses. NOTES.md allows this.
 test "if every fifth reading is lost, several stuck pins are only found once the link recovers" {
   stuck = [at(0, 0), at(0, 2), at(0, 3)]
   var rig = lossy_rig(stuck, 4)
