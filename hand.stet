@@ -6,7 +6,7 @@
 part proofs/hand
 
 import ./bitmap { Bitmap, Pin }
-import ./tablet { is_selected }
+import ./row_search { first_from, last_before }
 
 // Touched pins that are side by side in one row.
 type Run { row: Int, first: Int, last: Int }
@@ -175,48 +175,6 @@ inline fn offer(row: Int, column: Int, run: Run, edit best: Candidate?) {
 
 // This only overflows on a grid with a side of over two billion pins.
 pub inline fn squared_length(down: Int, across: Int) -> Int { down * down + across * across }
-
-inline fn first_from(words: [u64], column: Int) -> Int? {
-  proved require column >= 0
-  claim if result is some(found) { found >= column and is_selected(words, found) }
-  claim every other: Int {
-    if other >= column and is_selected(words, other) { result is some(found) and found <= other }
-  }
-
-  var wanted = u64.max_value() <<% (column % 64)
-  for index in column / 64..words.size {
-    invariant every bit in 0..64 { has_bit(wanted, bit) == (64 * index + bit >= column) }
-    invariant every other in column..64 * index { not is_selected(words, other) }
-
-    word = words[index] & wanted
-    proof ends_of_word(word)
-    if word != 0 { return 64 * index + word.trailing_zeros() }
-    wanted = u64.max_value()
-  }
-
-  none
-}
-
-inline fn last_before(words: [u64], column: Int) -> Int? {
-  proved require column >= 0
-  claim if result is some(found) { found < column and is_selected(words, found) }
-  claim every other: Int {
-    if other < column and is_selected(words, other) { result is some(found) and found >= other }
-  }
-
-  var wanted = (u64(1) << (column % 64)) - 1
-  for index in reverse 0..column / 64 + 1 {
-    invariant every bit in 0..64 { has_bit(wanted, bit) == (64 * (index - 1) + bit < column) }
-    invariant every other in 64 * index..column { not is_selected(words, other) }
-
-    word = words[index] & wanted
-    proof ends_of_word(word)
-    if word != 0 { return 64 * index + 63 - word.leading_zeros() }
-    wanted = u64.max_value()
-  }
-
-  none
-}
 
 // No part of the hand is nearer to `other` than the hand's nearest part is to `pin`.
 pub spec fn Hand.is_as_near(self, pin: Pin, other: Pin) -> Bool {

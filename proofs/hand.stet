@@ -23,18 +23,6 @@ proof fn lowest_run(word: u64, starts: u64, ends: u64) {
   }
 }
 
-proof fn ends_of_word(word: u64) {
-  claim if word != 0 {
-    has_bit(word, word.trailing_zeros()) and has_bit(word, 63 - word.leading_zeros())
-  }
-
-  claim every bit in 0..64 {
-    if has_bit(word, bit) {
-      word != 0 and word.trailing_zeros() <= bit <= 63 - word.leading_zeros()
-    }
-  }
-}
-
 spec fn Run.nearest_to(self, pin: Pin) -> Pin {
   Pin { row: @row, column: max(@first, min(pin.column, @last)) }
 }
