@@ -5,6 +5,9 @@
 //
 // Pulses go in rounds, so that the pins at the hand can't take them all. A pulse that starts from a
 // pin that has had its turn in this round is a repeat, and the next starts from one that hasn't.
+//
+// The picture is a view of a sheet, which may be larger than the tablet. It's worked out when the
+// sheet or the view changes, so a step never looks at the sheet.
 
 pub module
 
@@ -18,6 +21,7 @@ import ./planner
 import ./tablet {
   Direction, Pulse, Reading, Tablet, has_line, has_right_masks, is_driven, power_needed,
 }
+import ./view { Scale, View }
 
 // Only a step reaches the tablet. A pulse from elsewhere would escape the step's claims, and a
 // reading would use up the tablet's memory of a touch that the step has to see.
@@ -26,6 +30,9 @@ claim never uses Tablet except [Driver.step]
 pub type PinLimit = planner.PinLimit
 
 pub type Driver {
+  pub readonly sheet: Bitmap,
+  pub readonly view: View,
+  // The pins that the view wants up. It's always the size of the tablet.
   pub readonly picture: Bitmap,
   pub readonly pin_limit: PinLimit,
   // There's one for each word of the picture.
@@ -81,7 +88,8 @@ Problem is Shown {
   }
 }
 
-// The picture has to be the size of the tablet. No pulse will select more than `pin_limit` pins.
+// The picture has to be the size of the tablet, and becomes the sheet. No pulse will select more
+// than `pin_limit` pins.
 pub fn Driver.new(take picture: Bitmap, pin_limit: PinLimit) -> Driver {
   claim result.picture == old picture and result.pin_limit == pin_limit
   claim every pin: Pin { not result.is_faulty(pin) }
@@ -90,10 +98,12 @@ pub fn Driver.new(take picture: Bitmap, pin_limit: PinLimit) -> Driver {
   claim not result.is_after_repeat()
 
   histories = List.filled(picture.words.size, History())
-  Driver { picture, pin_limit, histories, hand: Hand() }
+  view = View.overview(picture, picture)
+  Driver { sheet: picture, view, picture, pin_limit, histories, hand: Hand() }
 }
 
-// Changes the picture, whether or not the last one was finished.
+// Changes the picture, whether or not the last one was finished. It has to be the size of the
+// tablet, and becomes the sheet.
 pub fn Driver.show(edit self, take picture: Bitmap) fails Problem {
   claim fails == not (old picture).is_same_size(old @picture)
   claim @picture == if succeeds { old picture } else { old @picture }
@@ -106,8 +116,29 @@ pub fn Driver.show(edit self, take picture: Bitmap) fails Problem {
   claim @hand == old @hand and @pin_limit == old @pin_limit
 
   if not picture.is_same_size(@picture) { fail :wrong_picture_size }
-  for at, wanted in picture.words { @histories[at].retarget(wanted ^ @picture.words[at]) }
+  @retarget(picture)
+  @view = View.overview(picture, picture)
+  @sheet = picture
   @picture = picture
+}
+
+// Shows a sheet of any size. One of the same size as the last keeps the view, and any other opens
+// at its overview.
+pub fn Driver.open(edit self, take sheet: Bitmap) {
+  view = if sheet.is_same_size(@sheet) { @view } else { View.overview(sheet, @picture) }
+  picture = view.picture_of(sheet, @picture)
+  @retarget(picture)
+  @view = view
+  @sheet = sheet
+  @picture = picture
+}
+
+// The smallest scale at which the whole sheet fits.
+pub fn Driver.overview_scale(self) -> Scale { View.overview(@sheet, @picture).scale }
+
+// Starts afresh with each pin that the next picture wants the other way.
+fn Driver.retarget(edit self, next: Bitmap) {
+  for at, wanted in next.words { @histories[at].retarget(wanted ^ @picture.words[at]) }
 }
 
 // Reads the sensors, and sends the next pulse if there's one to send. After a failure it's safe to

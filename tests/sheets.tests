@@ -1,0 +1,103 @@
+// Opens sheets that are larger than the tablet, and moves around them as a reader would.
+import ../bitmap { Bitmap, Pin }
+import ../pingraph { Driver, Progress }
+import ../simulator { Simulator }
+import ../tablet { Direction, Tablet }
+import ../view { View }
+
+type Desk {
+  driver: Driver,
+  grid: Simulator,
+  // The pulses of the last settle.
+  pulses: List<(Direction, List<Pin>)> = [],
+}
+
+fn Desk.new(width: Size, height: Size, pin_limit: Int) -> Desk {
+  grid = Simulator(width, height, pin_limit)
+  Desk { driver: Driver(Bitmap(width, height), pin_limit), grid }
+}
+
+fn Desk.settle(edit self) -> Progress {
+  @pulses = []
+  for _ in 0..1000 {
+    progress = with Tablet = edit @grid { @driver.step() }
+    :pulsed(pulse) = progress else return progress
+    @pulses.push((pulse.direction, pulse.pins()))
+  }
+
+  panic("the driver never stopped pulsing")
+}
+
+// The pins that are up once the driver has completed, with no faults.
+fn Desk.settled_pins(edit self) -> List<Pin> {
+  expect @settle() == :complete([])
+  raised = @grid.raised
+  pins = List.filled_by(raised.width * raised.height, n => at(n / raised.width, n % raised.width))
+  pins.filter(pin => raised.has(pin))
+}
+
+fn at(row: Int, column: Int) -> Pin { Pin { row, column } }
+
+fn view_at(scale: Int, row: Int, column: Int) -> View { View { scale, corner: at(row, column) } }
+
+fn sheet_of(width: Size, height: Size, dots: [Pin]) -> Bitmap {
+  var sheet = Bitmap(width, height)
+  for dot in dots { sheet.set(dot, true) }
+  sheet
+}
+
+fn three_dots() -> Bitmap { sheet_of(10, 5, [at(0, 0), at(2, 4), at(4, 9)]) }
+
+// A tablet 4 wide and 2 high, which shows the overview of the three dots.
+fn start() -> Desk {
+  var desk = Desk(4, 2, 4)
+  desk.driver.open(three_dots())
+  _ = desk.settle()
+  desk
+}
+
+test "a sheet of another size opens at its overview" {
+  var desk = start()
+  expect desk.driver.view == view_at(3, 0, 0) and desk.driver.overview_scale() == 3
+  expect desk.settled_pins() == [at(0, 0), at(0, 1), at(1, 3)]
+
+  desk.driver.open(Bitmap.parse("##\n"))
+  expect desk.driver.view == view_at(1, 0, 0)
+  expect desk.settle() == :complete([]) and desk.pulses == [(:lower, [at(1, 3)])]
+
+  desk.driver.open(Bitmap(each(0, 10), 0))
+  expect desk.driver.view == view_at(1, 0, 0) and desk.settled_pins() == []
+}
+
+test "the overview's scale is the smallest that fits, or 1 if the sheet or the tablet is empty" {
+  for (width, height, scale) in [(8, 4, 2), (9, 4, 3), (8, 5, 3), (1, 99, 50), (0, 99, 1)] {
+    var desk = Desk(4, 2, 4)
+    desk.driver.open(Bitmap(width, height))
+    expect desk.driver.overview_scale() == scale
+  }
+
+  (width, height) = each((0, 0), (0, 2), (4, 0))
+  var desk = Desk(width, height, 4)
+  desk.driver.open(three_dots())
+  expect desk.driver.view == view_at(1, 0, 0) and desk.settled_pins() == []
+}
+
+test "a lone dot raises just the pin that covers it, on either side of a word's edge" {
+  dot = at(each(0, 49, 50, 99), each(0, 49, 50, 63, 64, 127, 128, 199))
+  var desk = Desk(4, 2, 4)
+  desk.driver.open(sheet_of(200, 100, [dot]))
+  expect desk.settled_pins() == [at(dot.row / 50, dot.column / 50)]
+}
+
+test "a picture still has to be the tablet's size, and becomes the sheet" {
+  var desk = start()
+  expect desk.driver.show(three_dots()) fails :wrong_picture_size
+  expect desk.driver.view == view_at(3, 0, 0) and desk.driver.sheet == three_dots()
+
+  picture = Bitmap.parse("...#\n#...\n")
+  desk.driver.show(picture)
+  for driver in [desk.driver, Driver(picture, 4)] {
+    expect driver.sheet == picture and driver.picture == picture
+    expect driver.view == view_at(1, 0, 0) and driver.overview_scale() == 1
+  }
+}

@@ -1,0 +1,48 @@
+// Which dots of a sheet each pin of the tablet covers. Where a function takes a `tablet`, that's
+// any bitmap of the tablet's size.
+
+pub module
+
+import ./area { Area }
+import ./bitmap { Bitmap, Pin }
+
+pub type Dot = area.Dot
+pub type Scale = Int where it >= 1
+
+// The pins cover adjoining squares of `scale` by `scale` dots, and the top left pin's square starts
+// at `corner`. The view may hang over the sheet's edges, where everything is flat.
+pub data View { scale: Scale, corner: Dot }
+
+// The view of the whole sheet, at the smallest scale that fits.
+internal fn View.overview(sheet: Bitmap, tablet: Bitmap) -> View {
+  corner = Dot { row: 0, column: 0 }
+  if sheet.width == 0 or sheet.height == 0 or tablet.width == 0 or tablet.height == 0 {
+    return View { scale: 1, corner }
+  }
+
+  scale = max(sheet.width.ceil_div(tablet.width), sheet.height.ceil_div(tablet.height))
+  View { scale, corner }
+}
+
+// The pins that cover a raised dot. Any dot will do, so close lines merge but none is lost.
+internal fn View.picture_of(self, sheet: Bitmap, tablet: Bitmap) -> Bitmap {
+  var picture = Bitmap(tablet.width, tablet.height)
+  for row in 0..tablet.height {
+    for column in 0..tablet.width {
+      if @area_under(row, column, column).first_raised(sheet) is none { continue }
+      picture.set(Pin { row, column }, true)
+    }
+  }
+
+  picture
+}
+
+// The dots under the pins of one row, from column `first` to column `last`.
+fn View.area_under(self, row: Int, first: Int, last: Int) -> Area {
+  Area {
+    top: @corner.row + row * @scale,
+    left: @corner.column + first * @scale,
+    bottom: @corner.row + (row + 1) * @scale,
+    right: @corner.column + (last + 1) * @scale,
+  }
+}
