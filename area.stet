@@ -17,6 +17,12 @@ fn Area.part_on(self, sheet: Bitmap) -> Area? {
   Area { top, left, bottom, right }
 }
 
+// The first dot of the sheet that's in the area, in reading order.
+pub fn Area.first_dot(self, sheet: Bitmap) -> Dot? {
+  inside = try @part_on(sheet)
+  Dot { row: inside.top, column: inside.left }
+}
+
 // The first raised dot of the area, in reading order.
 pub fn Area.first_raised(self, sheet: Bitmap) -> Dot? {
   Area { top, left, bottom, right } = try @part_on(sheet)

@@ -9,9 +9,9 @@ import ./bitmap { Bitmap, Pin }
 import ./row_search { first_from, last_before }
 
 // Touched pins that are side by side in one row.
-type Run { row: Int, first: Int, last: Int }
+pub data Run { row: Int, first: Int, last: Int }
 
-pub type Hand { runs: List<Run> }
+pub type Hand { pub readonly runs: List<Run> }
   claim @runs.size > 0
   claim every run in @runs { 0 <= run.row and 0 <= run.first <= run.last }
 

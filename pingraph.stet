@@ -21,7 +21,7 @@ import ./planner
 import ./tablet {
   Direction, Pulse, Reading, Tablet, has_line, has_right_masks, is_driven, power_needed,
 }
-import ./view { Scale, View }
+import ./view { Dot, Scale, View }
 
 // Only a step reaches the tablet. A pulse from elsewhere would escape the step's claims, and a
 // reading would use up the tablet's memory of a touch that the step has to see.
@@ -135,6 +135,10 @@ pub fn Driver.open(edit self, take sheet: Bitmap) {
 
 // The smallest scale at which the whole sheet fits.
 pub fn Driver.overview_scale(self) -> Scale { View.overview(@sheet, @picture).scale }
+
+// The first raised dot under the hand, in the sheet's reading order, or else the first dot of the
+// sheet that's under it. The hand is where the last step felt it.
+pub fn Driver.spot(self) -> Dot? { @view.spot(@sheet, @picture, @hand) }
 
 // Starts afresh with each pin that the next picture wants the other way.
 fn Driver.retarget(edit self, next: Bitmap) {

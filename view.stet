@@ -5,6 +5,7 @@ pub module
 
 import ./area { Area }
 import ./bitmap { Bitmap, Pin }
+import ./hand { Hand }
 
 pub type Dot = area.Dot
 pub type Scale = Int where it >= 1
@@ -36,6 +37,26 @@ internal fn View.picture_of(self, sheet: Bitmap, tablet: Bitmap) -> Bitmap {
 
   picture
 }
+
+// The first raised dot under the hand, or else the first dot of the sheet that's under it.
+internal fn View.spot(self, sheet: Bitmap, tablet: Bitmap, hand: Hand) -> Dot? {
+  // A hand starts at the top left even if there's no pin there.
+  if tablet.width == 0 or tablet.height == 0 { return none }
+
+  // One run's dots may come between another's in reading order, so every run is searched.
+  var best: Dot? = none
+  for run in hand.runs {
+    under = @area_under(run.row, run.first, run.last)
+    dot = (under.first_raised(sheet) else under.first_dot(sheet)) else continue
+    if best is some(found) and rank(sheet, found) <= rank(sheet, dot) { continue }
+    best = dot
+  }
+
+  best
+}
+
+// Raised dots come before flat ones, and each kind is in reading order.
+fn rank(sheet: Bitmap, dot: Dot) -> (Bool, Int, Int) { (not sheet.has(dot), dot.row, dot.column) }
 
 // The dots under the pins of one row, from column `first` to column `last`.
 fn View.area_under(self, row: Int, first: Int, last: Int) -> Area {

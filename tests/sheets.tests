@@ -1,7 +1,7 @@
 // Opens sheets that are larger than the tablet, and moves around them as a reader would.
 import ../bitmap { Bitmap, Pin }
 import ../pingraph { Driver, Progress }
-import ../simulator { Simulator }
+import ../simulator { Pressure, Simulator }
 import ../tablet { Direction, Tablet }
 import ../view { View }
 
@@ -26,6 +26,13 @@ fn Desk.settle(edit self) -> Progress {
   }
 
   panic("the driver never stopped pulsing")
+}
+
+// Moves the hand to just these pins, and settles.
+fn Desk.touch(edit self, pins: [Pin], pressure: Pressure = :light) {
+  @grid.lift_fingers()
+  for pin in pins { @grid.place_finger(pin, 0, pressure) }
+  _ = @settle()
 }
 
 // The pins that are up once the driver has completed, with no faults.
@@ -66,7 +73,8 @@ test "a sheet of another size opens at its overview" {
   expect desk.settle() == :complete([]) and desk.pulses == [(:lower, [at(1, 3)])]
 
   desk.driver.open(Bitmap(each(0, 10), 0))
-  expect desk.driver.view == view_at(1, 0, 0) and desk.settled_pins() == []
+  expect desk.driver.view == view_at(1, 0, 0) and desk.driver.spot() is none
+  expect desk.settled_pins() == []
 }
 
 test "the overview's scale is the smallest that fits, or 1 if the sheet or the tablet is empty" {
@@ -79,7 +87,8 @@ test "the overview's scale is the smallest that fits, or 1 if the sheet or the t
   (width, height) = each((0, 0), (0, 2), (4, 0))
   var desk = Desk(width, height, 4)
   desk.driver.open(three_dots())
-  expect desk.driver.view == view_at(1, 0, 0) and desk.settled_pins() == []
+  expect desk.driver.view == view_at(1, 0, 0) and desk.driver.spot() is none
+  expect desk.settled_pins() == []
 }
 
 test "a lone dot raises just the pin that covers it, on either side of a word's edge" {
@@ -100,4 +109,32 @@ test "a picture still has to be the tablet's size, and becomes the sheet" {
     expect driver.sheet == picture and driver.picture == picture
     expect driver.view == view_at(1, 0, 0) and driver.overview_scale() == 1
   }
+}
+
+test "the spot is the first raised dot in the sheet's reading order, and not in the pins'" {
+  var desk = Desk(4, 2, 4)
+  desk.driver.open(sheet_of(12, 6, [at(0, 4), at(2, 0), at(1, 8), at(1, 7), at(3, 0)]))
+  desk.touch([at(0, 0), at(0, 2), at(1, 0)])
+  expect desk.driver.spot() == at(1, 7)
+}
+
+test "with no raised dot under the hand, the spot is the first dot of the sheet that's under it" {
+  var desk = start()
+  desk.touch([at(0, 2), at(1, 0)])
+  expect desk.driver.spot() == at(0, 6)
+  desk.touch([at(0, 2), at(1, 3)])
+  expect desk.driver.spot() == at(4, 9)
+
+  desk.driver.open(Bitmap.parse("##\n"))
+  expect desk.driver.spot() is none
+}
+
+test "the spot is under the top left pin at first, and then where a step last felt the hand" {
+  var desk = start()
+  desk.grid.place_finger(at(0, 1), 0, :light)
+  expect desk.driver.spot() == at(0, 0)
+  _ = desk.settle()
+  expect desk.driver.spot() == at(2, 4)
+  desk.touch([])
+  expect desk.driver.spot() == at(2, 4)
 }
