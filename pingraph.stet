@@ -88,6 +88,18 @@ Problem is Shown {
   }
 }
 
+// Why a zoom was refused. `bad_scale` holds the largest scale that's allowed.
+pub type ZoomRefusal = bad_scale(Int) | no_spot
+
+ZoomRefusal is Shown {
+  fn text(self) -> Text {
+    match self {
+      :bad_scale(largest) => "the scale has to be from 1 to {largest}"
+      :no_spot => "the hand isn't on the sheet"
+    }
+  }
+}
+
 // The picture has to be the size of the tablet, and becomes the sheet. No pulse will select more
 // than `pin_limit` pins.
 pub fn Driver.new(take picture: Bitmap, pin_limit: PinLimit) -> Driver {
@@ -133,12 +145,31 @@ pub fn Driver.open(edit self, take sheet: Bitmap) {
   @picture = picture
 }
 
+// Changes the scale, and makes the spot the top left dot of the pin that covered it. A zoom to the
+// present scale changes nothing.
+pub fn Driver.zoom(edit self, scale: Int) fails ZoomRefusal {
+  largest = @overview_scale()
+  if not (1 <= scale <= largest) { fail :bad_scale(largest) }
+  spot = @spot() else fail :no_spot
+  if scale != @view.scale { @change_view(@view.zoomed(scale, spot)) }
+}
+
+// Goes back to the view of the whole sheet.
+pub fn Driver.show_overview(edit self) { @change_view(View.overview(@sheet, @picture)) }
+
 // The smallest scale at which the whole sheet fits.
 pub fn Driver.overview_scale(self) -> Scale { View.overview(@sheet, @picture).scale }
 
 // The first raised dot under the hand, in the sheet's reading order, or else the first dot of the
 // sheet that's under it. The hand is where the last step felt it.
 pub fn Driver.spot(self) -> Dot? { @view.spot(@sheet, @picture, @hand) }
+
+fn Driver.change_view(edit self, view: View) {
+  picture = view.picture_of(@sheet, @picture)
+  @retarget(picture)
+  @view = view
+  @picture = picture
+}
 
 // Starts afresh with each pin that the next picture wants the other way.
 fn Driver.retarget(edit self, next: Bitmap) {

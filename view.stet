@@ -58,6 +58,13 @@ internal fn View.spot(self, sheet: Bitmap, tablet: Bitmap, hand: Hand) -> Dot? {
 // Raised dots come before flat ones, and each kind is in reading order.
 fn rank(sheet: Bitmap, dot: Dot) -> (Bool, Int, Int) { (not sheet.has(dot), dot.row, dot.column) }
 
+// The view at another scale, in which `spot` is the top left dot of the pin that covers it now.
+internal fn View.zoomed(self, scale: Scale, spot: Dot) -> View {
+  row = (spot.row - @corner.row) / @scale
+  column = (spot.column - @corner.column) / @scale
+  View { scale, corner: Dot { row: spot.row - row * scale, column: spot.column - column * scale } }
+}
+
 // The dots under the pins of one row, from column `first` to column `last`.
 fn View.area_under(self, row: Int, first: Int, last: Int) -> Area {
   Area {

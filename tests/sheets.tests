@@ -1,6 +1,6 @@
 // Opens sheets that are larger than the tablet, and moves around them as a reader would.
 import ../bitmap { Bitmap, Pin }
-import ../pingraph { Driver, Progress }
+import ../pingraph { Driver, Progress, ZoomRefusal }
 import ../simulator { Pressure, Simulator }
 import ../tablet { Direction, Tablet }
 import ../view { View }
@@ -137,4 +137,63 @@ test "the spot is under the top left pin at first, and then where a step last fe
   expect desk.driver.spot() == at(2, 4)
   desk.touch([])
   expect desk.driver.spot() == at(2, 4)
+}
+
+test "a zoom keeps the spot under its pin, and moves only the pins that differ" {
+  var desk = start()
+  desk.touch([at(0, 1), at(0, 2)])
+  expect desk.driver.spot() == at(2, 4)
+  for scale in [0, 4, Int.min_value(), Int.max_value()] {
+    expect desk.driver.zoom(scale) fails :bad_scale(3)
+  }
+
+  desk.driver.zoom(3)
+  expect desk.driver.view == view_at(3, 0, 0)
+  desk.driver.zoom(1)
+  expect desk.driver.view == view_at(1, 2, 3)
+  expect desk.settled_pins() == [at(0, 1)]
+  expect desk.pulses == [(:lower, [at(0, 0)]), (:lower, [at(1, 3)])]
+
+  desk.driver.show_overview()
+  expect desk.driver.view == view_at(3, 0, 0)
+  expect desk.settled_pins() == [at(0, 0), at(0, 1), at(1, 3)]
+}
+
+test "with no spot, even a zoom to the present scale is refused" {
+  var desk = start()
+  desk.touch([at(1, 3)])
+  desk.driver.open(Bitmap(12, 1))
+  expect desk.driver.zoom(each(1, 3)) fails :no_spot
+  expect desk.driver.zoom(4) fails :bad_scale(3)
+  expect desk.driver.view == view_at(3, 0, 0)
+}
+
+expect "{ZoomRefusal.bad_scale(3)}" == "the scale has to be from 1 to 3"
+expect "{ZoomRefusal.no_spot}" == "the hand isn't on the sheet"
+
+test "a pin that a finger blocks still waits for it after a zoom" {
+  var desk = start()
+  desk.touch([at(0, 1)], :firm)
+  expect desk.pulses == [(:raise, [at(0, 1)])] and desk.settle() == :waiting(1)
+
+  desk.driver.zoom(1)
+  expect desk.driver.view == view_at(1, 2, 3) and desk.settle() == :waiting(1)
+  expect desk.pulses == [(:lower, [at(0, 0)]), (:lower, [at(1, 3)])]
+
+  desk.grid.lift_fingers()
+  expect desk.settle() == :complete([]) and desk.pulses == [(:raise, [at(0, 1)])]
+}
+
+test "thin lines show on a full-size tablet, and a zoom stays on the line at the finger" {
+  var desk = Desk(120, 60, 24)
+  desk.driver.open(Bitmap.drawn_by(400, 400, dot => dot.row == 201 or dot.row == dot.column))
+  expect desk.driver.view.scale == 7 and desk.settled_pins().size == 115
+
+  desk.grid.place_finger(at(50, 50), 2, :light)
+  _ = desk.settle()
+  expect desk.driver.spot() == at(343, 343)
+  desk.driver.zoom(4)
+  expect desk.driver.view == view_at(4, 147, 147)
+  pins = desk.settled_pins()
+  expect pins.size == 123 and pins.has(at(49, 49))
 }
