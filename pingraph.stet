@@ -21,7 +21,7 @@ import ./planner
 import ./tablet {
   Direction, Pulse, Reading, Tablet, has_line, has_right_masks, is_driven, power_needed,
 }
-import ./view { Dot, Scale, View }
+import ./view { Dot, Pan, Scale, View }
 
 // Only a step reaches the tablet. A pulse from elsewhere would escape the step's claims, and a
 // reading would use up the tablet's memory of a touch that the step has to see.
@@ -152,6 +152,14 @@ pub fn Driver.zoom(edit self, scale: Int) fails ZoomRefusal {
   if not (1 <= scale <= largest) { fail :bad_scale(largest) }
   spot = @spot() else fail :no_spot
   if scale != @view.scale { @change_view(@view.zoomed(scale, spot)) }
+}
+
+// Moves the view by this many pins, and returns how many it really moved. Positive numbers bring in
+// more of the sheet from below and from the right. It goes no further once it reaches an edge.
+pub fn Driver.pan(edit self, rows: Int, columns: Int) -> Pan {
+  moved = @view.limit_pan(Pan { rows, columns }, @sheet, @picture)
+  @change_view(@view.panned(moved))
+  moved
 }
 
 // Goes back to the view of the whole sheet.

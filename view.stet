@@ -14,6 +14,9 @@ pub type Scale = Int where it >= 1
 // at `corner`. The view may hang over the sheet's edges, where everything is flat.
 pub data View { scale: Scale, corner: Dot }
 
+// How many pins a view moved. Positive numbers bring in more from below and from the right.
+pub data Pan { rows: Int, columns: Int }
+
 // The view of the whole sheet, at the smallest scale that fits.
 internal fn View.overview(sheet: Bitmap, tablet: Bitmap) -> View {
   corner = Dot { row: 0, column: 0 }
@@ -63,6 +66,28 @@ internal fn View.zoomed(self, scale: Scale, spot: Dot) -> View {
   row = (spot.row - @corner.row) / @scale
   column = (spot.column - @corner.column) / @scale
   View { scale, corner: Dot { row: spot.row - row * scale, column: spot.column - column * scale } }
+}
+
+// As much of a pan as the sheet's edges allow.
+internal fn View.limit_pan(self, pan: Pan, sheet: Bitmap, tablet: Bitmap) -> Pan {
+  Pan {
+    rows: limit_move(pan.rows, @corner.row, @scale, tablet.height, sheet.height),
+    columns: limit_move(pan.columns, @corner.column, @scale, tablet.width, sheet.width),
+  }
+}
+
+// The same for rows or columns alone, where a line of `pins` pins starts at dot `start` of `dots`.
+// A view that already hangs over an edge has no room on that side, but isn't pulled back.
+fn limit_move(wanted: Int, start: Int, scale: Scale, pins: Size, dots: Size) -> Int {
+  room_behind = max(start, 0).ceil_div(scale)
+  room_ahead = max(dots - (start + pins * scale), 0).ceil_div(scale)
+  wanted.clamp(-room_behind, room_ahead)
+}
+
+internal fn View.panned(self, pan: Pan) -> View {
+  row = @corner.row + pan.rows * @scale
+  column = @corner.column + pan.columns * @scale
+  View { scale: @scale, corner: Dot { row, column } }
 }
 
 // The dots under the pins of one row, from column `first` to column `last`.

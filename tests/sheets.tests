@@ -1,9 +1,9 @@
 // Opens sheets that are larger than the tablet, and moves around them as a reader would.
 import ../bitmap { Bitmap, Pin }
-import ../pingraph { Driver, Progress, ZoomRefusal }
+import ../pingraph { Driver, Fault, Progress, ZoomRefusal }
 import ../simulator { Pressure, Simulator }
 import ../tablet { Direction, Tablet }
-import ../view { View }
+import ../view { Pan, View }
 
 type Desk {
   driver: Driver,
@@ -46,6 +46,8 @@ fn Desk.settled_pins(edit self) -> List<Pin> {
 fn at(row: Int, column: Int) -> Pin { Pin { row, column } }
 
 fn view_at(scale: Int, row: Int, column: Int) -> View { View { scale, corner: at(row, column) } }
+
+fn moved(rows: Int, columns: Int) -> Pan { Pan { rows, columns } }
 
 fn sheet_of(width: Size, height: Size, dots: [Pin]) -> Bitmap {
   var sheet = Bitmap(width, height)
@@ -196,4 +198,82 @@ test "thin lines show on a full-size tablet, and a zoom stays on the line at the
   expect desk.driver.view == view_at(4, 147, 147)
   pins = desk.settled_pins()
   expect pins.size == 123 and pins.has(at(49, 49))
+}
+
+// The start, zoomed all the way in on the middle dot.
+fn zoomed_in() -> Desk {
+  var desk = start()
+  desk.touch([at(0, 1), at(0, 2)])
+  desk.driver.zoom(1)
+  _ = desk.settle()
+  desk
+}
+
+test "a pan of any size stops at the sheet's edges, and says how far it moved" {
+  var desk = zoomed_in()
+  far = each(100, Int.max_value())
+  expect desk.driver.pan(far, far) == moved(1, 3) and desk.driver.view == view_at(1, 3, 6)
+  expect desk.settled_pins() == [at(1, 3)]
+  expect desk.driver.pan(far, far) == moved(0, 0)
+  expect desk.driver.pan(Int.min_value(), Int.min_value()) == moved(-3, -6)
+  expect desk.settled_pins() == [at(0, 0)]
+}
+
+test "a view may hang over the sheet's edges, and a pan takes it no further out" {
+  var desk = zoomed_in()
+  _ = desk.driver.pan(Int.min_value(), Int.min_value())
+  desk.touch([at(1, 2)])
+  expect desk.driver.spot() == at(1, 2)
+  desk.driver.zoom(2)
+  expect desk.driver.view == view_at(2, -1, -2) and desk.settled_pins() == [at(0, 1), at(1, 3)]
+  expect desk.driver.pan(-1, -1) == moved(0, 0)
+
+  desk.touch([at(0, 0)])
+  expect desk.driver.spot() is none
+  expect desk.driver.zoom(1) fails :no_spot
+  expect desk.driver.pan(9, 9) == moved(1, 2) and desk.driver.view == view_at(2, 1, 2)
+  desk.driver.show_overview()
+  expect desk.driver.view == view_at(3, 0, 0)
+}
+
+test "rows and columns pan separately, even on an empty sheet or tablet" {
+  var desk = Desk(4, 2, 4), no_columns = Desk(0, 2, 4)
+  desk.driver.open(Bitmap(10, 0))
+  expect desk.driver.pan(99, 99) == moved(0, 6)
+  no_columns.driver.open(three_dots())
+  expect no_columns.driver.pan(99, 99) == moved(3, 10)
+}
+
+test "a fault stays with its pin, and whether it misleads follows the view at once" {
+  var desk = Desk(4, 2, 4)
+  desk.grid.set_jammed(at(0, 1), true)
+  desk.driver.open(three_dots())
+  fault = Fault { pin: at(0, 1), is_raised: false, is_misleading: true }
+  expect desk.settle() == :complete([fault]) and desk.driver.spot() == at(0, 0)
+
+  desk.driver.zoom(1)
+  harmless = Fault { ..fault, is_misleading: false }
+  expect desk.driver.faults() == [harmless]
+  expect desk.settle() == :complete([harmless]) and desk.pulses == [(:lower, [at(1, 3)])]
+
+  _ = desk.driver.pan(2, 3)
+  expect desk.driver.faults() == [fault]
+  expect desk.settle() == :complete([fault]) and desk.pulses == [(:lower, [at(0, 0)])]
+}
+
+test "a sheet of the same size as the last keeps the view" {
+  var desk = start()
+  desk.driver.zoom(1)
+  _ = desk.driver.pan(2, 3)
+  dots = [at(2, 4), at(3, 3)]
+  desk.driver.open(sheet_of(10, 5, dots))
+  expect desk.driver.view == view_at(1, 2, 3) and desk.settled_pins() == [at(0, 1), at(1, 0)]
+
+  expect desk.driver.show(sheet_of(10, 5, dots)) fails :wrong_picture_size
+  expect desk.driver.view == view_at(1, 2, 3) and desk.settled_pins() == [at(0, 1), at(1, 0)]
+
+  desk.driver.open(sheet_of(8, 4, dots))
+  expect desk.driver.view == view_at(2, 0, 0) and desk.settled_pins() == [at(1, 1), at(1, 2)]
+  desk.driver.show(Bitmap(4, 2))
+  expect desk.driver.view.scale == 1 and desk.driver.overview_scale() == 1
 }
