@@ -1,5 +1,6 @@
 // Plays random reading sessions through the public interface, and checks the rules after each step.
 import random
+import ./plain_view { PlainView }
 import ../bitmap { Bitmap, Pin }
 import ../pingraph { Driver, Fault, Problem, Progress }
 import ../planner
@@ -93,6 +94,7 @@ type Session {
   driver: Driver,
   bench: Bench,
   plain: List<PlainPin>,
+  plain_view: PlainView,
   hand: List<Pin> = [Pin { row: 0, column: 0 }],
   was_repeat: Bool = false,
   // Whether the last pulse left out the nearest due pin.
@@ -110,16 +112,78 @@ fn Session.new(width: Size, height: Size, pin_limit: Int) -> Session {
     plain: List.filled_by(width * height, at => {
       PlainPin { pin: Pin { row: at / width, column: at % width } }
     }),
+    plain_view: PlainView { width, height, sheet: Bitmap(width, height) },
   }
 }
 
 fn Session.show(edit self, picture: Bitmap) {
-  if picture != @driver.picture { @passed_over = Map() }
   @driver.show(picture)
+  @plain_view.open(picture)
+  @follow_view()
+}
+
+// A new view or sheet is a new picture.
+fn Session.follow_view(edit self) {
+  (view, picture) = (@driver.view, @plain_view.picture())
+  expect @driver.picture == picture and @driver.sheet == @plain_view.sheet
+  expect view.scale == @plain_view.scale
+  expect view.corner == Pin { row: @plain_view.top, column: @plain_view.left }
+  expect @driver.overview_scale() == @plain_view.overview_scale()
   for edit plain in @plain {
     if picture.has(plain.pin) == plain.is_wanted { continue }
+    @passed_over = Map()
     plain = PlainPin { ..plain, is_wanted: not plain.is_wanted, pulses: 0, is_blocked: false }
     plain.has_had_turn = false
+  }
+}
+
+// Opens a sheet, zooms, pans or goes back to the overview.
+fn Session.navigate(edit self, edit rng: random.Rng) {
+  known = @driver.faults()
+  match rng.below(12) {
+    0 | 1 => {
+      (width, height) = (@driver.picture.width, @driver.picture.height)
+      @open(edit rng, rng.below(5 * width + 4), rng.below(5 * height + 4))
+    }
+    2 => @open(edit rng, @plain_view.sheet.width, @plain_view.sheet.height)
+    3 => {
+      @driver.show_overview()
+      @plain_view.show_overview()
+    }
+    4..=7 => @zoom(rng.below(@plain_view.overview_scale() + 2))
+    else => {
+      moves = [Int.min_value(), -2, -1, 0, 1, 2, Int.max_value()]
+      (rows, columns) = (moves[rng.below(7)], moves[rng.below(7)])
+      moved = @driver.pan(rows, columns)
+      expect (moved.rows, moved.columns) == @plain_view.pan(rows, columns)
+    }
+  }
+
+  @follow_view()
+  expect @driver.faults() == known.map(fault => {
+    Fault { ..fault, is_misleading: fault.is_raised != @driver.picture.has(fault.pin) }
+  })
+}
+
+fn Session.open(edit self, edit rng: random.Rng, width: Size, height: Size) {
+  percent = [2, 10, 50][rng.below(3)]
+  sheet = Bitmap.drawn_by(width, height, _ => rng.below(100) < percent)
+  @driver.open(sheet)
+  @plain_view.open(sheet)
+}
+
+fn Session.zoom(edit self, scale: Int) {
+  (spot, largest) = (@plain_view.spot(@hand), @plain_view.overview_scale())
+  expect @driver.spot() == spot
+  if scale < 1 or scale > largest {
+    expect @driver.zoom(scale) fails :bad_scale(told) and told == largest
+  } else if spot is some(dot) {
+    pin = @plain_view.pin_over(dot)
+    @driver.zoom(scale)
+    @plain_view.zoom(scale, dot)
+    expect @plain_view.pin_over(dot) == pin
+  } else {
+    expect @driver.zoom(scale) fails :no_spot
   }
 }
 
@@ -271,9 +335,10 @@ fn distance(hand: [Pin], pin: Pin) -> Int {
     else panic("the hand is always somewhere")
 }
 
-fn Session.play(edit self, edit rng: random.Rng, has_mishaps: Bool) {
+fn Session.play(edit self, edit rng: random.Rng, has_mishaps: Bool, has_sheets: Bool = false) {
   (width, height) = (@driver.picture.width, @driver.picture.height)
   for turn in 0..100 {
+    if has_sheets and rng.below(3) == 0 { @navigate(edit rng) }
     pin = Pin { row: rng.below(height), column: rng.below(width) }
     match if turn == 0 {
       0
@@ -310,6 +375,8 @@ fn Session.play(edit self, edit rng: random.Rng, has_mishaps: Bool) {
     pulses += 1
     expect pulses <= 3 * width * height
   }
+
+  expect @driver.picture == @plain_view.picture()
 }
 
 test "the rules hold whatever fingers, pins and the tablet's link do" (seed: Int) {
@@ -317,6 +384,32 @@ test "the rules hold whatever fingers, pins and the tablet's link do" (seed: Int
   (width, height) = [(1, 1), (4, 3), (66, 2), (2, 66)][rng.below(4)]
   var session = Session(width, height, [1, 5, 40, 1000][rng.below(4)])
   session.play(edit rng, has_mishaps: each(false, true))
+}
+
+test "the rules hold while sheets are opened, zoomed and panned" (seed: Int) {
+  var rng = random.new(seed)
+  (width, height) = [(1, 1), (3, 2), (4, 5), (66, 1), (1, 66)][rng.below(5)]
+  var session = Session(width, height, [1, 5, 1000][rng.below(3)])
+  session.play(edit rng, has_mishaps: true, has_sheets: true)
+}
+
+test "views match the plain version, wherever a hand of any shape is" (seed: Int) {
+  var rng = random.new(seed)
+  (width, height) = [(1, 1), (4, 2), (5, 7), (66, 2)][rng.below(4)]
+  var session = Session(width, height, 1000)
+  session.open(edit rng, 1 + rng.below(200), 1 + rng.below(20))
+  session.follow_view()
+  for _ in 0..20 {
+    session.bench.grid.lift_fingers()
+    for _ in 0..rng.below(4) {
+      pin = Pin { row: rng.below(height), column: rng.below(width) }
+      session.bench.place_finger(pin, rng.below(3), :light)
+    }
+
+    _ = session.step()
+    session.navigate(edit rng)
+    expect session.driver.spot() == session.plain_view.spot(session.hand)
+  }
 }
 
 // Stuck pins are rare above, so few mishaps there come in the middle of a pin's three pulses.
