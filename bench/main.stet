@@ -19,9 +19,17 @@ fn picture(scene: Scene, width: Size, height: Size) -> Bitmap {
   })
 }
 
-// Draws a picture on a flat tablet, with a hand resting lightly on it.
-fn measure(scene: Scene, width: Size, height: Size, hand_radius: Size) {
+fn enlarged(small: Bitmap, scale: Size) -> Bitmap {
+  Bitmap.drawn_by(small.width * scale, small.height * scale, dot => {
+    small.has(Pin { row: dot.row / scale, column: dot.column / scale })
+  })
+}
+
+// Draws a picture on a flat tablet, with a hand resting lightly on it. The picture is the overview
+// of a sheet at this scale, which should make no difference to a step.
+fn measure(scene: Scene, width: Size, height: Size, hand_radius: Size, scale: Size = 1) {
   var driver = Driver(picture(scene, width, height), pin_limit)
+  driver.open(enlarged(driver.picture, scale))
   var grid = Simulator(width, height, pin_limit)
   grid.place_finger(Pin { row: height * 2 / 3, column: width / 3 }, hand_radius, :light)
 
@@ -46,5 +54,10 @@ fn main() {
     for scene in Scene.all {
       for hand_radius in [2, 18] { measure(scene, width, height, hand_radius) }
     }
+  }
+
+  for scale in [1, 10, 100] {
+    Console.print("From a sheet of {120 * scale}x{60 * scale}:")
+    measure(:noise, 120, 60, 2, scale)
   }
 }
