@@ -119,13 +119,7 @@ pub fn Driver.new(take picture: Bitmap, pin_limit: PinLimit) -> Driver {
 pub fn Driver.show(edit self, take picture: Bitmap) fails Problem {
   claim fails == not (old picture).is_same_size(old @picture)
   claim @picture == if succeeds { old picture } else { old @picture }
-  claim every pin: Pin { @is_faulty(pin) == (old self).is_faulty(pin) }
-  claim every pin: Pin {
-    was = (old self).state(pin)
-    @state(pin) == if @picture.has(pin) == (old @picture).has(pin) { was } else { was.retargeted() }
-  }
-
-  claim @hand == old @hand and @pin_limit == old @pin_limit
+  claim @is_retargeted_from(old self)
 
   if not picture.is_same_size(@picture) { fail :wrong_picture_size }
   @retarget(picture)
@@ -137,6 +131,8 @@ pub fn Driver.show(edit self, take picture: Bitmap) fails Problem {
 // Shows a sheet of any size. One of the same size as the last keeps the view, and any other opens
 // at its overview.
 pub fn Driver.open(edit self, take sheet: Bitmap) {
+  claim @is_retargeted_from(old self)
+
   view = if sheet.is_same_size(@sheet) { @view } else { View.overview(sheet, @picture) }
   picture = view.picture_of(sheet, @picture)
   @retarget(picture)
@@ -148,6 +144,8 @@ pub fn Driver.open(edit self, take sheet: Bitmap) {
 // Changes the scale, and makes the spot the top left dot of the pin that covered it. A zoom to the
 // present scale changes nothing.
 pub fn Driver.zoom(edit self, scale: Int) fails ZoomRefusal {
+  claim @is_retargeted_from(old self)
+
   largest = @overview_scale()
   if not (1 <= scale <= largest) { fail :bad_scale(largest) }
   spot = @spot() else fail :no_spot
@@ -157,13 +155,19 @@ pub fn Driver.zoom(edit self, scale: Int) fails ZoomRefusal {
 // Moves the view by this many pins, and returns how many it really moved. Positive numbers bring in
 // more of the sheet from below and from the right. It goes no further once it reaches an edge.
 pub fn Driver.pan(edit self, rows: Int, columns: Int) -> Pan {
+  claim @is_retargeted_from(old self)
+
   moved = @view.limit_pan(Pan { rows, columns }, @sheet, @picture)
   @change_view(@view.panned(moved))
   moved
 }
 
 // Goes back to the view of the whole sheet.
-pub fn Driver.show_overview(edit self) { @change_view(View.overview(@sheet, @picture)) }
+pub fn Driver.show_overview(edit self) {
+  claim @is_retargeted_from(old self)
+
+  @change_view(View.overview(@sheet, @picture))
+}
 
 // The smallest scale at which the whole sheet fits.
 pub fn Driver.overview_scale(self) -> Scale { View.overview(@sheet, @picture).scale }
@@ -173,6 +177,8 @@ pub fn Driver.overview_scale(self) -> Scale { View.overview(@sheet, @picture).sc
 pub fn Driver.spot(self) -> Dot? { @view.spot(@sheet, @picture, @hand) }
 
 fn Driver.change_view(edit self, view: View) {
+  claim @is_retargeted_from(old self)
+
   picture = view.picture_of(@sheet, @picture)
   @retarget(picture)
   @view = view
@@ -181,6 +187,12 @@ fn Driver.change_view(edit self, view: View) {
 
 // Starts afresh with each pin that the next picture wants the other way.
 fn Driver.retarget(edit self, next: Bitmap) {
+  proved require next.is_same_size(@picture)
+  claim every pin: Pin {
+    was = (old self).state(pin)
+    @state(pin) == if next.has(pin) == @picture.has(pin) { was } else { was.retargeted() }
+  }
+
   for at, wanted in next.words { @histories[at].retarget(wanted ^ @picture.words[at]) }
 }
 

@@ -10,7 +10,24 @@ import ./pingraph { Driver, Progress, is_readable, was_read }
 import ./simulator  // So that the claim about who uses the Tablet is checked against it too.
 import ./tablet { Tablet, is_driven }
 
-pub type Call = step | show(Bitmap) | forget_faults
+pub type Call = step | forget_faults | change(Change)
+
+// The calls that can change the picture.
+pub type Change = show(Bitmap) | open(Bitmap) | zoom(Int) | pan(Int, Int) | show_overview
+
+// Opening, zooming and panning never list or unlist a pin. Each just gives the driver a new
+// picture.
+fn make(edit driver: Driver, change: Change) {
+  claim driver.is_retargeted_from(old driver)
+
+  match change {
+    :show(picture) => driver.show(picture) catch _ {}
+    :open(sheet) => driver.open(sheet)
+    :zoom(scale) => driver.zoom(scale) catch _ {}
+    :pan(rows, columns) => _ = driver.pan(rows, columns)
+    :show_overview => driver.show_overview()
+  }
+}
 
 // A pin that a finger blocked is never declared broken. Take any driver, whatever it has been
 // through, whose next reading shows that a finger was on a pin, or is lost. Whatever calls follow,
@@ -71,7 +88,7 @@ fn carry_on(edit driver: Driver, pin: Pin, calls: [Call]) {
 
     match call {
       :step => step_watching(edit driver, pin)
-      :show(picture) => driver.show(picture) catch _ {}
+      :change(change) => make(edit driver, change)
       :forget_faults => driver.forget_faults()
     }
   }
@@ -145,23 +162,24 @@ pub fn after_the_hand_lifts(edit driver: Driver) -> Progress? uses Tablet {
   none
 }
 
-// No pin is held up for ever. Take any driver, whatever it has been through, and any calls that
-// leave the picture as it is. A pin that stays due is passed over on at most four readings for each
-// pin of the grid, whatever the hand and the other pins do, and whichever answers are lost.
+// No pin is held up for ever. Take any driver, whatever it has been through, and any calls up to
+// the first that changes the picture. A pin that stays due is passed over on at most four readings
+// for each pin of the grid, whatever the hand and the other pins do, and whichever answers are
+// lost.
 pub fn while_a_pin_is_due(edit driver: Driver, pin: Pin, calls: [Call]) uses Tablet {
-  claim if keeps_picture(calls, old driver.picture) and is_passed_over(old driver, pin) {
+  claim if is_passed_over(old driver, pin) {
     readings(old driver.picture) <= 4 * driver.picture.width * driver.picture.height
   }
 
+  picture = driver.picture
   proof some_turn_is_taken(driver)
   for call in calls {
-    invariant if keeps_picture(calls, old driver.picture) { driver.picture == old driver.picture }
-    invariant driver.picture.is_same_size(old driver.picture)
-    invariant if keeps_picture(calls, old driver.picture) and is_passed_over(old driver, pin) {
+    invariant driver.picture == old driver.picture
+    invariant if is_passed_over(old driver, pin) {
       is_no_worse((old driver).state(pin), driver.state(pin))
     }
 
-    invariant if keeps_picture(calls, old driver.picture) and is_passed_over(old driver, pin) {
+    invariant if is_passed_over(old driver, pin) {
       readings(old driver.picture) + wait_left(driver, pin) <= wait_left(old driver, pin)
     }
 
@@ -172,17 +190,14 @@ pub fn while_a_pin_is_due(edit driver: Driver, pin: Pin, calls: [Call]) uses Tab
     spec earlier = driver
     match call {
       :step => step_past(edit driver, pin)
-      :show(picture) => driver.show(picture) catch _ {}
+      :change(change) => {
+        make(edit driver, change)
+        if driver.picture != picture { return }
+      }
       :forget_faults => driver.forget_faults()
     }
 
     proof fewer_turns_are_left(earlier, driver)
-  }
-}
-
-spec fn keeps_picture(calls: [Call], picture: Bitmap) -> Bool {
-  every call in calls {
-    if call is :show(shown) { shown == picture }
   }
 }
 

@@ -95,6 +95,21 @@ pub spec fn Driver.state_after_step(self, pin: Pin) -> PinState {
   }
 }
 
+// The driver has taken its picture as a new one. Each pin that's now wanted the other way starts
+// afresh, no pin was listed or unlisted, and nothing else that a step goes by has changed.
+pub spec fn Driver.is_retargeted_from(self, earlier: Driver) -> Bool {
+  @picture.is_same_size(earlier.picture)
+    and @hand == earlier.hand
+    and @pin_limit == earlier.pin_limit
+    and @was_repeat == earlier.was_repeat
+    and (every pin: Pin { @is_faulty(pin) == earlier.is_faulty(pin) })
+    and every pin: Pin {
+      was = earlier.state(pin)
+      @state(pin)
+        == if @picture.has(pin) == earlier.picture.has(pin) { was } else { was.retargeted() }
+    }
+}
+
 pub spec fn Driver.is_hand_on(self, pin: Pin) -> Bool { @hand.covers(pin) }
 
 // Where this reading puts the hand: on the pins that are touched now, or else on those that were

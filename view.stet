@@ -30,6 +30,8 @@ internal fn View.overview(sheet: Bitmap, tablet: Bitmap) -> View {
 
 // The pins that cover a raised dot. Any dot will do, so close lines merge but none is lost.
 internal fn View.picture_of(self, sheet: Bitmap, tablet: Bitmap) -> Bitmap {
+  claim result.is_same_size(tablet)
+
   var picture = Bitmap(tablet.width, tablet.height)
   for row in 0..tablet.height {
     for column in 0..tablet.width {
