@@ -21,7 +21,7 @@ import ./planner
 import ./tablet {
   Direction, Pulse, Reading, Tablet, has_line, has_right_masks, is_driven, power_needed,
 }
-import ./view { Dot, Pan, Scale, View }
+import ./view { Dot, Pan, Scale, View, shows_itself }
 
 // Only a step reaches the tablet. A pulse from elsewhere would escape the step's claims, and a
 // reading would use up the tablet's memory of a touch that the step has to see.
@@ -45,6 +45,7 @@ pub type Driver {
   claim every at, history in @histories {
     (history.raised | history.faulty) & spare_bits(@picture.width, at) == 0
   }
+  claim @view.shows(@sheet, @picture)
   claim @hand.fits(@picture.width, @picture.height)
   // Only a step can hold anything against a pin. This covers the methods that are added later too.
   claim every pub method except [step] {
@@ -111,6 +112,7 @@ pub fn Driver.new(take picture: Bitmap, pin_limit: PinLimit) -> Driver {
 
   histories = List.filled(picture.words.size, History())
   view = View.overview(picture, picture)
+  proof shows_itself(view, picture)
   Driver { sheet: picture, view, picture, pin_limit, histories, hand: Hand() }
 }
 
@@ -124,6 +126,7 @@ pub fn Driver.show(edit self, take picture: Bitmap) fails Problem {
   if not picture.is_same_size(@picture) { fail :wrong_picture_size }
   @retarget(picture)
   @view = View.overview(picture, picture)
+  proof shows_itself(@view, picture)
   @sheet = picture
   @picture = picture
 }
@@ -304,6 +307,7 @@ pub fn Driver.step(edit self) -> Progress fails Problem uses Tablet {
   }
 
   claim @picture == old @picture and @pin_limit == old @pin_limit
+  claim @sheet == old @sheet and @view == old @view
 
   reading = read_sensors(@picture) catch problem {
     // The lost reading may have been the only one to show a finger.

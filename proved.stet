@@ -6,9 +6,10 @@ part proofs/finishing, proofs/turns
 import ./bitmap { Bitmap, Pin }
 import ./hand { squared_length }
 import ./pin_state { PinState }
-import ./pingraph { Driver, Progress, is_readable, was_read }
+import ./pingraph { Driver, Progress, is_listed, is_readable, was_read }
 import ./simulator  // So that the claim about who uses the Tablet is checked against it too.
 import ./tablet { Tablet, is_driven }
+import ./view { shown_pin }
 
 pub type Call = step | forget_faults | change(Change)
 
@@ -139,6 +140,21 @@ spec fn began_in_place(pin: Pin, picture: Bitmap) -> Bool {
 
 spec fn confirmed_pulses(pin: Pin) -> Int {
   Tablet.pulse.calls.count(call => call.result is some(:sent) and is_driven(call.args.pulse, pin))
+}
+
+// No line in view vanishes, and none is made up. Take any driver, whatever it has been through. If
+// its next step says complete, each pin that isn't listed is up exactly if it covers a raised dot.
+pub fn when_complete(edit driver: Driver) -> Progress uses Tablet {
+  claim if succeeds and result is :complete(faults) {
+    last Tablet.read returned :sensed(reading) and every pin: Pin {
+      if reading.raised.is_on_grid(pin) and not is_listed(pin, faults) {
+        reading.raised.has(pin) == (old driver.view).covers_raised(old driver.sheet, pin)
+      }
+    }
+  }
+
+  proof shown_pin(driver.view, driver.sheet, driver.picture)
+  driver.step()
 }
 
 // Once the hand is lifted, the picture gets finished. Take any driver, whatever it has been

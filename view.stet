@@ -3,6 +3,8 @@
 
 pub module
 
+part view_terms
+
 import ./area { Area }
 import ./bitmap { Bitmap, Pin }
 import ./hand { Hand }
@@ -30,11 +32,16 @@ internal fn View.overview(sheet: Bitmap, tablet: Bitmap) -> View {
 
 // The pins that cover a raised dot. Any dot will do, so close lines merge but none is lost.
 internal fn View.picture_of(self, sheet: Bitmap, tablet: Bitmap) -> Bitmap {
-  claim result.is_same_size(tablet)
+  claim result.is_same_size(tablet) and @shows(sheet, result)
 
   var picture = Bitmap(tablet.width, tablet.height)
   for row in 0..tablet.height {
     for column in 0..tablet.width {
+      invariant every pin: Pin {
+        is_done = pin.row < row or (pin.row == row and pin.column < column)
+        picture.has(pin) == (is_done and tablet.is_on_grid(pin) and @covers_raised(sheet, pin))
+      }
+
       if @area_under(row, column, column).first_raised(sheet) is none { continue }
       picture.set(Pin { row, column }, true)
     }
