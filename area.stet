@@ -23,6 +23,11 @@ fn Area.part_on(self, sheet: Bitmap) -> Area? {
 
 // The first dot of the sheet that's in the area, in reading order.
 pub fn Area.first_dot(self, sheet: Bitmap) -> Dot? {
+  claim if result is some(first) { @holds(first) and sheet.is_on_grid(first) }
+  claim every dot: Dot {
+    if @holds(dot) and sheet.is_on_grid(dot) { result is some(first) and is_in_order(first, dot) }
+  }
+
   inside = try @part_on(sheet)
   Dot { row: inside.top, column: inside.left }
 }

@@ -21,7 +21,7 @@ import ./planner
 import ./tablet {
   Direction, Pulse, Reading, Tablet, has_line, has_right_masks, is_driven, power_needed,
 }
-import ./view { Dot, Pan, Scale, View, shows_itself }
+import ./view { Dot, Pan, Scale, View, is_preferred, shows_itself }
 
 // Only a step reaches the tablet. A pulse from elsewhere would escape the step's claims, and a
 // reading would use up the tablet's memory of a touch that the step has to see.
@@ -147,7 +147,22 @@ pub fn Driver.open(edit self, take sheet: Bitmap) {
 // Changes the scale, and makes the spot the top left dot of the pin that covered it. A zoom to the
 // present scale changes nothing.
 pub fn Driver.zoom(edit self, scale: Int) fails ZoomRefusal {
-  claim @is_retargeted_from(old self)
+  spec earlier = old self
+  spec is_in_range = 1 <= scale <= earlier.overview_scale()
+
+  claim succeeds == (is_in_range and any dot: Dot { earlier.is_under_hand(dot) })
+  claim if fails or scale == earlier.view.scale { identical(self, earlier) }
+  claim @sheet == earlier.sheet and @is_retargeted_from(earlier)
+  claim if succeeds { @view.scale == scale }
+
+  // The spot stays under the same pin, and at a new scale it's that pin's top left dot.
+  claim every spot: Dot {
+    every pin: Pin {
+      if earlier.is_spot(spot) and earlier.view.covers(pin, spot) {
+        @view.covers(pin, spot) and (@view == earlier.view or @view.starts_at(pin, spot))
+      }
+    }
+  }
 
   largest = @overview_scale()
   if not (1 <= scale <= largest) { fail :bad_scale(largest) }
@@ -177,10 +192,15 @@ pub fn Driver.overview_scale(self) -> Scale { View.overview(@sheet, @picture).sc
 
 // The first raised dot under the hand, in the sheet's reading order, or else the first dot of the
 // sheet that's under it. The hand is where the last step felt it.
-pub fn Driver.spot(self) -> Dot? { @view.spot(@sheet, @picture, @hand) }
+pub fn Driver.spot(self) -> Dot? {
+  claim (result is none) == every dot: Dot { not @is_under_hand(dot) }
+  claim if result is some(spot) { @is_spot(spot) }
+
+  @view.spot(@sheet, @picture, @hand)
+}
 
 fn Driver.change_view(edit self, view: View) {
-  claim @is_retargeted_from(old self)
+  claim @view == view and @sheet == old @sheet and @is_retargeted_from(old self)
 
   picture = view.picture_of(@sheet, @picture)
   @retarget(picture)

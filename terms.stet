@@ -112,6 +112,17 @@ pub spec fn Driver.is_retargeted_from(self, earlier: Driver) -> Bool {
 
 pub spec fn Driver.is_hand_on(self, pin: Pin) -> Bool { @hand.covers(pin) }
 
+// The dot is on the sheet, and some pin of the hand covers it.
+pub spec fn Driver.is_under_hand(self, dot: Dot) -> Bool {
+  @sheet.is_on_grid(dot) and @view.is_under(@hand, @picture, dot)
+}
+
+pub spec fn Driver.is_spot(self, spot: Dot) -> Bool {
+  @is_under_hand(spot) and every dot: Dot {
+    if @is_under_hand(dot) { is_preferred(@sheet, spot, dot) }
+  }
+}
+
 // Where this reading puts the hand: on the pins that are touched now, or else on those that were
 // touched since the last reading, or else where it was.
 pub spec fn Driver.is_felt(self, pin: Pin, reading: Reading) -> Bool {

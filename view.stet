@@ -5,9 +5,9 @@ pub module
 
 part view_terms
 
-import ./area { Area }
+import ./area { Area, is_in_order }
 import ./bitmap { Bitmap, Pin }
-import ./hand { Hand }
+import ./hand { Hand, Run }
 
 pub type Dot = area.Dot
 pub type Scale = Int where it >= 1
@@ -52,18 +52,37 @@ internal fn View.picture_of(self, sheet: Bitmap, tablet: Bitmap) -> Bitmap {
 
 // The first raised dot under the hand, or else the first dot of the sheet that's under it.
 internal fn View.spot(self, sheet: Bitmap, tablet: Bitmap, hand: Hand) -> Dot? {
+  proved require hand.fits(tablet.width, tablet.height)
+  claim if result is some(spot) { sheet.is_on_grid(spot) and @is_under(hand, tablet, spot) }
+  claim every dot: Dot {
+    if sheet.is_on_grid(dot) and @is_under(hand, tablet, dot) {
+      result is some(spot) and is_preferred(sheet, spot, dot)
+    }
+  }
+
   // A hand starts at the top left even if there's no pin there.
   if tablet.width == 0 or tablet.height == 0 { return none }
 
   // One run's dots may come between another's in reading order, so every run is searched.
   var best: Dot? = none
-  for run in hand.runs {
+  for at, run in hand.runs {
+    invariant if best is some(found) { sheet.is_on_grid(found) and @is_under(hand, tablet, found) }
+    invariant every done in 0..at {
+      every dot: Dot {
+        if sheet.is_on_grid(dot) and @is_under_run(hand.runs[done], dot) {
+          best is some(found) and is_preferred(sheet, found, dot)
+        }
+      }
+    }
+
     under = @area_under(run.row, run.first, run.last)
     dot = (under.first_raised(sheet) else under.first_dot(sheet)) else continue
+    proof run_is_part_of_hand(self, hand, tablet, at, dot)
     if best is some(found) and rank(sheet, found) <= rank(sheet, dot) { continue }
     best = dot
   }
 
+  proof hand_is_its_runs(self, hand, tablet)
   best
 }
 
@@ -72,6 +91,11 @@ fn rank(sheet: Bitmap, dot: Dot) -> (Bool, Int, Int) { (not sheet.has(dot), dot.
 
 // The view at another scale, in which `spot` is the top left dot of the pin that covers it now.
 internal fn View.zoomed(self, scale: Scale, spot: Dot) -> View {
+  claim result.scale == scale
+  claim every pin: Pin {
+    if pin.row >= 0 and pin.column >= 0 and @covers(pin, spot) { result.starts_at(pin, spot) }
+  }
+
   row = (spot.row - @corner.row) / @scale
   column = (spot.column - @corner.column) / @scale
   View { scale, corner: Dot { row: spot.row - row * scale, column: spot.column - column * scale } }
