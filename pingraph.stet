@@ -21,7 +21,9 @@ import ./planner
 import ./tablet {
   Direction, Pulse, Reading, Tablet, has_line, has_right_masks, is_driven, power_needed,
 }
-import ./view { Dot, Pan, Scale, View, is_preferred, shows_itself }
+import ./view {
+  Dot, Pan, Scale, View, is_overview_scale, is_preferred, is_right_move, shows_itself,
+}
 
 // Only a step reaches the tablet. A pulse from elsewhere would escape the step's claims, and a
 // reading would use up the tablet's memory of a touch that the step has to see.
@@ -46,6 +48,8 @@ pub type Driver {
     (history.raised | history.faulty) & spare_bits(@picture.width, at) == 0
   }
   claim @view.shows(@sheet, @picture)
+  // No pan or zoom can lose the sheet.
+  claim @view.is_on(@sheet, @picture)
   claim @hand.fits(@picture.width, @picture.height)
   // Only a step can hold anything against a pin. This covers the methods that are added later too.
   claim every pub method except [step] {
@@ -105,6 +109,7 @@ ZoomRefusal is Shown {
 // than `pin_limit` pins.
 pub fn Driver.new(take picture: Bitmap, pin_limit: PinLimit) -> Driver {
   claim result.picture == old picture and result.pin_limit == pin_limit
+  claim result.sheet == old picture and result.view.is_at(1, 0, 0)
   claim every pin: Pin { not result.is_faulty(pin) }
   claim every pin: Pin { result.state(pin) == PinState {} }
   claim every pin: Pin { result.is_hand_on(pin) == (pin.row == 0 and pin.column == 0) }
@@ -121,6 +126,12 @@ pub fn Driver.new(take picture: Bitmap, pin_limit: PinLimit) -> Driver {
 pub fn Driver.show(edit self, take picture: Bitmap) fails Problem {
   claim fails == not (old picture).is_same_size(old @picture)
   claim @picture == if succeeds { old picture } else { old @picture }
+  claim if succeeds {
+    @sheet == old picture and @view.is_at(1, 0, 0)
+  } else {
+    identical(self, old self)
+  }
+
   claim @is_retargeted_from(old self)
 
   if not picture.is_same_size(@picture) { fail :wrong_picture_size }
@@ -134,7 +145,12 @@ pub fn Driver.show(edit self, take picture: Bitmap) fails Problem {
 // Shows a sheet of any size. One of the same size as the last keeps the view, and any other opens
 // at its overview.
 pub fn Driver.open(edit self, take sheet: Bitmap) {
-  claim @is_retargeted_from(old self)
+  claim @sheet == old sheet and @is_retargeted_from(old self)
+  claim if @sheet.is_same_size(old @sheet) {
+    @view == old @view
+  } else {
+    @view.is_overview(@sheet, @picture)
+  }
 
   view = if sheet.is_same_size(@sheet) { @view } else { View.overview(sheet, @picture) }
   picture = view.picture_of(sheet, @picture)
@@ -173,7 +189,13 @@ pub fn Driver.zoom(edit self, scale: Int) fails ZoomRefusal {
 // Moves the view by this many pins, and returns how many it really moved. Positive numbers bring in
 // more of the sheet from below and from the right. It goes no further once it reaches an edge.
 pub fn Driver.pan(edit self, rows: Int, columns: Int) -> Pan {
-  claim @is_retargeted_from(old self)
+  spec scale = (old @view).scale
+  spec corner = (old @view).corner
+
+  claim @sheet == old @sheet and @is_retargeted_from(old self)
+  claim @view.is_at(scale, corner.row + result.rows * scale, corner.column + result.columns * scale)
+  claim is_right_move(rows, result.rows, corner.row, scale, @picture.height, @sheet.height)
+  claim is_right_move(columns, result.columns, corner.column, scale, @picture.width, @sheet.width)
 
   moved = @view.limit_pan(Pan { rows, columns }, @sheet, @picture)
   @change_view(@view.panned(moved))
@@ -182,13 +204,18 @@ pub fn Driver.pan(edit self, rows: Int, columns: Int) -> Pan {
 
 // Goes back to the view of the whole sheet.
 pub fn Driver.show_overview(edit self) {
-  claim @is_retargeted_from(old self)
+  claim @sheet == old @sheet and @is_retargeted_from(old self)
+  claim @view.is_overview(@sheet, @picture)
 
   @change_view(View.overview(@sheet, @picture))
 }
 
 // The smallest scale at which the whole sheet fits.
-pub fn Driver.overview_scale(self) -> Scale { View.overview(@sheet, @picture).scale }
+pub fn Driver.overview_scale(self) -> Scale {
+  claim is_overview_scale(result, @sheet, @picture)
+
+  View.overview(@sheet, @picture).scale
+}
 
 // The first raised dot under the hand, in the sheet's reading order, or else the first dot of the
 // sheet that's under it. The hand is where the last step felt it.
@@ -200,6 +227,7 @@ pub fn Driver.spot(self) -> Dot? {
 }
 
 fn Driver.change_view(edit self, view: View) {
+  proved require view.is_on(@sheet, @picture)
   claim @view == view and @sheet == old @sheet and @is_retargeted_from(old self)
 
   picture = view.picture_of(@sheet, @picture)
@@ -428,6 +456,7 @@ pub fn Driver.forget_faults(edit self) {
   claim every pin: Pin { not @is_faulty(pin) }
   claim every pin: Pin { @state(pin) == (old self).state(pin).forgiven() }
   claim @hand == old @hand and @picture == old @picture and @pin_limit == old @pin_limit
+  claim @sheet == old @sheet and @view == old @view
 
   for edit history in @histories { history.forget_faults() }
 }

@@ -21,6 +21,8 @@ pub data Pan { rows: Int, columns: Int }
 
 // The view of the whole sheet, at the smallest scale that fits.
 internal fn View.overview(sheet: Bitmap, tablet: Bitmap) -> View {
+  claim result.is_overview(sheet, tablet)
+
   corner = Dot { row: 0, column: 0 }
   if sheet.width == 0 or sheet.height == 0 or tablet.width == 0 or tablet.height == 0 {
     return View { scale: 1, corner }
@@ -112,6 +114,8 @@ internal fn View.limit_pan(self, pan: Pan, sheet: Bitmap, tablet: Bitmap) -> Pan
 // The same for rows or columns alone, where a line of `pins` pins starts at dot `start` of `dots`.
 // A view that already hangs over an edge has no room on that side, but isn't pulled back.
 fn limit_move(wanted: Int, start: Int, scale: Scale, pins: Size, dots: Size) -> Int {
+  claim is_right_move(wanted, result, start, scale, pins, dots)
+
   room_behind = max(start, 0).ceil_div(scale)
   room_ahead = max(dots - (start + pins * scale), 0).ceil_div(scale)
   wanted.clamp(-room_behind, room_ahead)

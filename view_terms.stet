@@ -25,6 +25,49 @@ pub spec fn View.is_at(self, scale: Int, row: Int, column: Int) -> Bool {
   @scale == scale and @corner.row == row and @corner.column == column
 }
 
+pub spec fn View.is_overview(self, sheet: Bitmap, tablet: Bitmap) -> Bool {
+  @is_at(@scale, 0, 0) and is_overview_scale(@scale, sheet, tablet)
+}
+
+// It's the smallest scale at which the whole sheet fits, or 1 if the sheet or the tablet is empty.
+pub spec fn is_overview_scale(scale: Int, sheet: Bitmap, tablet: Bitmap) -> Bool {
+  if is_empty(sheet) or is_empty(tablet) { return scale == 1 }
+  fits_at(scale, sheet, tablet) and not fits_at(scale - 1, sheet, tablet)
+}
+
+spec fn is_empty(bitmap: Bitmap) -> Bool { bitmap.width == 0 or bitmap.height == 0 }
+
+spec fn fits_at(scale: Int, sheet: Bitmap, tablet: Bitmap) -> Bool {
+  sheet.width <= tablet.width * scale and sheet.height <= tablet.height * scale
+}
+
+// A line of `pins` pins that started at dot `start` of `dots` has moved as far as was wanted, or
+// until it reached the edge ahead of it, and no further than either.
+pub spec fn is_right_move(
+  wanted: Int,
+  moved: Int,
+  start: Int,
+  scale: Int,
+  pins: Int,
+  dots: Int,
+) -> Bool {
+  first = start + moved * scale
+  end = first + pins * scale
+  if wanted >= 0 {
+    0 <= moved <= wanted and (moved == wanted or end >= dots) and (moved == 0 or end - scale < dots)
+  } else {
+    wanted <= moved <= 0 and (moved == wanted or first <= 0) and (moved == 0 or first + scale > 0)
+  }
+}
+
+// Some of the sheet is in view, unless the sheet or the tablet is empty.
+pub spec fn View.is_on(self, sheet: Bitmap, tablet: Bitmap) -> Bool {
+  is_empty(sheet)
+    or is_empty(tablet)
+    or (-tablet.height * @scale < @corner.row < sheet.height
+      and -tablet.width * @scale < @corner.column < sheet.width)
+}
+
 // The dot is the top left one of the pin's square.
 pub spec fn View.starts_at(self, pin: Pin, dot: Dot) -> Bool {
   dot.row == @corner.row + pin.row * @scale and dot.column == @corner.column + pin.column * @scale
