@@ -41,10 +41,6 @@ pub fn Area.first_raised(self, sheet: Bitmap) -> Dot? {
 
   Area { top, left, bottom, right } = try @part_on(sheet)
   for row in top..bottom {
-    invariant every dot: Dot {
-      if @holds(dot) and dot.row < row { not sheet.has(dot) }
-    }
-
     // The row is cut short, or each search of a blank one would run to the sheet's edge.
     words = sheet.row(row)[..(right + 63) / 64]
     if first_from(words, left) is some(column) and column < right { return Dot { row, column } }

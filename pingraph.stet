@@ -21,9 +21,7 @@ import ./planner
 import ./tablet {
   Direction, Pulse, Reading, Tablet, has_line, has_right_masks, is_driven, power_needed,
 }
-import ./view {
-  Dot, Pan, Scale, View, is_overview_scale, is_preferred, is_right_move, shows_itself,
-}
+import ./view { Dot, Pan, Scale, View, is_overview_scale, is_preferred, is_right_move }
 
 // Only a step reaches the tablet. A pulse from elsewhere would escape the step's claims, and a
 // reading would use up the tablet's memory of a touch that the step has to see.
@@ -117,7 +115,6 @@ pub fn Driver.new(take picture: Bitmap, pin_limit: PinLimit) -> Driver {
 
   histories = List.filled(picture.words.size, History())
   view = View.overview(picture, picture)
-  proof shows_itself(view, picture)
   Driver { sheet: picture, view, picture, pin_limit, histories, hand: Hand() }
 }
 
@@ -137,7 +134,6 @@ pub fn Driver.show(edit self, take picture: Bitmap) fails Problem {
   if not picture.is_same_size(@picture) { fail :wrong_picture_size }
   @retarget(picture)
   @view = View.overview(picture, picture)
-  proof shows_itself(@view, picture)
   @sheet = picture
   @picture = picture
 }

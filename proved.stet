@@ -9,7 +9,6 @@ import ./pin_state { PinState }
 import ./pingraph { Driver, Progress, is_listed, is_readable, was_read }
 import ./simulator  // So that the claim about who uses the Tablet is checked against it too.
 import ./tablet { Tablet, is_driven }
-import ./view { shown_pin }
 
 pub type Call = step | forget_faults | change(Change)
 
@@ -67,9 +66,13 @@ pub fn after_a_pause(edit driver: Driver, pin: Pin, calls: [Call]) -> Bool uses 
   spec was_in_place = began_in_place(pin, old driver.picture)
   carry_on(edit driver, pin, calls)
   if driver.faults().any(fault => fault.pin == pin) { return false }
+
+  // So only the last step can list it.
   prove not driver.is_faulty(pin)
   prove if was_in_place { driver.state(pin).pulses <= confirmed_pulses(pin) }
   step_watching(edit driver, pin)
+
+  // Later readings don't change what the first one showed.
   prove was_in_place == began_in_place(pin, old driver.picture)
   driver.faults().any(fault => fault.pin == pin)
 }
@@ -153,7 +156,6 @@ pub fn when_complete(edit driver: Driver) -> Progress uses Tablet {
     }
   }
 
-  proof shown_pin(driver.view, driver.sheet, driver.picture)
   driver.step()
 }
 
@@ -197,10 +199,6 @@ pub fn while_a_pin_is_due(edit driver: Driver, pin: Pin, calls: [Call]) uses Tab
 
     invariant if is_passed_over(old driver, pin) {
       readings(old driver.picture) + wait_left(driver, pin) <= wait_left(old driver, pin)
-    }
-
-    invariant if is_passed_over(old driver, pin) and readings(old driver.picture) > 0 {
-      (old driver).picture.is_on_grid(pin)
     }
 
     spec earlier = driver

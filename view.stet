@@ -3,7 +3,7 @@
 
 pub module
 
-part view_terms
+part view_terms, proofs/view
 
 import ./area { Area, is_in_order }
 import ./bitmap { Bitmap, Pin }
@@ -68,7 +68,10 @@ internal fn View.spot(self, sheet: Bitmap, tablet: Bitmap, hand: Hand) -> Dot? {
   // One run's dots may come between another's in reading order, so every run is searched.
   var best: Dot? = none
   for at, run in hand.runs {
+    // The best so far is under the hand.
     invariant if best is some(found) { sheet.is_on_grid(found) and @is_under(hand, tablet, found) }
+
+    // No dot under the runs that are done comes before it.
     invariant every done in 0..at {
       every dot: Dot {
         if sheet.is_on_grid(dot) and @is_under_run(hand.runs[done], dot) {
@@ -84,7 +87,6 @@ internal fn View.spot(self, sheet: Bitmap, tablet: Bitmap, hand: Hand) -> Dot? {
     best = dot
   }
 
-  proof hand_is_its_runs(self, hand, tablet)
   best
 }
 

@@ -84,43 +84,3 @@ internal spec fn View.is_under(self, hand: Hand, tablet: Bitmap, dot: Dot) -> Bo
 pub spec fn is_preferred(sheet: Bitmap, spot: Dot, other: Dot) -> Bool {
   if sheet.has(spot) == sheet.has(other) { is_in_order(spot, other) } else { sheet.has(spot) }
 }
-
-spec fn View.is_under_run(self, run: Run, dot: Dot) -> Bool {
-  0 <= dot.row - (@corner.row + run.row * @scale) < @scale
-    and @corner.column + run.first * @scale <= dot.column < @corner.column + (run.last + 1) * @scale
-}
-
-proof fn run_is_part_of_hand(view: View, hand: Hand, tablet: Bitmap, at: Int, dot: Dot) {
-  require 0 <= at < hand.runs.size, view.is_under_run(hand.runs[at], dot)
-  require tablet.width > 0, tablet.height > 0, hand.fits(tablet.width, tablet.height)
-  claim view.is_under(hand, tablet, dot)
-
-  run = hand.runs[at]
-  column = (dot.column - view.corner.column) / view.scale
-  prove run.first <= column <= run.last
-  pin = Pin { row: run.row, column }
-  prove tablet.is_on_grid(pin) and hand.covers(pin) and view.covers(pin, dot)
-}
-
-proof fn hand_is_its_runs(view: View, hand: Hand, tablet: Bitmap) {
-  claim every dot: Dot {
-    if view.is_under(hand, tablet, dot) {
-      any run in hand.runs { view.is_under_run(run, dot) }
-    }
-  }
-}
-
-// A picture is a view of itself, with a dot to each pin.
-internal proof fn shows_itself(view: View, picture: Bitmap) {
-  require view.is_at(1, 0, 0)
-  claim view.shows(picture, picture)
-
-  prove every pin: Pin { view.covers(pin, pin) }
-}
-
-internal proof fn shown_pin(view: View, sheet: Bitmap, picture: Bitmap) {
-  require view.shows(sheet, picture)
-  claim every pin: Pin {
-    if picture.is_on_grid(pin) { picture.has(pin) == view.covers_raised(sheet, pin) }
-  }
-}
