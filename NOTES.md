@@ -20,7 +20,8 @@ None.
 10. A zoom leaves the dot that was my spot under the same pin.
 11. Opening, zooming and panning never list or unlist a pin, and rules 1 to 8 hold through them.
 
-README.md says what *due*, a *round* and a *repeat* are.
+README.md says what *due*, a *round*, a *repeat* and my *spot* are, and has the rules for sheets,
+zooming and panning.
 
 ## Other rules
 - A pin under a finger is pulsed once, since a light touch may let it move. If it doesn't, it isn't
@@ -53,29 +54,11 @@ README.md says what *due*, a *round* and a *repeat* are.
   or the faults are forgotten. A fresh three pulses don't take it off the list. Faults aren't saved
   from one run to the next.
 - A pin that's stuck where the picture wants it can't be noticed, since correct pins are never moved.
-
-## Sheets and views
-- A *sheet* is a dot picture of any size, and the tablet shows a *view* of it. The pins cover
-  adjoining squares of *scale* by scale dots, starting at the view's *corner*. A pin is wanted up if
-  it covers any raised dot. Everything past the sheet's edges is flat.
-- The *overview* has its corner at (0, 0), and the smallest scale at which the whole sheet fits. If
-  the sheet or the tablet has no rows or no columns, that scale is 1.
-- A sheet of the same size as the last keeps the view, and any other opens at its overview. A
-  picture still has to be the tablet's size, and becomes the sheet.
-- My *spot* is the first raised dot under my hand, in the sheet's reading order, or else the first
-  dot of the sheet that's under it. If my hand covers none of the sheet, or the tablet has no pins,
-  I have no spot.
-- My hand is the pins that distance is measured from, so it's where the last step felt it. The spot
-  goes by the sheet's dots, even under a pin that's stuck or isn't drawn yet.
-- I can zoom to any scale from 1 to the overview's, and the spot becomes the top left dot of the pin
-  that covered it. A zoom to the present scale changes nothing.
-- A zoom to any other scale is refused, and so is any zoom with no spot. If both apply, I'm told
-  about the scale. A refusal changes nothing.
-- A pan moves the corner by the scale for each pin, and goes no further once the view reaches the
-  sheet's edge on that side. It says how many pins it really moved. A view that already hangs over
-  that edge isn't pulled back.
+- The spot is found under the pins that distance is measured from, so it's where the last step felt
+  my hand. It goes by the sheet's dots, even under a pin that's stuck or isn't drawn yet. On a tablet
+  with no pins I have no spot.
+- If a zoom's scale is out of range and I also have no spot, I'm told about the scale. With no spot,
+  even a zoom to the present scale is refused.
+- A pan's last pin may take the view past the sheet's edge. A view that already hangs over an edge
+  goes no further that way, and isn't pulled back.
 - Rows and columns pan separately, each by its own sizes, even if the sheet or the tablet is empty.
-- A new view or sheet is a new picture under all of the rules above, even halfway through a drawing.
-  Faults belong to the tablet's pins, and whether one is misleading follows the view at once.
-- A step takes no longer for a larger sheet. On a 120 by 60 tablet, a pan or zoom of a 4,000 by
-  2,000 sheet takes under a tenth of a second.

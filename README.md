@@ -2,6 +2,7 @@
 A driver for a slow tactile display, written in Stet. Give it a dot picture, and it moves the
 tablet's pins until they match. It groups changes into shared pulses within a power budget, starts
 beside the reader's hand, retries pins that a finger held down, and reports the ones that are stuck.
+You can zoom and pan over a graph that's bigger than the tablet.
 
 To watch it draw two graphs around a finger and a jammed pin:
 
@@ -47,7 +48,7 @@ fn main() {
 |-|-|
 | `Driver(picture, pin_limit)` | Makes a driver for a tablet of the picture's size, which can be any size. |
 | `step()` | Reads the sensors and sends at most one pulse. If the tablet doesn't answer it fails, and you can step again. |
-| `show(picture)` | Changes the picture, even halfway through the last one. Only the pins that differ move. |
+| `show(picture)` | Changes the picture, even halfway through the last one. It has to be the tablet's size. Only the pins that differ move. |
 | `faults()` | Lists the stuck pins. One `is_misleading` if this picture needs it the other way. |
 | `forget_faults()` | Tries the stuck pins again, and gives every pin a fresh three pulses. Call it after a cleaning. |
 | `Bitmap.parse`, `Bitmap.drawn_by` | Make a picture from a drawing, or from a test of each pin. |
@@ -75,8 +76,39 @@ reading. `Bitmap.set_row` loads those from registers. If your tablet can't remem
 finger that comes and goes during three pulses running can get a sound pin listed as stuck. The same
 goes if other code calls `read`, since the driver never sees the touches that were reported there.
 
+## Zooming and panning
+A *sheet* is a dot picture of any size, and the tablet shows a *view* of it. The pins cover adjoining
+squares of *scale* by scale dots, and the top left pin's square starts at the view's *corner*. The
+view may hang over the sheet's edges, where everything is flat.
+
+A pin is wanted up if it covers any raised dot, so no line vanishes. But **close lines merge when
+zoomed out:** two that pass under the same pin, or under pins that are side by side, feel like one.
+Zoom in to tell them apart.
+
+```stet
+var driver = Driver(Bitmap(120, 60), 24)  // A blank picture gives the tablet's size.
+driver.open(Bitmap.drawn_by(400, 400, dot => dot.row == dot.column))
+
+// Keep stepping, so that the driver draws each view and feels where the hand is.
+driver.zoom(4) catch refusal { Console.print("Can't zoom: {refusal}") }
+moved = driver.pan(0, 30)
+Console.print("Moved {moved.columns} pins to the right, at scale {driver.view.scale}")
+```
+
+| Call | What it does |
+|-|-|
+| `open(sheet)` | Shows a sheet. One of the same size as the last keeps the view, and any other opens at its overview. A picture that you give to `Driver` or `show` becomes the sheet too. |
+| `show_overview()` | Goes back to the *overview*: corner (0, 0), and the smallest scale at which the whole sheet fits. That's 1 if the sheet or the tablet has no rows or no columns. |
+| `spot()` | The first raised dot under the hand, in the sheet's reading order, or else the first dot of the sheet that's under it. It's none if the hand covers none of the sheet. |
+| `zoom(scale)` | Changes to any scale from 1 to the overview's, and makes the spot the top left dot of the pin that covered it. A zoom to the present scale changes nothing. It fails with `:bad_scale` or `:no_spot`, and then changes nothing. |
+| `pan(rows, columns)` | Moves the view by that many pins, and returns how many it really moved. Positive numbers bring in more from below and from the right. It goes no further once the view reaches the sheet's edge. |
+| `view.scale`, `view.corner`, `overview_scale()` | Say where you are. `sheet` is the sheet, and `picture` is the pins that the view wants up. |
+
+A new view or sheet is a new picture under all the rules on this page, even halfway through a
+drawing. Faults belong to the tablet's pins, and `is_misleading` follows the view at once.
+
 ## What's proved
-These hold for every picture, size and limit, whatever the tablet answers. The claims are on
+These hold for every picture, sheet, size and limit, whatever the tablet answers. The claims are on
 `Driver` in pingraph.stet, and those that span many calls are in proved.stet.
 - **Pulses are safe.** A pulse never selects more pins than the limit, or a pin that's correct,
   faulty or off the grid. It sends each pin the way that the picture wants. No call of the driver
@@ -92,8 +124,8 @@ These hold for every picture, size and limit, whatever the tablet answers. The c
   and untouched. It takes three confirmed pulses to that pin, all sent after the last reading that
   showed a finger on it or was lost.
 - **A fault stays listed** until a reading shows that the pin has moved, or the faults are
-  forgotten. `faults()` and `:complete` list just the faulty pins, and a new picture adds and
-  removes none.
+  forgotten. `faults()` and `:complete` list just the faulty pins, and a new picture, sheet,
+  zoom or pan adds and removes none.
 - **A cleaning is a fresh start.** After `forget_faults()`, no pin is faulty until it has had three
   new confirmed pulses.
 - **So is a finished picture.** Once a step has completed or waited with a pin in place, that pin
@@ -107,6 +139,14 @@ These hold for every picture, size and limit, whatever the tablet answers. The c
   whichever readings or confirmations are lost.
 - **The picture gets finished.** From any state, if readings arrive and show no finger and pulses
   are confirmed, the driver completes within 3 x width x height pulses, however pins stick or slip.
+- **No line in view vanishes.** When a step says `:complete`, each pin that isn't listed is up
+  exactly if it covers a raised dot.
+- **A zoom keeps your place.** The spot is the dot that's described above, and a zoom leaves it under
+  the same pin, as that pin's top left dot if the scale changed. A zoom is refused just when its
+  scale is out of range or there's no spot. That, or a zoom to the present scale, changes nothing.
+- **A pan goes as far as you ask, or until it reaches the edge,** and says how far that was. Some of
+  the sheet is always in view, unless the sheet or the tablet is empty.
+- **The overview** has the smallest scale that fits, and `open` goes to it just when the size changes.
 - **A step doesn't panic,** unless the tablet does or a squared distance overflows. That sum is
   checked at run time, and fits unless a side has over two billion pins.
 - **A `Bitmap` has no bits past its last column,** and `set`, `set_row` and `clear` change just the
@@ -126,13 +166,14 @@ These hold for every picture, size and limit, whatever the tablet answers. The c
   loops are plain `for` loops. It waits for the tablet for as long as that takes.
 
 ## What's only tested
-Random sessions of fingers, jams, new pictures, forgotten faults, lost readings, and lost or
-unconfirmed pulses are checked against a plain pin-by-pin version, on a simulator that refuses bad
-pulses. They and the other tests also cover these:
+Random sessions of fingers, jams, new pictures, sheets, zooms, pans, forgotten faults, lost readings,
+and lost or unconfirmed pulses are checked against a plain pin-by-pin version, on a simulator that
+refuses bad pulses. They and the other tests also cover these:
 - How pins are grouped. A picture takes no more pulses than sending it a row at a time would, if no
   pin resists. Spare budget goes to any due pins, whether or not they've had their turn.
 - The exact count in `:waiting`, which failure a step reports, that faults are listed once each in
   reading order, and which of two equally near pins goes first, and so decides if it's a repeat.
+- Which reason a refused zoom gives, and how long a zoom or a pan takes.
 - `Bitmap.parse`, `drawn_by` and `drawing`, `Pulse.pins`, and the simulator.
 
 Outside `step`, indexes and sums that aren't proved safe are checked at run time. So are the pins and
@@ -149,3 +190,7 @@ A step took 4 to 13 microseconds, including the simulator's work.
 | Random dots | 3,587 | 180 | 150 |
 
 A thin curve shares far less, and takes about one pulse for each row and direction that it needs.
+
+A step never looks at the sheet, and took as long with one of 12,000 by 6,000 dots as with one of the
+tablet's size. The slowest zoom or pan of a 4,000 by 2,000 sheet took under a millisecond.
+test/large_sheet.stet measures that, and fails at a tenth of a second.
