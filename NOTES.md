@@ -53,10 +53,11 @@ zooming and panning.
 - A stuck pin isn't pulsed again, and stays listed from picture to picture, until it's seen to move
   or the faults are forgotten. A fresh three pulses don't take it off the list. Faults aren't saved
   from one run to the next.
-- A pin that's stuck where the picture wants it can't be noticed, since correct pins are never moved.
+- A pin that's stuck where the picture wants it can't be noticed, since correct pins are never
+  moved.
 - The spot is found under the pins that distance is measured from, so it's where the last step felt
-  my hand. It goes by the sheet's dots, even under a pin that's stuck or isn't drawn yet. On a tablet
-  with no pins I have no spot.
+  my hand. It goes by the sheet's dots, even under a pin that's stuck or isn't drawn yet. On a
+  tablet with no pins I have no spot.
 - If a zoom's scale is out of range and I also have no spot, I'm told about the scale. With no spot,
   even a zoom to the present scale is refused.
 - A pan's last pin may take the view past the sheet's edge. A view that already hangs over an edge

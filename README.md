@@ -77,9 +77,9 @@ finger that comes and goes during three pulses running can get a sound pin liste
 goes if other code calls `read`, since the driver never sees the touches that were reported there.
 
 ## Zooming and panning
-A *sheet* is a dot picture of any size, and the tablet shows a *view* of it. The pins cover adjoining
-squares of *scale* by scale dots, and the top left pin's square starts at the view's *corner*. The
-view may hang over the sheet's edges, where everything is flat.
+A *sheet* is a dot picture of any size, and the tablet shows a *view* of it. The pins cover
+adjoining squares of *scale* by scale dots, and the top left pin's square starts at the view's
+*corner*. The view may hang over the sheet's edges, where everything is flat.
 
 A pin is wanted up if it covers any raised dot, so no line vanishes. But **close lines merge when
 zoomed out:** two that pass under the same pin, or under pins that are side by side, feel like one.
@@ -91,8 +91,8 @@ driver.open(Bitmap.drawn_by(400, 400, dot => dot.row == dot.column))
 
 // Keep stepping, so that the driver draws each view and feels where the hand is.
 driver.zoom(4) catch refusal { Console.print("Can't zoom: {refusal}") }
-moved = driver.pan(0, 30)
-Console.print("Moved {moved.columns} pins to the right, at scale {driver.view.scale}")
+moved = driver.pan(30, 0)
+Console.print("Moved {moved.rows} pins down, at scale {driver.view.scale}")
 ```
 
 | Call | What it does |
@@ -141,12 +141,14 @@ These hold for every picture, sheet, size and limit, whatever the tablet answers
   are confirmed, the driver completes within 3 x width x height pulses, however pins stick or slip.
 - **No line in view vanishes.** When a step says `:complete`, each pin that isn't listed is up
   exactly if it covers a raised dot.
-- **A zoom keeps your place.** The spot is the dot that's described above, and a zoom leaves it under
-  the same pin, as that pin's top left dot if the scale changed. A zoom is refused just when its
-  scale is out of range or there's no spot. That, or a zoom to the present scale, changes nothing.
+- **A zoom keeps your place.** The spot is the dot that's described above, and a zoom leaves it
+  under the same pin, as that pin's top left dot if the scale changed. A zoom is refused just when
+  its scale is out of range or there's no spot. That, or a zoom to the present scale, changes
+  nothing.
 - **A pan goes as far as you ask, or until it reaches the edge,** and says how far that was. Some of
   the sheet is always in view, unless the sheet or the tablet is empty.
-- **The overview** has the smallest scale that fits, and `open` goes to it just when the size changes.
+- **The overview** has the smallest scale that fits, and `open` goes to it just when the size
+  changes.
 - **A step doesn't panic,** unless the tablet does or a squared distance overflows. That sum is
   checked at run time, and fits unless a side has over two billion pins.
 - **A `Bitmap` has no bits past its last column,** and `set`, `set_row` and `clear` change just the
@@ -166,9 +168,9 @@ These hold for every picture, sheet, size and limit, whatever the tablet answers
   loops are plain `for` loops. It waits for the tablet for as long as that takes.
 
 ## What's only tested
-Random sessions of fingers, jams, new pictures, sheets, zooms, pans, forgotten faults, lost readings,
-and lost or unconfirmed pulses are checked against a plain pin-by-pin version, on a simulator that
-refuses bad pulses. They and the other tests also cover these:
+Random sessions of fingers, jams, new pictures, sheets, zooms, pans, forgotten faults, lost
+readings, and lost or unconfirmed pulses are checked against a plain pin-by-pin version, on a
+simulator that refuses bad pulses. They and the other tests also cover these:
 - How pins are grouped. A picture takes no more pulses than sending it a row at a time would, if no
   pin resists. Spare budget goes to any due pins, whether or not they've had their turn.
 - The exact count in `:waiting`, which failure a step reports, that faults are listed once each in
@@ -176,8 +178,8 @@ refuses bad pulses. They and the other tests also cover these:
 - Which reason a refused zoom gives, and how long a zoom or a pan takes.
 - `Bitmap.parse`, `drawn_by` and `drawing`, `Pulse.pins`, and the simulator.
 
-Outside `step`, indexes and sums that aren't proved safe are checked at run time. So are the pins and
-rows that you give to a `Bitmap`.
+Outside `step`, indexes and sums that aren't proved safe are checked at run time. So are the pins
+and rows that you give to a `Bitmap`.
 
 ## Speed
 Pulses are the slow part. With a limit of 24 pins, bench/main.stet gave these on a 120 by 60 tablet.
@@ -191,6 +193,6 @@ A step took 4 to 13 microseconds, including the simulator's work.
 
 A thin curve shares far less, and takes about one pulse for each row and direction that it needs.
 
-A step never looks at the sheet, and took as long with one of 12,000 by 6,000 dots as with one of the
-tablet's size. The slowest zoom or pan of a 4,000 by 2,000 sheet took under a millisecond.
+A step never looks at the sheet, and took as long with one of 12,000 by 6,000 dots as with one of
+the tablet's size. The slowest zoom or pan of a 4,000 by 2,000 sheet took under a millisecond.
 test/large_sheet.stet measures that, and fails at a tenth of a second.
