@@ -1,7 +1,11 @@
 # Notes
 
 ## Open questions
-None.
+- Should a reported pin be listed while my finger is on it? The ticket has the next reading list it,
+  but rule 4 and SPEC.md say that a touched pin is never declared broken, and the ticket doesn't
+  lift that. So for now rule 4 wins. The report stands until a reading shows no finger on the pin,
+  then or since the reading before. Meanwhile the pin is treated like any other: if it's wrong it's
+  pulsed and waited for, and if it's right a step can say "complete" without listing it.
 
 ## Rules that must always hold
 1. A pulse never moves a pin that was already correct.
@@ -19,9 +23,12 @@ None.
    no line in view vanishes at any scale.
 10. A zoom leaves the dot that was my spot under the same pin.
 11. Opening, zooming and panning never list or unlist a pin, and rules 1 to 8 hold through them.
+12. A report that was accepted is never lost. It stands until its pin is listed or I forget the
+    faults.
+13. A pin that I didn't report is never listed without its three pulses.
 
 README.md says what *due*, a *round*, a *repeat* and my *spot* are, and has the rules for sheets,
-zooming and panning.
+zooming, panning and reports.
 
 ## Other rules
 - A pin under a finger is pulsed once, since a light touch may let it move. If it doesn't, it isn't
@@ -33,10 +40,11 @@ zooming and panning.
   that, no driver can tell a stuck pin from one that a finger blocked only during the pulse.
 - A pulse selects no pin that's in place, though that would save pulses. Every selected pin is taken
   to move and to draw power.
-- A pin is stuck when it's wrong after three pulses with no finger on it.
+- A pin is stuck when it's wrong after three pulses with no finger on it, or when I report it.
 - Rule 4 wins over rule 6 when readings are lost, since a lost reading may have shown a finger. A
   tablet that never gets four readings through in a row, or never confirms a pulse, can't have a
-  stuck pin listed. The other pins are still drawn, and each loss is reported to the caller.
+  stuck pin listed unless I report it. The other pins are still drawn, and the caller is told of
+  each loss.
 - Several stuck pins may go unlisted on a link that loses every fifth or sixth reading. Those that
   can't share a pulse take turns, so none may get its three between two losses. The sound pins are
   all drawn, but the driver keeps pulsing and doesn't say "complete" until the link improves.
@@ -48,13 +56,15 @@ zooming and panning.
 - A pin's three pulses start over when it's touched, and when the picture wants it the other way.
   A lost reading or forgetting the faults does that for every pin, so a caller that forgets them at
   each step never has a stuck pin listed. A pulse that the tablet didn't confirm isn't counted.
-- A pin that took all three pulses to move, or came off the list by moving, is listed with no retry
-  if it slips before its pulses have started over.
+- A pin that has had its three pulses and then moves, even off the list, is listed with no retry if
+  it slips before its pulses have started over. A report neither adds to those pulses nor starts
+  them over.
 - A stuck pin isn't pulsed again, and stays listed from picture to picture, until it's seen to move
   or the faults are forgotten. A fresh three pulses don't take it off the list. Faults aren't saved
   from one run to the next.
-- A pin that's stuck where the picture wants it can't be noticed, since correct pins are never
-  moved.
+- A pin that's stuck where the picture wants it is only listed if I report it, since correct pins
+  are never moved.
+- A report is taken on trust. A sound pin that I report is listed too, even if it has moved since.
 - The spot is found under the pins that distance is measured from, so it's where the last step felt
   my hand. It goes by the sheet's dots, even under a pin that's stuck or isn't drawn yet. On a
   tablet with no pins I have no spot.
