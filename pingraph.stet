@@ -83,7 +83,7 @@ pub type Problem = wrong_picture_size | wrong_reading_size | tablet_down | no_an
 Problem is Shown {
   fn text(self) -> Text {
     match self {
-      :wrong_picture_size => "the picture isn't the same size as the last one"
+      :wrong_picture_size => "the picture isn't the same size as the tablet"
       :wrong_reading_size => "the tablet isn't the same size as the picture"
       :tablet_down => "the tablet is down"
       :no_answer => "the wait for the tablet ended without an answer"

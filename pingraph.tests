@@ -130,6 +130,8 @@ test "a picture or a tablet of another size is refused" {
   expect rig.grid.pulse_count == 0
 }
 
+expect "{Problem.wrong_picture_size}" == "the picture isn't the same size as the tablet"
+
 test "the driver reports a lost call, and carries on afterward" {
   var rig = Rig("##\n")
   Tablet.read.answer_next(:down)
