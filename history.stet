@@ -13,8 +13,10 @@ pub type History {
   pulsed_once: u64 = 0,
   pulsed_twice: u64 = 0,
   pulsed_thrice: u64 = 0,
-  // Found wrong after three such pulses, and not seen to move since.
+  // Found wrong after three such pulses, or listed on a report, and not seen to move since.
   pub readonly faulty: u64 = 0,
+  // Reported as stuck, and not listed yet.
+  pub readonly reported: u64 = 0,
   // Selected by a pulse of this round, and not given a new place to go since.
   pub readonly had_turn: u64 = 0,
 }
@@ -34,8 +36,12 @@ pub inline fn History.observe(edit self, wanted: u64, raised: u64, touching: u64
 
   wrong = raised ^ wanted
   moved = raised ^ @raised
-  @excuse(touching | touched)
-  @faulty = (@faulty & ~moved) | (@pulsed_thrice & wrong)
+  felt = touching | touched
+  @excuse(felt)
+
+  // A touched pin is never declared broken, so its report waits for the finger to go.
+  @faulty = (@faulty & ~moved) | (@pulsed_thrice & wrong) | (@reported & ~felt)
+  @reported &= felt
   @blocked &= touching & wrong
   @raised = raised
 }
@@ -94,11 +100,15 @@ pub inline fn History.retarget(edit self, changed: u64) {
   @excuse(changed)
 }
 
+// A pin that's already listed takes no report, or that would list it again once it had moved.
+pub inline fn History.report(edit self, pins: u64) { @reported |= pins & ~@faulty }
+
 pub inline fn History.forget_faults(edit self) {
   claim every bit in 0..64 { @pin(bit) == (old self).pin(bit).forgiven() }
 
   @excuse(u64.max_value())
   @faulty = 0
+  @reported = 0
 }
 
 // The pins that still have to move.

@@ -103,6 +103,15 @@ ZoomRefusal is Shown {
   }
 }
 
+// Why a report was refused. This is the first of its pins that the tablet doesn't have.
+pub data OffTablet { pin: Pin }
+
+OffTablet is Shown {
+  fn text(self) -> Text {
+    "the tablet has no pin at row {@pin.row}, column {@pin.column}"
+  }
+}
+
 // The picture has to be the size of the tablet, and becomes the sheet. No pulse will select more
 // than `pin_limit` pins.
 pub fn Driver.new(take picture: Bitmap, pin_limit: PinLimit) -> Driver {
@@ -447,7 +456,17 @@ fn Driver.list_faults(self, row: Int, index: Int, edit faults: List<Fault>) {
   }
 }
 
-// Empties the list of faults and gives every pin a fresh three pulses, as after a cleaning.
+// Reports pins that are known to be stuck. Each is listed by the next step whose reading shows no
+// finger on it, and needs no pulses first. If any pin is off the tablet, nothing changes.
+pub fn Driver.report_stuck(edit self, pins: [Pin]) fails OffTablet {
+  if pins.first_where(pin => not @picture.is_on_grid(pin)) is some(pin) { fail OffTablet { pin } }
+  for pin in pins {
+    @histories[pin.row * @picture.stride + pin.column / 64].report(u64(1) << (pin.column % 64))
+  }
+}
+
+// Empties the list of faults, drops any reports and gives every pin a fresh three pulses, as after
+// a cleaning.
 pub fn Driver.forget_faults(edit self) {
   claim every pin: Pin { not @is_faulty(pin) }
   claim every pin: Pin { @state(pin) == (old self).state(pin).forgiven() }
