@@ -175,3 +175,12 @@ test "a tap since the last reading puts a report off by one reading" {
   expect desk.step() is :pulsed(_) and desk.driver.faults() == []
   expect desk.step() == :complete([Fault { pin: at(0, 1), is_raised: true, is_misleading: false }])
 }
+
+test "every pin of a full-size tablet can be reported at once, and none gets a pulse" {
+  picture = Bitmap.drawn_by(120, 60, pin => pin.row % 5 == 0)
+  var desk = Desk { driver: Driver(picture, 24), grid: Simulator(120, 60, 24) }
+  pins = List.filled_by(120 * 60, n => at(n / 120, n % 120))
+  desk.driver.report_stuck(pins.reversed() + pins)
+  faults = pins.map(pin => Fault { pin, is_raised: false, is_misleading: picture.has(pin) })
+  expect desk.step() == :complete(faults)
+}

@@ -2,7 +2,7 @@
 import random
 import ./plain_view { PlainView }
 import ../bitmap { Bitmap, Pin }
-import ../pingraph { Driver, Fault, Problem, Progress }
+import ../pingraph { Driver, Fault, OffTablet, Problem, Progress }
 import ../planner
 import ../simulator { Pressure, Simulator }
 import ../tablet { Pulse, Reading, Tablet }
@@ -15,6 +15,7 @@ type PlainPin {
   pulses: Int = 0,
   is_blocked: Bool = false,
   is_faulty: Bool = false,
+  is_reported: Bool = false,
   has_had_turn: Bool = false,
 }
 
@@ -26,6 +27,8 @@ fn PlainPin.observe(edit self, reading: Reading) {
   if reading.touched.has(@pin) { @pulses = 0 }
   if @is_raised == @is_wanted or not reading.touching.has(@pin) { @is_blocked = false }
   if @is_raised != @is_wanted and @pulses >= 3 { @is_faulty = true }
+  if @is_reported and not reading.touched.has(@pin) { @is_faulty = true }
+  if @is_faulty { @is_reported = false }
 }
 
 // A lost or garbled reading still uses up the tablet's memory of touches. A lost pulse moves
@@ -101,6 +104,8 @@ type Session {
   missed_nearest: Bool = false,
   // The pins that have ever jammed or slipped.
   damaged: Set<Pin> = Set(),
+  // The pins whose reports were accepted, and that haven't been listed or forgotten since.
+  reports: Set<Pin> = Set(),
   // On how many readings in a row each pin has been due, with no pulse and no new picture.
   passed_over: Map<Pin, Int> = Map(),
 }
@@ -187,11 +192,37 @@ fn Session.zoom(edit self, scale: Int) {
   }
 }
 
+// Reports a few pins, which may be listed, repeated or just off the tablet.
+fn Session.report_some(edit self, edit rng: random.Rng) {
+  (width, height) = (@driver.picture.width, @driver.picture.height)
+  pins = List.filled_by(rng.below(4), _ => {
+    margin = if rng.below(5) == 0 { 1 } else { 0 }
+    row = rng.below(height + 2 * margin) - margin
+    Pin { row, column: rng.below(width + 2 * margin) - margin }
+  })
+
+  known = @driver.faults()
+  if pins.first_where(pin => not @plain.any(plain => plain.pin == pin)) is some(off) {
+    expect @driver.report_stuck(pins) fails OffTablet { pin } and pin == off
+  } else {
+    @driver.report_stuck(pins)
+    @reports.extend(pins.filter(pin => not known.any(fault => fault.pin == pin)))
+    for edit plain in @plain {
+      if pins.has(plain.pin) and not plain.is_faulty { plain.is_reported = true }
+    }
+  }
+
+  expect @driver.faults() == known
+}
+
 fn Session.forget_faults(edit self) {
   @driver.forget_faults()
   @bench.free_pulses = Map()
+  @reports = Set()
   expect @driver.faults() == []
-  for edit plain in @plain { plain = PlainPin { ..plain, pulses: 0, is_faulty: false } }
+  for edit plain in @plain {
+    plain = PlainPin { ..plain, pulses: 0, is_faulty: false, is_reported: false }
+  }
 }
 
 // Returns none if the step failed.
@@ -202,6 +233,7 @@ fn Session.step(edit self) -> Progress? {
   free_pulses = @bench.free_pulses
   progress = @try_step()
   @check_harm(known, free_pulses, progress)
+  for fault in @driver.faults() { _ = @reports.swap_remove(fault.pin) }
   if @bench.reading is some(reading) {
     @check_against_plain(reading, progress)
   } else {
@@ -232,10 +264,17 @@ fn Session.check_harm(self, known: [Fault], free_pulses: Map<Pin, Int>, progress
   picture = @driver.picture
   faults = @driver.faults()
   for fault in faults {
-    expect @damaged.has(fault.pin)
     if known.any(earlier => earlier.pin == fault.pin) { continue }
     expect @bench.reading is some(reading) and not reading.touched.has(fault.pin)
-    expect (free_pulses.get(fault.pin) else 0) >= 3
+    if @reports.has(fault.pin) { continue }
+    expect @damaged.has(fault.pin) and (free_pulses.get(fault.pin) else 0) >= 3
+  }
+
+  // Only a finger or a lost reading keeps a reported pin off the list.
+  if @bench.reading is some(reading) {
+    for pin in @reports {
+      expect reading.touched.has(pin) or faults.any(fault => fault.pin == pin)
+    }
   }
 
   for fault in known {
@@ -335,10 +374,17 @@ fn distance(hand: [Pin], pin: Pin) -> Int {
     else panic("the hand is always somewhere")
 }
 
-fn Session.play(edit self, edit rng: random.Rng, has_mishaps: Bool, has_sheets: Bool = false) {
+fn Session.play(
+  edit self,
+  edit rng: random.Rng,
+  has_mishaps: Bool,
+  has_sheets: Bool = false,
+  has_reports: Bool = false,
+) {
   (width, height) = (@driver.picture.width, @driver.picture.height)
   for turn in 0..100 {
     if has_sheets and rng.below(3) == 0 { @navigate(edit rng) }
+    if has_reports and rng.below(8) == 0 { @report_some(edit rng) }
     pin = Pin { row: rng.below(height), column: rng.below(width) }
     match if turn == 0 {
       0
@@ -391,6 +437,13 @@ test "the rules hold while sheets are opened, zoomed and panned" (seed: Int) {
   (width, height) = [(1, 1), (3, 2), (4, 5), (66, 1), (1, 66)][rng.below(5)]
   var session = Session(width, height, [1, 5, 1000][rng.below(3)])
   session.play(edit rng, has_mishaps: true, has_sheets: true)
+}
+
+test "the rules hold while pins are reported as stuck" (seed: Int) {
+  var rng = random.new(seed)
+  (width, height) = [(1, 1), (3, 2), (4, 5), (66, 2)][rng.below(4)]
+  var session = Session(width, height, [1, 5, 1000][rng.below(3)])
+  session.play(edit rng, has_mishaps: true, has_sheets: rng.below(2) == 0, has_reports: true)
 }
 
 test "views match the plain version, wherever a hand of any shape is" (seed: Int) {
