@@ -20,6 +20,8 @@ pub type History {
   // Selected by a pulse of this round, and not given a new place to go since.
   pub readonly had_turn: u64 = 0,
 }
+  // Listing a pin uses up its report.
+  claim @reported & @faulty == 0
 
 pub fn History.new() -> History {
   claim every bit in 0..64 { result.pin(bit) == PinState {} }
@@ -101,7 +103,15 @@ pub inline fn History.retarget(edit self, changed: u64) {
 }
 
 // A pin that's already listed takes no report, or that would list it again once it had moved.
-pub inline fn History.report(edit self, pins: u64) { @reported |= pins & ~@faulty }
+pub inline fn History.report(edit self, bit: Int) {
+  proved require 0 <= bit < 64
+  claim every other in 0..64 {
+    was = (old self).pin(other)
+    @pin(other) == if other == bit { was.reported() } else { was }
+  }
+
+  @reported |= (u64(1) << bit) & ~@faulty
+}
 
 pub inline fn History.forget_faults(edit self) {
   claim every bit in 0..64 { @pin(bit) == (old self).pin(bit).forgiven() }
@@ -127,6 +137,8 @@ pub spec fn History.pin(self, bit: Int) -> PinState {
   claim 0 <= result.pulses <= 3
   claim result.is_raised == has_bit(@raised, bit) and result.is_faulty == has_bit(@faulty, bit)
   claim result.is_blocked == has_bit(@blocked, bit)
+  claim result.is_reported == has_bit(@reported, bit)
+  claim not (result.is_reported and result.is_faulty)
   claim result.has_had_turn == has_bit(@had_turn, bit)
 
   pulses = if has_bit(@pulsed_thrice, bit) {
@@ -144,6 +156,7 @@ pub spec fn History.pin(self, bit: Int) -> PinState {
     pulses,
     is_blocked: has_bit(@blocked, bit),
     is_faulty: has_bit(@faulty, bit),
+    is_reported: has_bit(@reported, bit),
     has_had_turn: has_bit(@had_turn, bit),
   }
 }

@@ -11,6 +11,8 @@ pub spec data PinState {
   // Pulsed, and every reading since has shown it wrong with a finger on it.
   is_blocked: Bool = false,
   is_faulty: Bool = false,
+  // Reported as stuck, and not listed yet.
+  is_reported: Bool = false,
   // A pulse of this round selected it, whether or not the tablet confirmed that pulse.
   has_had_turn: Bool = false,
 }
@@ -20,12 +22,16 @@ pub spec data Sensed { is_raised: Bool, is_touched_now: Bool, was_touched: Bool 
 
 pub spec fn PinState.observed(self, is_wanted: Bool, sensed: Sensed) -> PinState {
   is_wrong = sensed.is_raised != is_wanted
-  pulses = if sensed.is_touched_now or sensed.was_touched { 0 } else { @pulses }
+  has_finger = sensed.is_touched_now or sensed.was_touched
+  pulses = if has_finger { 0 } else { @pulses }
   PinState {
     is_raised: sensed.is_raised,
     pulses,
     is_blocked: @is_blocked and is_wrong and sensed.is_touched_now,
-    is_faulty: (@is_faulty and sensed.is_raised == @is_raised) or (is_wrong and pulses == 3),
+    is_faulty: (@is_faulty and sensed.is_raised == @is_raised)
+      or (is_wrong and pulses == 3)
+      or (@is_reported and not has_finger),
+    is_reported: @is_reported and has_finger,
     has_had_turn: @has_had_turn,
   }
 }
@@ -51,8 +57,15 @@ pub spec fn PinState.retargeted(self) -> PinState {
   PinState { ..self, pulses: 0, is_blocked: false, has_had_turn: false }
 }
 
+// A report named the pin, which changes nothing if it's listed.
+pub spec fn PinState.reported(self) -> PinState {
+  if @is_faulty { self } else { PinState { ..self, is_reported: true } }
+}
+
 // The tablet was cleaned, so nothing from before is held against the pin.
-pub spec fn PinState.forgiven(self) -> PinState { PinState { ..self, pulses: 0, is_faulty: false } }
+pub spec fn PinState.forgiven(self) -> PinState {
+  PinState { ..self, pulses: 0, is_faulty: false, is_reported: false }
+}
 
 // The pin still has to move.
 pub spec fn PinState.is_unfinished(self, is_wanted: Bool) -> Bool {

@@ -41,19 +41,31 @@ pub type Driver {
   // Whether the last pulse was a repeat.
   was_repeat: Bool = false,
 } where histories.size == picture.words.size
-  // Nothing past the last column is ever sensed or found faulty.
+  // Nothing past the last column is ever sensed, reported or found faulty.
   claim every at, history in @histories {
-    (history.raised | history.faulty) & spare_bits(@picture.width, at) == 0
+    (history.raised | history.faulty | history.reported) & spare_bits(@picture.width, at) == 0
   }
   claim @view.shows(@sheet, @picture)
   // No pan or zoom can lose the sheet.
   claim @view.is_on(@sheet, @picture)
   claim @hand.fits(@picture.width, @picture.height)
-  // Only a step can hold anything against a pin. This covers the methods that are added later too.
+  // Only a step can count a pulse or list a pin. This covers the methods that are added later too.
   claim every pub method except [step] {
     every pin: Pin {
       @state(pin).pulses <= (old self).state(pin).pulses
         and if @is_faulty(pin) { (old self).is_faulty(pin) }
+    }
+  }
+  // A report stands until its pin is listed or the faults are forgotten.
+  claim every pub method except [forget_faults] {
+    every pin: Pin {
+      if (old self).is_reported(pin) { @is_reported(pin) or @is_faulty(pin) }
+    }
+  }
+  // Only the caller can report a pin.
+  claim every pub method except [report_stuck] {
+    every pin: Pin {
+      if @is_reported(pin) { (old self).is_reported(pin) }
     }
   }
   // Only a step can end a round or give a pin its turn. A pin only gets its turn back by being
@@ -336,9 +348,23 @@ pub fn Driver.step(edit self) -> Progress fails Problem uses Tablet {
   }
 
   // A pin only becomes faulty on a reading that shows no finger on it, then or since the last one.
+  // Unless it was reported, it has had its three pulses, and that reading shows it wrong.
   claim every pin: Pin {
     if @is_faulty(pin) and not (old self).is_faulty(pin) {
-      last Tablet.read returned :sensed(reading) and is_to_blame(pin, reading, @picture)
+      last Tablet.read returned :sensed(reading)
+        and is_untouched(pin, reading)
+        and ((old self).is_reported(pin)
+          or ((old self).state(pin).pulses == 3 and reading.raised.has(pin) != @picture.has(pin)))
+    }
+  }
+
+  // Any such reading lists a reported pin as it shows it, and uses up the report.
+  claim every pin: Pin {
+    if (old self).is_reported(pin)
+        and last Tablet.read returned :sensed(reading)
+        and is_readable(reading, @picture)
+        and is_untouched(pin, reading) {
+      @is_faulty(pin) and @state(pin).is_raised == reading.raised.has(pin) and not @is_reported(pin)
     }
   }
 
@@ -459,16 +485,43 @@ fn Driver.list_faults(self, row: Int, index: Int, edit faults: List<Fault>) {
 // Reports pins that are known to be stuck. Each is listed by the next step whose reading shows no
 // finger on it, and needs no pulses first. If any pin is off the tablet, nothing changes.
 pub fn Driver.report_stuck(edit self, pins: [Pin]) fails OffTablet {
-  if pins.first_where(pin => not @picture.is_on_grid(pin)) is some(pin) { fail OffTablet { pin } }
-  for pin in pins {
-    @histories[pin.row * @picture.stride + pin.column / 64].report(u64(1) << (pin.column % 64))
+  claim fails == any pin in pins { not (old @picture).is_on_grid(pin) }
+  claim if fails { identical(self, old self) }
+  claim every pin: Pin {
+    was = (old self).state(pin)
+    @state(pin) == if succeeds and pins.has(pin) { was.reported() } else { was }
   }
+
+  claim @hand == old @hand and @picture == old @picture and @pin_limit == old @pin_limit
+  claim @sheet == old @sheet and @view == old @view
+
+  if pins.first_where(pin => not @picture.is_on_grid(pin)) is some(pin) { fail OffTablet { pin } }
+  for done, pin in pins {
+    invariant every other: Pin {
+      was = (old self).state(other)
+      @state(other) == if pins[..done].has(other) { was.reported() } else { was }
+    }
+
+    @report_pin(pin)
+  }
+}
+
+fn Driver.report_pin(edit self, pin: Pin) {
+  proved require @picture.is_on_grid(pin)
+  claim every other: Pin {
+    was = (old self).state(other)
+    @state(other) == if other == pin { was.reported() } else { was }
+  }
+
+  proof bitmap.spare_bits_of_row(@picture.width, pin.row, pin.column / 64)
+  proof bitmap.word_has_its_own_pins(@picture, pin.row, pin.column / 64)
+  @histories[pin.row * @picture.stride + pin.column / 64].report(pin.column % 64)
 }
 
 // Empties the list of faults, drops any reports and gives every pin a fresh three pulses, as after
 // a cleaning.
 pub fn Driver.forget_faults(edit self) {
-  claim every pin: Pin { not @is_faulty(pin) }
+  claim every pin: Pin { not @is_faulty(pin) and not @is_reported(pin) }
   claim every pin: Pin { @state(pin) == (old self).state(pin).forgiven() }
   claim @hand == old @hand and @picture == old @picture and @pin_limit == old @pin_limit
   claim @sheet == old @sheet and @view == old @view
@@ -506,7 +559,7 @@ fn Driver.observe(edit self, reading: Reading) {
 
   for at, wanted in @picture.words {
     invariant every other, history in @histories {
-      (history.raised | history.faulty) & spare_bits(@picture.width, other) == 0
+      (history.raised | history.faulty | history.reported) & spare_bits(@picture.width, other) == 0
     }
 
     invariant every other in at..@histories.size { @histories[other] == (old @histories)[other] }

@@ -6,11 +6,11 @@ part proofs/finishing, proofs/turns
 import ./bitmap { Bitmap, Pin }
 import ./hand { squared_length }
 import ./pin_state { PinState }
-import ./pingraph { Driver, Progress, is_listed, is_readable, was_read }
+import ./pingraph { Driver, Progress, is_listed, is_readable, is_untouched, was_read }
 import ./simulator  // So that the claim about who uses the Tablet is checked against it too.
 import ./tablet { Tablet, is_driven }
 
-pub type Call = step | forget_faults | change(Change)
+pub type Call = step | forget_faults | report(List<Pin>) | change(Change)
 
 // The calls that can change the picture.
 pub type Change = show(Bitmap) | open(Bitmap) | zoom(Int) | pan(Int, Int) | show_overview
@@ -31,10 +31,13 @@ fn make(edit driver: Driver, change: Change) {
 
 // A pin that a finger blocked is never declared broken. Take any driver, whatever it has been
 // through, whose next reading shows that a finger was on a pin, or is lost. Whatever calls follow,
-// that pin only becomes faulty once the tablet has confirmed three new pulses to it.
+// that pin only becomes faulty once the tablet has confirmed three new pulses to it, unless it's
+// reported.
 pub fn after_a_touch(edit driver: Driver, pin: Pin, calls: [Call]) uses Tablet {
   claim if began_with_a_touch(pin) and driver.is_faulty(pin) and not (old driver).is_faulty(pin) {
     confirmed_pulses(pin) >= 3
+      or (old driver).is_reported(pin)
+      or reports(calls, pin, old driver.picture)
   }
 
   step_watching(edit driver, pin)
@@ -43,9 +46,11 @@ pub fn after_a_touch(edit driver: Driver, pin: Pin, calls: [Call]) uses Tablet {
 
 // A pin is never blamed for what happened before a cleaning. Take any driver, whatever it has been
 // through, and forget its faults. Whatever calls follow, a pin is only faulty once the tablet has
-// confirmed three new pulses to it.
+// confirmed three new pulses to it, or it has been reported since.
 pub fn after_a_cleaning(edit driver: Driver, pin: Pin, calls: [Call]) uses Tablet {
-  claim if driver.is_faulty(pin) { confirmed_pulses(pin) >= 3 }
+  claim if driver.is_faulty(pin) {
+    confirmed_pulses(pin) >= 3 or reports(calls, pin, old driver.picture)
+  }
 
   driver.forget_faults()
   carry_on(edit driver, pin, calls)
@@ -54,9 +59,14 @@ pub fn after_a_cleaning(edit driver: Driver, pin: Pin, calls: [Call]) uses Table
 // A pin is never blamed for pulses from before it was seen in a finished picture. Take any driver,
 // whatever it has been through, whose next step completes or waits with a pin in place. Whatever
 // calls follow, a step only lists that pin anew once the tablet has confirmed three new pulses to
-// it. This returns whether the first step completed or waited, and the last one listed the pin.
+// it, unless it's reported. This returns whether the first step completed or waited, and the last
+// one listed the pin.
 pub fn after_a_pause(edit driver: Driver, pin: Pin, calls: [Call]) -> Bool uses Tablet {
-  claim if result and began_in_place(pin, old driver.picture) { confirmed_pulses(pin) >= 3 }
+  claim if result and began_in_place(pin, old driver.picture) {
+    confirmed_pulses(pin) >= 3
+      or (old driver).is_reported(pin)
+      or reports(calls, pin, old driver.picture)
+  }
 
   progress = driver.step() catch _ { return false }
   if progress is :pulsed(_) { return false }
@@ -65,7 +75,7 @@ pub fn after_a_pause(edit driver: Driver, pin: Pin, calls: [Call]) -> Bool uses 
       == (reading.raised.has(pin) == driver.picture.has(pin))
   spec was_in_place = began_in_place(pin, old driver.picture)
   carry_on(edit driver, pin, calls)
-  if driver.faults().any(fault => fault.pin == pin) { return false }
+  if lists(driver, pin) { return false }
 
   // So only the last step can list it.
   prove not driver.is_faulty(pin)
@@ -74,38 +84,53 @@ pub fn after_a_pause(edit driver: Driver, pin: Pin, calls: [Call]) -> Bool uses 
 
   // Later readings don't change what the first one showed.
   prove was_in_place == began_in_place(pin, old driver.picture)
+  lists(driver, pin)
+}
+
+fn lists(driver: Driver, pin: Pin) -> Bool {
+  claim result == driver.is_faulty(pin)
+
   driver.faults().any(fault => fault.pin == pin)
 }
 
-// Makes the calls. Only the pulses that the tablet confirms bring a pin nearer to being faulty.
+// Makes the calls. Only a report, or the pulses that the tablet confirms, can get a pin listed.
 fn carry_on(edit driver: Driver, pin: Pin, calls: [Call]) {
+  spec grid = old driver.picture
+  spec is_reported = (old driver).is_reported(pin) or reports(calls, pin, grid)
+
+  claim if driver.is_reported(pin) { is_reported }
   claim driver.state(pin).pulses <= (old driver).state(pin).pulses + confirmed_pulses(pin)
   claim if driver.is_faulty(pin) and not (old driver).is_faulty(pin) {
-    (old driver).state(pin).pulses + confirmed_pulses(pin) >= 3
+    is_reported or (old driver).state(pin).pulses + confirmed_pulses(pin) >= 3
   }
 
   for call in calls {
+    invariant driver.picture.is_same_size(grid)
+    invariant if driver.is_reported(pin) { is_reported }
     invariant driver.state(pin).pulses <= (old driver).state(pin).pulses + confirmed_pulses(pin)
     invariant if driver.is_faulty(pin) and not (old driver).is_faulty(pin) {
-      (old driver).state(pin).pulses + confirmed_pulses(pin) >= 3
+      is_reported or (old driver).state(pin).pulses + confirmed_pulses(pin) >= 3
     }
 
     match call {
       :step => step_watching(edit driver, pin)
       :change(change) => make(edit driver, change)
       :forget_faults => driver.forget_faults()
+      :report(pins) => driver.report_stuck(pins) catch _ {}
     }
   }
 }
 
 // Takes a step, and says just what that does to one pin, which keeps the proofs above short.
 fn step_watching(edit driver: Driver, pin: Pin) {
-  claim Tablet.read.calls.size == 1
+  claim Tablet.read.calls.size == 1 and driver.picture == old driver.picture
+  claim if driver.is_reported(pin) { (old driver).is_reported(pin) }
   claim driver.state(pin).pulses
     <= confirmed_pulses(pin)
       + if began_with_a_touch(pin) { 0 } else { (old driver).state(pin).pulses }
   claim if driver.is_faulty(pin) and not (old driver).is_faulty(pin) {
-    not began_with_a_touch(pin) and (old driver).state(pin).pulses == 3
+    not began_with_a_touch(pin)
+      and ((old driver).is_reported(pin) or (old driver).state(pin).pulses == 3)
   }
 
   _ = driver.step() catch _ {}
@@ -118,11 +143,12 @@ fn step_watching(edit driver: Driver, pin: Pin) {
   prove if last Tablet.pulse(pulse) returned :sent and is_driven(pulse, pin) {
     confirmed_pulses(pin) >= 1
   }
+}
 
-  // Only the reading makes a pin faulty. The round and the pulse have no part in it.
-  prove if driver.is_faulty(pin) and not (old driver).is_faulty(pin) {
-    last Tablet.read returned :sensed(reading)
-      and (old driver).state_on_reading(pin, reading).is_faulty
+// Some call is a report that names the pin, and has all its pins on the grid.
+spec fn reports(calls: [Call], pin: Pin, grid: Bitmap) -> Bool {
+  any call in calls {
+    call is :report(pins) and pins.has(pin) and every named in pins { grid.is_on_grid(named) }
   }
 }
 
@@ -181,9 +207,9 @@ pub fn after_the_hand_lifts(edit driver: Driver) -> Progress? uses Tablet {
 }
 
 // No pin is held up for ever. Take any driver, whatever it has been through, and any calls up to
-// the first that changes the picture. A pin that stays due is passed over on at most four readings
-// for each pin of the grid, whatever the hand and the other pins do, and whichever answers are
-// lost.
+// the first that changes the picture or lists the pin, as a step may do after a report. A pin that
+// stays due is passed over on at most four readings for each pin of the grid, whatever the hand and
+// the other pins do, and whichever answers are lost.
 pub fn while_a_pin_is_due(edit driver: Driver, pin: Pin, calls: [Call]) uses Tablet {
   claim if is_passed_over(old driver, pin) {
     readings(old driver.picture) <= 4 * driver.picture.width * driver.picture.height
@@ -203,12 +229,17 @@ pub fn while_a_pin_is_due(edit driver: Driver, pin: Pin, calls: [Call]) uses Tab
 
     spec earlier = driver
     match call {
-      :step => step_past(edit driver, pin)
+      :step => {
+        was_listed = lists(driver, pin)
+        step_past(edit driver, pin)
+        if lists(driver, pin) and not was_listed { return }
+      }
       :change(change) => {
         make(edit driver, change)
         if driver.picture != picture { return }
       }
       :forget_faults => driver.forget_faults()
+      :report(pins) => driver.report_stuck(pins) catch _ {}
     }
 
     proof fewer_turns_are_left(earlier, driver)

@@ -42,11 +42,9 @@ pub spec fn is_marked_truly(faults: [Fault], raised: Bitmap, picture: Bitmap) ->
   }
 }
 
-// No finger can explain why the pin is wrong.
-pub spec fn is_to_blame(pin: Pin, reading: Reading, picture: Bitmap) -> Bool {
-  not reading.touching.has(pin)
-    and not reading.touched.has(pin)
-    and reading.raised.has(pin) != picture.has(pin)
+// The reading shows no finger on the pin, then or since the last one.
+pub spec fn is_untouched(pin: Pin, reading: Reading) -> Bool {
+  not reading.touching.has(pin) and not reading.touched.has(pin)
 }
 
 pub spec fn is_listed(pin: Pin, faults: [Fault]) -> Bool {
@@ -54,6 +52,9 @@ pub spec fn is_listed(pin: Pin, faults: [Fault]) -> Bool {
 }
 
 pub spec fn Driver.is_faulty(self, pin: Pin) -> Bool { @state(pin).is_faulty }
+
+// The pin has a report standing.
+pub spec fn Driver.is_reported(self, pin: Pin) -> Bool { @state(pin).is_reported }
 
 // The pin is faulty, and the fault says truly where it was last sensed and whether that's wrong.
 pub spec fn Driver.is_accurate(self, fault: Fault) -> Bool {

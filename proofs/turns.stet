@@ -108,7 +108,8 @@ proof fn some_turn_is_taken(driver: Driver) {
   }
 }
 
-// No more is held against the pin than before, so it's due on any reading that it would have been.
+// No more is held against the pin than before, so it's due on any reading that it would have been,
+// unless that reading lists it on a report.
 spec fn is_no_worse(earlier: PinState, later: PinState) -> Bool {
   later.pulses <= earlier.pulses
     and (if later.is_blocked { earlier.is_blocked })
@@ -117,7 +118,16 @@ spec fn is_no_worse(earlier: PinState, later: PinState) -> Bool {
 
 // Takes a step. If it passes the pin over, there's less time left to wait.
 fn step_past(edit driver: Driver, pin: Pin) {
-  claim driver.picture == old driver.picture
+  claim driver.picture == old driver.picture and readings(driver.picture) <= 1
+  claim every Tablet.read returned answer {
+    if answer is :sensed(reading)
+        and is_readable(reading, driver.picture)
+        and (old driver).is_reported(pin)
+        and is_untouched(pin, reading) {
+      driver.is_faulty(pin) and not (old driver).is_faulty(pin)
+    }
+  }
+
   claim if is_passed_over(old driver, pin) {
     is_no_worse((old driver).state(pin), driver.state(pin))
   }
