@@ -486,6 +486,14 @@ fn Driver.list_faults(self, row: Int, index: Int, edit faults: List<Fault>) {
 // finger on it, and needs no pulses first. If any pin is off the tablet, nothing changes.
 pub fn Driver.report_stuck(edit self, pins: [Pin]) fails OffTablet {
   claim fails == any pin in pins { not (old @picture).is_on_grid(pin) }
+  claim if fails OffTablet { pin: told } {
+    any at, pin in pins {
+      pin == told
+        and not @picture.is_on_grid(pin)
+        and every earlier in pins[..at] { @picture.is_on_grid(earlier) }
+    }
+  }
+
   claim if fails { identical(self, old self) }
   claim every pin: Pin {
     was = (old self).state(pin)

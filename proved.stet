@@ -6,7 +6,7 @@ part proofs/finishing, proofs/turns
 import ./bitmap { Bitmap, Pin }
 import ./hand { squared_length }
 import ./pin_state { PinState }
-import ./pingraph { Driver, Progress, is_listed, is_readable, is_untouched, was_read }
+import ./pingraph { Driver, PinLimit, Progress, is_listed, is_readable, is_untouched, was_read }
 import ./simulator  // So that the claim about who uses the Tablet is checked against it too.
 import ./tablet { Tablet, is_driven }
 
@@ -85,6 +85,67 @@ pub fn after_a_pause(edit driver: Driver, pin: Pin, calls: [Call]) -> Bool uses 
   // Later readings don't change what the first one showed.
   prove was_in_place == began_in_place(pin, old driver.picture)
   lists(driver, pin)
+}
+
+// A pin that wasn't reported is never listed without its three pulses. Take a new driver, and any
+// calls, which may report other pins or be refused. This returns whether the pin is then listed.
+pub fn from_the_start(picture: Bitmap, pin_limit: PinLimit, pin: Pin, calls: [Call]) -> Bool
+    uses Tablet {
+  claim if result and not reports(calls, pin, picture) { confirmed_pulses(pin) >= 3 }
+
+  var driver = Driver(picture, pin_limit)
+  carry_on(edit driver, pin, calls)
+  lists(driver, pin)
+}
+
+// A report that was accepted is never lost. Take any driver, whatever it has been through, a report
+// that it accepts, and any calls up to the first that forgets the faults. The report stands until
+// its pin is listed, and only a finger or a lost reading puts that off. This returns whether all of
+// the calls were made without listing the pin or forgetting the faults.
+pub fn after_a_report(edit driver: Driver, pins: [Pin], pin: Pin, calls: [Call]) -> Bool
+    uses Tablet {
+  claim if succeeds and result and pins.has(pin) {
+    driver.is_reported(pin) and is_always_touched(pin, old driver.picture)
+  }
+
+  driver.report_stuck(pins)
+  if lists(driver, pin) { return false }
+  for call in calls {
+    invariant driver.picture.is_same_size(old driver.picture)
+    invariant if pins.has(pin) {
+      driver.is_reported(pin) and is_always_touched(pin, old driver.picture)
+    }
+
+    match call {
+      :step => step_with_a_report(edit driver, pin)
+      :change(change) => make(edit driver, change)
+      :forget_faults => return false
+      :report(more) => driver.report_stuck(more) catch _ {}
+    }
+
+    if lists(driver, pin) { return false }
+  }
+
+  true
+}
+
+// Takes a step, and says just what that does to one pin's report.
+fn step_with_a_report(edit driver: Driver, pin: Pin) {
+  claim driver.picture == old driver.picture
+  claim if (old driver).is_reported(pin) and not driver.is_faulty(pin) {
+    driver.is_reported(pin) and is_always_touched(pin, driver.picture)
+  }
+
+  _ = driver.step() catch _ {}
+}
+
+// Each reading that arrived showed a finger on the pin.
+spec fn is_always_touched(pin: Pin, picture: Bitmap) -> Bool {
+  every Tablet.read returned answer {
+    if answer is :sensed(reading) and is_readable(reading, picture) {
+      not is_untouched(pin, reading)
+    }
+  }
 }
 
 fn lists(driver: Driver, pin: Pin) -> Bool {
