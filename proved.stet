@@ -169,6 +169,8 @@ fn carry_on(edit driver: Driver, pin: Pin, calls: [Call]) {
     invariant driver.picture.is_same_size(grid)
     invariant if driver.is_reported(pin) { is_reported }
     invariant driver.state(pin).pulses <= (old driver).state(pin).pulses + confirmed_pulses(pin)
+
+    // A pin that has been listed so far was reported, or has had its three pulses.
     invariant if driver.is_faulty(pin) and not (old driver).is_faulty(pin) {
       is_reported or (old driver).state(pin).pulses + confirmed_pulses(pin) >= 3
     }

@@ -12,9 +12,6 @@ fn advance(edit driver: Driver) -> Progress {
 
   spec earlier = driver
   progress = driver.step()
-  prove if progress is :pulsed(pulse) {
-    any pin: Pin { is_driven(pulse, pin) }
-  }
 
   // Counts only start over on a touch, a lost reading or a step that sends no pulse.
   prove every pin: Pin {

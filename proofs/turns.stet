@@ -149,14 +149,14 @@ fn step_past(edit driver: Driver, pin: Pin) {
 
   // The pin is due, so there was a pulse.
   prove if is_passed {
+    last Tablet.read returned :sensed(reading) and earlier.is_due_on(pin, reading)
+  }
+
+  prove if is_passed {
     last Tablet.pulse(pulse) returned _ and not is_driven(pulse, pin)
   }
 
   // It's due and wasn't pulsed, so it's neither blocked nor faulty.
-  prove if is_passed {
-    last Tablet.read returned :sensed(reading) and earlier.is_due_on(pin, reading)
-  }
-
   prove if is_passed {
     not driver.state(pin).is_blocked and not driver.is_faulty(pin)
   }
