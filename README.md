@@ -1,8 +1,9 @@
 # pingraph
 A driver for a slow tactile display, written in Stet. Give it a dot picture, and it moves the
 tablet's pins until they match. It groups changes into shared pulses within a power budget, starts
-beside the reader's hand, retries pins that a finger held down, and reports the ones that are stuck.
-You can zoom and pan over a graph that's bigger than the tablet.
+beside the reader's hand, retries pins that a finger held down, and lists the ones that are stuck.
+You can report the pins that you already know are stuck, and zoom and pan over a graph that's bigger
+than the tablet.
 
 To watch it draw two graphs around a finger and a jammed pin:
 
@@ -50,14 +51,16 @@ fn main() {
 | `step()` | Reads the sensors and sends at most one pulse. If the tablet doesn't answer it fails, and you can step again. |
 | `show(picture)` | Changes the picture, even halfway through the last one. It has to be the tablet's size. Only the pins that differ move. |
 | `faults()` | Lists the stuck pins. One `is_misleading` if this picture needs it the other way. |
-| `forget_faults()` | Tries the stuck pins again, and gives every pin a fresh three pulses. Call it after a cleaning. |
+| `report_stuck(pins)` | Reports pins that you know are stuck, so that they're listed with no pulses first. |
+| `forget_faults()` | Tries the stuck pins again, drops any reports, and gives every pin a fresh three pulses. Call it after a cleaning. |
 | `Bitmap.parse`, `Bitmap.drawn_by` | Make a picture from a drawing, or from a test of each pin. |
 
 Keep stepping now and then after `:complete`, and pins that get knocked down are raised again. When
 a step says `:complete` or `:waiting`, every pin that's in place gets a fresh three pulses. Until
 then, pulses that worked count too, so a pin that keeps slipping during a drawing is listed as
 stuck. That leaves two limits:
-- A pin that only slips after the picture is finished is raised each time, and never listed.
+- A pin that only slips after the picture is finished is raised each time, and is only listed if you
+  report it.
 - Anything that the tablet can't feel, such as a book, gets a pin listed if it holds it down through
   three pulses. The pin is then left down until it's seen to move or you call `forget_faults()`.
 
@@ -75,6 +78,26 @@ says which pins are up, which are touched now, and which were touched at any mom
 reading. `Bitmap.set_row` loads those from registers. If your tablet can't remember a touch, a
 finger that comes and goes during three pulses running can get a sound pin listed as stuck. The same
 goes if other code calls `read`, since the driver never sees the touches that were reported there.
+
+## Reporting stuck pins
+A new driver knows of no faults. Keep your own list between runs, and report it at any time, even
+before the first step.
+
+```stet
+driver.report_stuck([Pin { row: 1, column: 3 }]) catch refusal { Console.print("{refusal}") }
+```
+
+- If any pin is off the tablet, the report fails with `OffTablet`, which holds the first such pin,
+  and nothing changes. Naming no pins, or a pin twice, is fine. Naming a listed pin does nothing.
+- A report lists nothing by itself. The next step that gets its reading lists the pins before it
+  chooses a pulse, each as up or down as that reading shows it, even if the picture wants it there.
+- **A touched pin isn't listed, even if you reported it.** Its report stands until a reading shows
+  no finger on it, then or since the reading before. Until then it's driven like any other pin. So
+  keep stepping after `:complete`.
+- A lost reading, or a new picture, sheet or view, leaves a report standing. `forget_faults()` drops
+  it.
+- Once a pin is listed, its report is used up, and it's a fault like any other. It gets no pulses,
+  and comes off the list when it's seen to move or you forget the faults.
 
 ## Zooming and panning
 A *sheet* is a dot picture of any size, and the tablet shows a *view* of it. The pins cover
@@ -120,16 +143,23 @@ These hold for every picture, sheet, size and limit, whatever the tablet answers
   is *blocked*: it was pulsed, and each reading since has shown it wrong and touched.
 - **Complete means complete.** Every pin matches the picture or is listed as faulty. Each listed pin
   is on the grid, and is marked as misleading exactly when it's wrong.
-- **A finger never gets a pin blamed.** A pin only becomes faulty on a reading that shows it wrong
-  and untouched. It takes three confirmed pulses to that pin, all sent after the last reading that
-  showed a finger on it or was lost.
+- **A finger never gets a pin blamed.** A pin only becomes faulty on a reading that shows it
+  untouched. Unless you reported it, that reading shows it wrong, and it takes three confirmed
+  pulses to that pin, all sent after the last reading that showed a finger on it or was lost.
+- **A report is never lost.** It stands until its pin is listed or the faults are forgotten. The
+  first reading that shows the pin untouched lists it as that reading shows it, and uses the report
+  up. A report lists nothing by itself, and changes nothing for a pin that it doesn't name or that's
+  already listed.
+- **A report is refused just when a pin is off the tablet.** The refusal names the first such pin,
+  and changes nothing.
+- **A pin that you didn't report is never listed without three confirmed pulses.**
 - **A fault stays listed** until a reading shows that the pin has moved, or the faults are
   forgotten. `faults()` and `:complete` list just the faulty pins, and a new picture, sheet,
   zoom or pan adds and removes none.
 - **A cleaning is a fresh start.** After `forget_faults()`, no pin is faulty until it has had three
-  new confirmed pulses.
+  new confirmed pulses or a new report.
 - **So is a finished picture.** Once a step has completed or waited with a pin in place, that pin
-  is only newly listed after three new confirmed pulses.
+  is only newly listed after three new confirmed pulses, or on a report.
 - **The nearest pin goes first.** Each pulse includes a due pin that's nearest to the hand, or after
   a repeat, a nearest of those that haven't had their turn. Its other pins may be anywhere. Turns
   and rounds follow the rules above. Of any two pulses in a row, at least one includes a due pin
@@ -158,7 +188,7 @@ These hold for every picture, sheet, size and limit, whatever the tablet answers
 - "Correct", "wrong" and "touched" mean as shown by the step's own reading. Nothing is proved about
   sensors that lie, or a pin that moves between a reading and its pulse.
 - They don't promise that a faulty pin is really stuck. Its three pulses may all have worked, if no
-  step completed or waited with it in place between them.
+  step completed or waited with it in place between them. A report is taken on trust.
 - They don't promise that a step says `:complete`, or lists a stuck pin, while fingers keep coming
   back, the tablet keeps losing readings or confirmations, or you keep forgetting the faults (see
   NOTES.md). A pin that stays due is still sent a pulse, though that pulse may be lost too.
@@ -168,7 +198,7 @@ These hold for every picture, sheet, size and limit, whatever the tablet answers
   loops are plain `for` loops. It waits for the tablet for as long as that takes.
 
 ## What's only tested
-Random sessions of fingers, jams, new pictures, sheets, zooms, pans, forgotten faults, lost
+Random sessions of fingers, jams, new pictures, sheets, zooms, pans, reports, forgotten faults, lost
 readings, and lost or unconfirmed pulses are checked against a plain pin-by-pin version, on a
 simulator that refuses bad pulses. They and the other tests also cover these:
 - How pins are grouped. A picture takes no more pulses than sending it a row at a time would, if no
