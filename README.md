@@ -131,71 +131,85 @@ A new view or sheet is a new picture under all the rules on this page, even half
 drawing. Faults belong to the tablet's pins, and `is_misleading` follows the view at once.
 
 ## What's proved
-These hold for every picture, sheet, size and limit, whatever the tablet answers. The claims are on
-`Driver` in pingraph.stet, and those that span many calls are in proved.stet.
+These hold for every picture, sheet, size and limit, within the gaps under "Where the proofs stop".
+The claims are on `Driver` in pingraph.stet, and those that span many calls are in proved.stet.
+
+A pin is *listed* if `faults()` has it. A reading shows it *untouched* if no finger is on it, or has
+been since the reading before. *The hand* is where a step last felt a touch, even if you've lifted
+it since. Before any touch, it's the top left pin.
+
+### Drawing
 - **Pulses are safe.** A pulse never selects more pins than the limit, or a pin that's correct,
-  faulty or off the grid. It sends each pin the way that the picture wants. No call of the driver
-  but `step` uses the tablet.
-- **A step tells the truth.** It takes one reading and sends at most one pulse. The pulse that it
-  reports is the one that the tablet confirmed, and if it waits or completes it sent none. It fails
-  just when a reading is lost or is the wrong size, or a pulse isn't confirmed.
-- **It only waits for a finger.** Some pin is still to move, and every such pin is touched now and
-  is *blocked*: it was pulsed, and each reading since has shown it wrong and touched.
-- **Complete means complete.** Every pin matches the picture or is listed as faulty. Each listed pin
-  is on the grid, and is marked as misleading exactly when it's wrong.
-- **A finger never gets a pin blamed.** A pin only becomes faulty on a reading that shows it
-  untouched. Unless you reported it, that reading shows it wrong, and it takes three confirmed
-  pulses to that pin, all sent after the last reading that showed a finger on it or was lost.
-- **A report is never lost.** It stands until its pin is listed or the faults are forgotten. The
-  first reading that shows the pin untouched lists it as that reading shows it, and uses the report
-  up. A report lists nothing by itself, and changes nothing for a pin that it doesn't name or that's
-  already listed.
+  listed or off the grid. It sends each pin the way that the picture wants. Only `step` uses the
+  tablet.
+- **A step tells the truth.** It takes one reading and sends at most one pulse. `:pulsed` holds the
+  pulse that the tablet confirmed, and a step that waits or completes sent none. A step fails just
+  when its reading is lost or is the wrong size, or its pulse isn't confirmed.
+- **It only waits for a finger.** When a step says `:waiting`, some pin still has to move. Each such
+  pin was pulsed, and every reading since has shown it wrong and under a finger.
+- **Complete means complete.** When a step says `:complete`, every pin matches the picture or is in
+  its list. That list has just the listed pins, each marked as misleading exactly if it's wrong.
+- **At least every second pulse includes a due pin that's nearest to the hand.** Only the pulse
+  after a repeat may leave it out, and that one includes the nearest due pin that hasn't had its
+  turn. A pulse's other pins may be anywhere. Turns and rounds follow the rules above.
+- **No pin is held up for ever.** While the picture stays the same, a pin that stays due is passed
+  over on at most 4 x width x height readings before it's sent a pulse. That's so whatever the hand
+  and the other pins do, and whichever readings or confirmations are lost.
+- **The picture gets finished once you lift your hand.** If you make no call but `step`, every
+  reading arrives and shows no finger, and every pulse is confirmed, then a step says `:complete`
+  within 3 x width x height pulses, however pins stick or slip.
+- **A step doesn't panic,** unless the tablet does, or a distance overflows on a tablet with a side
+  of over two billion pins.
+
+### Stuck pins
+- **A touched pin is never newly listed,** even if you reported it. A pin is only listed on a
+  reading that shows it untouched.
+- **A pin that you didn't report is never listed without three confirmed pulses,** and a reading
+  that then shows it wrong. The count starts over when a reading shows a finger on the pin or is
+  lost, when a step completes or waits with the pin in place, when a new picture wants it the other
+  way, and when you forget the faults.
+- **A listed pin stays listed** until a reading shows that it has moved, or you forget the faults. A
+  new picture, sheet, zoom or pan neither lists nor unlists a pin.
+- **`forget_faults()` is a fresh start.** After it, no pin is listed until it has had three new
+  confirmed pulses or a new report.
+- **A report is never lost.** It stands until its pin is listed or you forget the faults. The first
+  reading that shows the pin untouched lists it as up or down, and uses up the report. A report
+  lists nothing by itself, and does nothing to a pin that's already listed or that it doesn't name.
 - **A report is refused just when a pin is off the tablet.** The refusal names the first such pin,
   and changes nothing.
-- **A pin that you didn't report is never listed without three confirmed pulses.**
-- **A fault stays listed** until a reading shows that the pin has moved, or the faults are
-  forgotten. `faults()` and `:complete` list just the faulty pins, and a new picture, sheet,
-  zoom or pan adds and removes none.
-- **A cleaning is a fresh start.** After `forget_faults()`, no pin is faulty until it has had three
-  new confirmed pulses or a new report.
-- **So is a finished picture.** Once a step has completed or waited with a pin in place, that pin
-  is only newly listed after three new confirmed pulses, or on a report.
-- **The nearest pin goes first.** Each pulse includes a due pin that's nearest to the hand, or after
-  a repeat, a nearest of those that haven't had their turn. Its other pins may be anywhere. Turns
-  and rounds follow the rules above. Of any two pulses in a row, at least one includes a due pin
-  that's nearest to the hand.
-- **No pin is held up for ever.** While the picture stays the same, a pin that stays due is passed
-  over on at most 4 x width x height readings, whatever the hand and the other pins do, and
-  whichever readings or confirmations are lost.
-- **The picture gets finished.** From any state, if readings arrive and show no finger and pulses
-  are confirmed, the driver completes within 3 x width x height pulses, however pins stick or slip.
-- **No line in view vanishes.** When a step says `:complete`, each pin that isn't listed is up
-  exactly if it covers a raised dot.
-- **A zoom keeps your place.** The spot is the dot that's described above, and a zoom leaves it
+
+### Sheets and bitmaps
+- **No line in view vanishes, except under a listed pin.** When a step says `:complete`, each other
+  pin is up exactly if it covers a raised dot.
+- **A zoom keeps your place.** The spot is the dot that `spot()` describes above. A zoom leaves it
   under the same pin, as that pin's top left dot if the scale changed. A zoom is refused just when
-  its scale is out of range or there's no spot. That, or a zoom to the present scale, changes
-  nothing.
+  its scale is out of range or there's no spot. A refused zoom changes nothing, and nor does a zoom
+  to the present scale.
 - **A pan goes as far as you ask, or until it reaches the edge,** and says how far that was. Some of
   the sheet is always in view, unless the sheet or the tablet is empty.
-- **The overview** has the smallest scale that fits, and `open` goes to it just when the size
-  changes.
-- **A step doesn't panic,** unless the tablet does or a squared distance overflows. That sum is
-  checked at run time, and fits unless a side has over two billion pins.
+- **The overview has the smallest scale that fits.** `open` goes to it if the sheet's size changes,
+  and otherwise keeps the view.
 - **A `Bitmap` has no bits past its last column,** and `set`, `set_row` and `clear` change just the
   pins that they should.
 
 ### Where the proofs stop
-- "Correct", "wrong" and "touched" mean as shown by the step's own reading. Nothing is proved about
-  sensors that lie, or a pin that moves between a reading and its pulse.
-- They don't promise that a faulty pin is really stuck. Its three pulses may all have worked, if no
-  step completed or waited with it in place between them. A report is taken on trust.
-- They don't promise that a step says `:complete`, or lists a stuck pin, while fingers keep coming
-  back, the tablet keeps losing readings or confirmations, or you keep forgetting the faults (see
-  NOTES.md). A pin that stays due is still sent a pulse, though that pulse may be lost too.
-- The claims look at pins and sizes through `Bitmap.has`, `is_on_grid` and `is_same_size`, as the
-  code does. Those three are only tested.
-- The searches for the hand, the nearest pin and a pulse's lines are proved to end. A step's other
-  loops are plain `for` loops. It waits for the tablet for as long as that takes.
+- **They go by the readings.** "Correct", "wrong" and "touched" mean what the step's own reading
+  shows. Nothing is proved about sensors that lie, or a pin that moves between a reading and its
+  pulse. A finger that no reading shows can get a sound pin listed.
+- **A listed pin may be sound.** A book may have held it down, or it may have slipped after each of
+  three pulses that worked. A report is taken on trust.
+- **A stuck pin may not be listed.** One that's stuck where the picture wants it is only listed if
+  you report it. A reported pin isn't listed while a finger stays on it, so it can still be pulsed,
+  or be missing from the list in `:complete`.
+- **The driver may never say `:complete`, or list a stuck pin,** while fingers keep coming back, the
+  tablet keeps losing readings or confirmations, or you keep changing the picture or forgetting the
+  faults (see NOTES.md).
+- **Only `step` is proved not to panic.** In other calls, an index or a sum that isn't proved safe
+  is checked at run time. So are the pins and rows that you give to a `Bitmap`.
+- **A step has no time limit.** Its own searches are proved to end, but it waits for the tablet for
+  as long as that takes.
+- **Three helpers are only tested:** `Bitmap.has`, `is_on_grid` and `is_same_size`. The claims use
+  them to look at pins and sizes, as the code does.
 
 ## What's only tested
 Random sessions of fingers, jams, new pictures, sheets, zooms, pans, reports, forgotten faults, lost
@@ -207,9 +221,6 @@ simulator that refuses bad pulses. They and the other tests also cover these:
   reading order, and which of two equally near pins goes first, and so decides if it's a repeat.
 - Which reason a refused zoom gives, and how long a zoom or a pan takes.
 - `Bitmap.parse`, `drawn_by` and `drawing`, `Pulse.pins`, and the simulator.
-
-Outside `step`, indexes and sums that aren't proved safe are checked at run time. So are the pins
-and rows that you give to a `Bitmap`.
 
 ## Speed
 Pulses are the slow part. With a limit of 24 pins, bench/main.stet gave these on a 120 by 60 tablet.
