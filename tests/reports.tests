@@ -176,6 +176,47 @@ test "a tap since the last reading puts a report off by one reading" {
   expect desk.step() == :complete([Fault { pin: at(0, 1), is_raised: true, is_misleading: false }])
 }
 
+test "a listed pin that gives under a finger and springs back keeps its warning" {
+  var desk = Desk()
+  pin = at(1, 0)
+  desk.grid.push(pin, true)
+  desk.grid.set_jammed(pin, true)
+  desk.driver.report_stuck([pin])
+  up = Fault { pin, is_raised: true, is_misleading: true }
+  expect desk.settle() == :complete([up])
+
+  desk.grid.set_jammed(pin, false)
+  desk.grid.place_finger(pin, 0, :firm)
+  expect desk.step() == :complete([Fault { pin, is_raised: false, is_misleading: false }])
+
+  desk.grid.lift_fingers()
+  desk.grid.place_finger(pin, 0, :light)
+  desk.grid.push(pin, true)
+  desk.grid.set_jammed(pin, true)
+  expect desk.step() == :complete([up])
+
+  desk.grid.lift_fingers()
+  for _ in 0..2 { expect desk.step() == :complete([up]) }
+  expect Tablet.pulse.calls.all(call => not call.args.pulse.selects(pin))
+}
+
+test "a listed pin that a finger pushes down comes off the list once it's seen down and untouched" {
+  var desk = Desk()
+  pin = at(0, 1)
+  _ = desk.settle()
+  desk.driver.report_stuck([pin])
+  expect desk.step() == :complete([Fault { pin, is_raised: true, is_misleading: false }])
+
+  desk.grid.place_finger(pin, 0, :firm)
+  expect desk.step() == :complete([stuck_down(pin)])
+  desk.grid.lift_fingers()
+  expect desk.step() == :complete([stuck_down(pin)])
+
+  expect desk.step() is :pulsed(pulse) and pulse.pins() == [pin]
+  expect desk.driver.faults() == [] and desk.grid.raised.has(pin)
+  expect desk.step() == :complete([])
+}
+
 test "every pin of a full-size tablet can be reported at once, and none gets a pulse" {
   picture = Bitmap.drawn_by(120, 60, pin => pin.row % 5 == 0)
   var desk = Desk { driver: Driver(picture, 24), grid: Simulator(120, 60, 24) }
