@@ -148,6 +148,52 @@ spec fn is_always_touched(pin: Pin, picture: Bitmap) -> Bool {
   }
 }
 
+// No finger takes a warning away. Take any driver, whatever it has been through, whose next reading
+// shows a pin untouched, and any calls up to the first that forgets the faults. If the pin is
+// listed after that reading, it stays listed and gets no pulse, for as long as each reading that
+// shows it untouched shows it the same way. This returns whether the first step left it listed.
+pub fn while_a_pin_stays_put(edit driver: Driver, pin: Pin, is_up: Bool, calls: [Call]) -> Bool
+    uses Tablet {
+  spec grid = old driver.picture
+
+  claim if result and began_untouched(pin, grid) and stays_put(pin, is_up, grid) {
+    driver.is_faulty(pin) and is_never_pulsed(pin)
+  }
+
+  _ = driver.step() catch _ {}
+  if not lists(driver, pin) { return false }
+  for call in calls {
+    match call {
+      :step => _ = driver.step() catch _ {}
+      :change(change) => make(edit driver, change)
+      :forget_faults => break
+      :report(pins) => driver.report_stuck(pins) catch _ {}
+    }
+  }
+
+  true
+}
+
+// The first reading arrived, and showed no finger on the pin.
+spec fn began_untouched(pin: Pin, picture: Bitmap) -> Bool {
+  Tablet.read.calls.first()?.result is some(:sensed(reading))
+    and is_readable(reading, picture)
+    and is_untouched(pin, reading)
+}
+
+// Each reading that showed the pin untouched showed it this way.
+spec fn stays_put(pin: Pin, is_up: Bool, picture: Bitmap) -> Bool {
+  every Tablet.read returned answer {
+    if answer is :sensed(reading) and is_readable(reading, picture) and is_untouched(pin, reading) {
+      reading.raised.has(pin) == is_up
+    }
+  }
+}
+
+spec fn is_never_pulsed(pin: Pin) -> Bool {
+  every Tablet.pulse(pulse) returned _ { not is_driven(pulse, pin) }
+}
+
 fn lists(driver: Driver, pin: Pin) -> Bool {
   claim result == driver.is_faulty(pin)
 

@@ -62,6 +62,13 @@ fn Bench.place_finger(edit self, center: Pin, radius: Size, pressure: Pressure) 
   @free_pulses.retain((pin, _) => not touching.has(pin))
 }
 
+// Jams a pin up or down, even if it was jammed the other way.
+fn Bench.stick(edit self, pin: Pin, is_up: Bool) {
+  @grid.set_jammed(pin, false)
+  @grid.push(pin, is_up)
+  @grid.set_jammed(pin, true)
+}
+
 fn Bench.suffers(edit self, mishap: Mishap) -> Bool {
   if @mishap != mishap { return false }
   @suffered = @mishap.take()
@@ -201,6 +208,10 @@ fn Session.report_some(edit self, edit rng: random.Rng) {
     Pin { row, column: rng.below(width + 2 * margin) - margin }
   })
 
+  @report(pins)
+}
+
+fn Session.report(edit self, pins: [Pin]) {
   known = @driver.faults()
   if pins.first_where(pin => not @plain.any(plain => plain.pin == pin)) is some(off) {
     expect @driver.report_stuck(pins) fails OffTablet { pin } and pin == off
@@ -280,6 +291,7 @@ fn Session.check_harm(self, known: [Fault], free_pulses: Map<Pin, Int>, progress
   for fault in known {
     if faults.any(later => later.pin == fault.pin) { continue }
     expect @bench.reading is some(reading) and reading.raised.has(fault.pin) != fault.is_raised
+    expect @bench.reading is some(reading) and not reading.touched.has(fault.pin)
   }
 
   if @bench.sent is some(pulse) {
@@ -540,6 +552,38 @@ test "pins that only slip after a step has completed or waited are never listed"
     while session.step() is not some(:complete(_) | :waiting(_)) {}
     expect session.driver.faults() == []
     for plain in session.plain { session.bench.grid.push(plain.pin, rng.below(4) == 0) }
+  }
+}
+
+test "stuck pins that only move under a finger never lose their warnings" (seed: Int) {
+  var rng = random.new(seed)
+  (width, height) = [(1, 1), (3, 2), (66, 2)][rng.below(3)]
+  var session = Session(width, height, [1, 5][rng.below(2)])
+  stuck = session.plain.map(plain => plain.pin).filter(_ => rng.below(3) > 0)
+  resting = Bitmap.drawn_by(width, height, _ => rng.below(2) == 0)
+  for pin in stuck { session.bench.stick(pin, resting.has(pin)) }
+  session.report(stuck)
+  _ = session.step()
+
+  for _ in 0..40 {
+    center = Pin { row: rng.below(height), column: rng.below(width) }
+    match rng.below(6) {
+      0 => session.show(Bitmap.drawn_by(width, height, _ => rng.below(2) == 0))
+      1 => session.bench.mishap = rng.choice(Mishap.all)
+      2 => session.bench.grid.lift_fingers()
+      else => session.bench.place_finger(center, rng.below(3), :light)
+    }
+
+    // A pin may go either way under a finger, and may still be there on the reading after a lift.
+    for pin in stuck {
+      is_loose = session.bench.grid.touching.has(pin)
+      session.bench.stick(pin, if is_loose { rng.below(2) == 0 } else { resting.has(pin) })
+    }
+
+    if rng.below(4) == 0 { session.bench.grid.lift_fingers() }
+    _ = session.step()
+    expect session.driver.faults().map(fault => fault.pin) == stuck
+    if session.bench.sent is some(pulse) { expect not stuck.any(pin => pulse.selects(pin)) }
   }
 }
 
