@@ -26,6 +26,8 @@
 12. A report that was accepted is never lost. It stands until its pin is listed or I forget the
     faults.
 13. A pin that I didn't report is never listed without its three pulses.
+14. A reading that shows a finger on a listed pin, then or since the reading before, never takes it
+    off the list.
 
 README.md says what *due*, a *round*, a *repeat* and my *spot* are, and has the rules for sheets,
 zooming, panning and reports.
@@ -34,8 +36,7 @@ zooming, panning and reports.
 - A pin under a finger is pulsed once, since a light touch may let it move. If it doesn't, it isn't
   retried until the finger is off it, even if the pressure eases. The driver says "waiting", not
   "complete", until then, and doesn't say which pins it's waiting for.
-- A listed pin stays listed while it's touched, which is when the reader needs the warning most.
-  Rule 4 is about when a pin gets on the list.
+- Rule 4 is about when a pin gets on the list, so it doesn't clash with rule 14.
 - The tablet has to report each pin that was touched at any moment since the last reading. Without
   that, no driver can tell a stuck pin from one that a finger blocked only during the pulse.
 - A pulse selects no pin that's in place, though that would save pulses. Every selected pin is taken
@@ -59,9 +60,8 @@ zooming, panning and reports.
 - A pin that has had its three pulses and then moves, even off the list, is listed with no retry if
   it slips before its pulses have started over. A report neither adds to those pulses nor starts
   them over.
-- A stuck pin isn't pulsed again, and stays listed from picture to picture, until it's seen to move
-  or the faults are forgotten. A fresh three pulses don't take it off the list. Faults aren't saved
-  from one run to the next.
+- A stuck pin stays listed from picture to picture, and a fresh three pulses don't take it off the
+  list. Faults aren't saved from one run to the next.
 - A pin that's stuck where the picture wants it is only listed if I report it, since correct pins
   are never moved.
 - A report is taken on trust. A sound pin that I report is listed too, even if it has moved since.

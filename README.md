@@ -62,7 +62,13 @@ stuck. That leaves two limits:
 - A pin that only slips after the picture is finished is raised each time, and is only listed if you
   report it.
 - Anything that the tablet can't feel, such as a book, gets a pin listed if it holds it down through
-  three pulses. The pin is then left down until it's seen to move or you call `forget_faults()`.
+  three pulses. The pin is then left down until it comes off the list.
+
+A reading shows a pin *untouched* if no finger is on it, or has been since the reading before.
+Unless you call `forget_faults()`, a pin only comes off the list on a reading that shows it
+untouched, and the other way from the last reading that did. So one that gives under your finger and
+springs back keeps its warning. While it's listed it gets no pulses, and its `is_raised` and
+`is_misleading` go by the latest reading, touched or not.
 
 Pulses go in *rounds*, so that the pins at the hand can't hold up the rest. A pin is *due* if it's
 wrong, and is neither listed nor blocked by a finger.
@@ -96,8 +102,7 @@ driver.report_stuck([Pin { row: 1, column: 3 }]) catch refusal { Console.print("
   keep stepping after `:complete`.
 - A lost reading, or a new picture, sheet or view, leaves a report standing. `forget_faults()` drops
   it.
-- Once a pin is listed, its report is used up, and it's a fault like any other. It gets no pulses,
-  and comes off the list when it's seen to move or you forget the faults.
+- Once a pin is listed, its report is used up, and it's a fault like any other.
 
 ## Zooming and panning
 A *sheet* is a dot picture of any size, and the tablet shows a *view* of it. The pins cover
@@ -134,9 +139,8 @@ drawing. Faults belong to the tablet's pins, and `is_misleading` follows the vie
 These hold for every picture, sheet, size and limit, within the gaps under "Where the proofs stop".
 The claims are on `Driver` in pingraph.stet, and those that span many calls are in proved.stet.
 
-A pin is *listed* if `faults()` has it. A reading shows it *untouched* if no finger is on it, or has
-been since the reading before. *The hand* is where a step last felt a touch, even if you've lifted
-it since. Before any touch, it's the top left pin.
+A pin is *listed* if `faults()` has it. *The hand* is where a step last felt a touch, even if you've
+lifted it since. Before any touch, it's the top left pin.
 
 ### Drawing
 - **Pulses are safe.** A pulse never selects more pins than the limit, or a pin that's correct,
@@ -168,7 +172,8 @@ it since. Before any touch, it's the top left pin.
   that then shows it wrong. The count starts over when a reading shows a finger on the pin or is
   lost, when a step completes or waits with the pin in place, when a new picture wants it the other
   way, and when you forget the faults.
-- **A listed pin stays listed** until a reading shows that it has moved, or you forget the faults. A
+- **No finger takes a warning away.** A listed pin stays listed, and gets no pulse, until you forget
+  the faults, or a reading shows it untouched and the other way from the last reading that did. A
   new picture, sheet, zoom or pan neither lists nor unlists a pin.
 - **`forget_faults()` is a fresh start.** After it, no pin is listed until it has had three new
   confirmed pulses or a new report.

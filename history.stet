@@ -6,6 +6,8 @@ import ./pin_state { PinState, Sensed }
 pub type History {
   // As last sensed.
   pub readonly raised: u64 = 0,
+  // As last sensed with no finger on the pin, then or since the reading before.
+  raised_untouched: u64 = 0,
   // Pulsed in vain, and under a finger ever since.
   blocked: u64 = 0,
   // Pulsed at least this often since the pin was last excused. A pulse that works counts too, until
@@ -13,7 +15,8 @@ pub type History {
   pulsed_once: u64 = 0,
   pulsed_twice: u64 = 0,
   pulsed_thrice: u64 = 0,
-  // Found wrong after three such pulses, or listed on a report, and not seen to move since.
+  // Found wrong after three such pulses, or listed on a report, and not seen to move since,
+  // except under a finger.
   pub readonly faulty: u64 = 0,
   // Reported as stuck, and not listed yet.
   pub readonly reported: u64 = 0,
@@ -37,9 +40,12 @@ pub inline fn History.observe(edit self, wanted: u64, raised: u64, touching: u64
   }
 
   wrong = raised ^ wanted
-  moved = raised ^ @raised
   felt = touching | touched
   @excuse(felt)
+
+  // A stuck pin can give under a finger and spring back, so only an untouched one counts as moved.
+  moved = (raised ^ @raised_untouched) & ~felt
+  @raised_untouched ^= moved
 
   // A touched pin is never declared broken, so its report waits for the finger to go.
   @faulty = (@faulty & ~moved) | (@pulsed_thrice & wrong) | (@reported & ~felt)
@@ -136,6 +142,7 @@ pub spec fn History.pin(self, bit: Int) -> PinState {
 
   claim 0 <= result.pulses <= 3
   claim result.is_raised == has_bit(@raised, bit) and result.is_faulty == has_bit(@faulty, bit)
+  claim result.was_raised_untouched == has_bit(@raised_untouched, bit)
   claim result.is_blocked == has_bit(@blocked, bit)
   claim result.is_reported == has_bit(@reported, bit)
   claim not (result.is_reported and result.is_faulty)
@@ -153,6 +160,7 @@ pub spec fn History.pin(self, bit: Int) -> PinState {
 
   PinState {
     is_raised: has_bit(@raised, bit),
+    was_raised_untouched: has_bit(@raised_untouched, bit),
     pulses,
     is_blocked: has_bit(@blocked, bit),
     is_faulty: has_bit(@faulty, bit),

@@ -6,6 +6,8 @@ pub module
 pub spec data PinState {
   // As last sensed.
   is_raised: Bool = false,
+  // As last sensed with no finger on it, then or since the reading before.
+  was_raised_untouched: Bool = false,
   // The confirmed pulses that are held against the pin, up to three.
   pulses: Int = 0,
   // Pulsed, and every reading since has shown it wrong with a finger on it.
@@ -26,9 +28,10 @@ pub spec fn PinState.observed(self, is_wanted: Bool, sensed: Sensed) -> PinState
   pulses = if has_finger { 0 } else { @pulses }
   PinState {
     is_raised: sensed.is_raised,
+    was_raised_untouched: if has_finger { @was_raised_untouched } else { sensed.is_raised },
     pulses,
     is_blocked: @is_blocked and is_wrong and sensed.is_touched_now,
-    is_faulty: (@is_faulty and sensed.is_raised == @is_raised)
+    is_faulty: (@is_faulty and (has_finger or sensed.is_raised == @was_raised_untouched))
       or (is_wrong and pulses == 3)
       or (@is_reported and not has_finger),
     is_reported: @is_reported and has_finger,

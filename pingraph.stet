@@ -368,21 +368,14 @@ pub fn Driver.step(edit self) -> Progress fails Problem uses Tablet {
     }
   }
 
-  // Only a reading that shows no finger on a pin, then or since the last one, takes it off the
-  // list.
+  // A pin only comes off the list on a reading that shows no finger on it, then or since the last
+  // one, and shows it the other way from the last such reading.
   claim every pin: Pin {
     if (old self).is_faulty(pin) and not @is_faulty(pin) {
       last Tablet.read returned :sensed(reading)
         and is_readable(reading, @picture)
         and is_untouched(pin, reading)
-    }
-  }
-
-  // A pin stays listed until a reading shows that it has moved.
-  claim every pin: Pin {
-    if (old self).is_faulty(pin) and not @is_faulty(pin) {
-      last Tablet.read returned :sensed(reading)
-        and reading.raised.has(pin) != (old self).state(pin).is_raised
+        and reading.raised.has(pin) != (old self).state(pin).was_raised_untouched
     }
   }
 

@@ -160,11 +160,18 @@ pub fn while_a_pin_stays_put(edit driver: Driver, pin: Pin, is_up: Bool, calls: 
     driver.is_faulty(pin) and is_never_pulsed(pin)
   }
 
-  _ = driver.step() catch _ {}
+  step_with_a_fault(edit driver, pin, is_up)
   if not lists(driver, pin) { return false }
   for call in calls {
+    invariant driver.picture.is_same_size(grid) and Tablet.read.calls.size >= 1
+    invariant if began_untouched(pin, grid) and stays_put(pin, is_up, grid) {
+      driver.is_faulty(pin)
+        and driver.state(pin).was_raised_untouched == is_up
+        and is_never_pulsed(pin)
+    }
+
     match call {
-      :step => _ = driver.step() catch _ {}
+      :step => step_with_a_fault(edit driver, pin, is_up)
       :change(change) => make(edit driver, change)
       :forget_faults => break
       :report(pins) => driver.report_stuck(pins) catch _ {}
@@ -172,6 +179,36 @@ pub fn while_a_pin_stays_put(edit driver: Driver, pin: Pin, is_up: Bool, calls: 
   }
 
   true
+}
+
+// Takes a step, and says just what that does to one pin's warning.
+fn step_with_a_fault(edit driver: Driver, pin: Pin, is_up: Bool) {
+  spec was = (old driver).state(pin)
+
+  claim Tablet.read.calls.size == 1 and driver.picture == old driver.picture
+  claim if driver.is_faulty(pin) { is_never_pulsed(pin) }
+  claim if stays_put(pin, is_up, driver.picture) and began_untouched(pin, driver.picture) {
+    driver.state(pin).was_raised_untouched == is_up
+  }
+
+  claim if stays_put(pin, is_up, driver.picture)
+      and was.is_faulty
+      and was.was_raised_untouched == is_up {
+    driver.is_faulty(pin) and driver.state(pin).was_raised_untouched == is_up
+  }
+
+  _ = driver.step() catch _ {}
+  prove began_untouched(pin, driver.picture)
+    == (last Tablet.read returned :sensed(reading)
+      and is_readable(reading, driver.picture)
+      and is_untouched(pin, reading))
+  prove if last Tablet.pulse(pulse) returned _ and is_driven(pulse, pin) {
+    last Tablet.read returned :sensed(reading) and (old driver).is_due_on(pin, reading)
+  }
+
+  prove if last Tablet.pulse(pulse) returned _ and is_driven(pulse, pin) {
+    not driver.is_faulty(pin)
+  }
 }
 
 // The first reading arrived, and showed no finger on the pin.

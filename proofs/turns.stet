@@ -113,7 +113,9 @@ proof fn some_turn_is_taken(driver: Driver) {
 spec fn is_no_worse(earlier: PinState, later: PinState) -> Bool {
   later.pulses <= earlier.pulses
     and (if later.is_blocked { earlier.is_blocked })
-    and if later.is_faulty { earlier.is_faulty and later.is_raised == earlier.is_raised }
+    and if later.is_faulty {
+      earlier.is_faulty and later.was_raised_untouched == earlier.was_raised_untouched
+    }
 }
 
 // Takes a step. If it passes the pin over, there's less time left to wait.

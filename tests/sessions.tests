@@ -12,6 +12,7 @@ type PlainPin {
   pin: Pin,
   is_wanted: Bool = false,
   is_raised: Bool = false,
+  was_raised_untouched: Bool = false,
   pulses: Int = 0,
   is_blocked: Bool = false,
   is_faulty: Bool = false,
@@ -22,8 +23,12 @@ type PlainPin {
 fn PlainPin.is_unfinished(self) -> Bool { @is_raised != @is_wanted and not @is_faulty }
 
 fn PlainPin.observe(edit self, reading: Reading) {
-  if reading.raised.has(@pin) != @is_raised { @is_faulty = false }
   @is_raised = reading.raised.has(@pin)
+  if not reading.touched.has(@pin) {
+    if @is_raised != @was_raised_untouched { @is_faulty = false }
+    @was_raised_untouched = @is_raised
+  }
+
   if reading.touched.has(@pin) { @pulses = 0 }
   if @is_raised == @is_wanted or not reading.touching.has(@pin) { @is_blocked = false }
   if @is_raised != @is_wanted and @pulses >= 3 { @is_faulty = true }
@@ -113,6 +118,8 @@ type Session {
   damaged: Set<Pin> = Set(),
   // The pins whose reports were accepted, and that haven't been listed or forgotten since.
   reports: Set<Pin> = Set(),
+  // The listed pins that were up on the last reading that showed them untouched.
+  left_up: Set<Pin> = Set(),
   // On how many readings in a row each pin has been due, with no pulse and no new picture.
   passed_over: Map<Pin, Int> = Map(),
 }
@@ -246,6 +253,10 @@ fn Session.step(edit self) -> Progress? {
   @check_harm(known, free_pulses, progress)
   for fault in @driver.faults() { _ = @reports.swap_remove(fault.pin) }
   if @bench.reading is some(reading) {
+    @left_up = Set.of(@driver.faults().map(fault => fault.pin).filter(pin => {
+      if reading.touched.has(pin) { @left_up.has(pin) } else { reading.raised.has(pin) }
+    }))
+
     @check_against_plain(reading, progress)
   } else {
     expect @bench.sent is none and @driver.faults() == known
@@ -290,8 +301,9 @@ fn Session.check_harm(self, known: [Fault], free_pulses: Map<Pin, Int>, progress
 
   for fault in known {
     if faults.any(later => later.pin == fault.pin) { continue }
-    expect @bench.reading is some(reading) and reading.raised.has(fault.pin) != fault.is_raised
-    expect @bench.reading is some(reading) and not reading.touched.has(fault.pin)
+    expect @bench.reading is some(reading)
+      and not reading.touched.has(fault.pin)
+      and reading.raised.has(fault.pin) != @left_up.has(fault.pin)
   }
 
   if @bench.sent is some(pulse) {
