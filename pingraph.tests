@@ -487,3 +487,16 @@ test "the pulse after a repeat fills its spare budget from any due pins" {
   for _ in 0..2 { expect rig.pulsed_columns() == [0, 1] }
   expect rig.pulsed_columns() == [1, 2]
 }
+
+test "a pin that blinks at the hand doesn't hold up the rest" {
+  var rig = Rig("####\n", 1)
+  for step, column in [0, 0, 1, 2, 0, 3] {
+    rig.driver.show(Bitmap.parse(if step % 2 == 0 { "####\n" } else { ".###\n" }))
+    expect rig.pulsed_columns() == [column]
+  }
+
+  rig.driver.show(Bitmap.parse("####\n"))
+  expect rig.step() == :complete([])
+  rig.driver.show(Bitmap.parse(".###\n"))
+  expect rig.step() == :pulsed(Pulse { direction: :lower, rows: [1], columns: [0b0001] })
+}

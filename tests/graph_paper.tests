@@ -53,6 +53,19 @@ test "graph paper appears though the top left pin is stuck and every fourth read
   expect lesson.count_down_except(pin => pin == stuck) == 0 and lesson.driver.faults() == []
 }
 
+test "graph paper appears while a cursor blinks under the finger" {
+  var lesson = Lesson()
+  (paper, cursor) = (lesson.driver.picture, Pin { row: 31, column: 31 })
+  with_cursor = Bitmap.drawn_by(120, 60, pin => paper.has(pin) or pin == cursor)
+  lesson.grid.place_finger(cursor, 2, :light)
+  for step in 1..=220 {
+    lesson.driver.show(if step % 2 == 1 { with_cursor } else { paper })
+    _ = lesson.step()
+  }
+
+  expect lesson.count_down_except(_ => false) == 0 and lesson.driver.faults() == []
+}
+
 // How many of the picture's pins are still down, apart from those that have an excuse.
 fn Lesson.count_down_except(self, is_excused: fn(Pin) -> Bool) -> Int {
   down = Bitmap.drawn_by(120, 60, pin => {
