@@ -353,18 +353,19 @@ pub fn after_the_hand_lifts(edit driver: Driver) -> Progress? uses Tablet {
 }
 
 // No pin is held up for ever. Take any driver, whatever it has been through, and any calls up to
-// the first that changes the picture or lists the pin, as a step may do after a report. A pin that
-// stays due is passed over on at most four readings for each pin of the grid, whatever the hand and
-// the other pins do, and whichever answers are lost.
+// the first that wants the pin the other way or lists it, as a step may do after a report. A pin
+// that stays due is passed over on at most four readings for each pin of the grid, whatever the
+// hand, the other pins and the rest of the picture do, and whichever answers are lost.
 pub fn while_a_pin_is_due(edit driver: Driver, pin: Pin, calls: [Call]) uses Tablet {
   claim if is_passed_over(old driver, pin) {
     readings(old driver.picture) <= 4 * driver.picture.width * driver.picture.height
   }
 
-  picture = driver.picture
+  is_wanted = driver.picture.has(pin)
   proof some_turn_is_taken(driver)
   for call in calls {
-    invariant driver.picture == old driver.picture
+    invariant driver.picture.is_same_size(old driver.picture)
+    invariant driver.picture.has(pin) == is_wanted
     invariant if is_passed_over(old driver, pin) {
       is_no_worse((old driver).state(pin), driver.state(pin))
     }
@@ -382,7 +383,7 @@ pub fn while_a_pin_is_due(edit driver: Driver, pin: Pin, calls: [Call]) uses Tab
       }
       :change(change) => {
         make(edit driver, change)
-        if driver.picture != picture { return }
+        if driver.picture.has(pin) != is_wanted { return }
       }
       :forget_faults => driver.forget_faults()
       :report(pins) => driver.report_stuck(pins) catch _ {}

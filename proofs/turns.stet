@@ -38,7 +38,7 @@ spec fn turns_left_at(driver: Driver, row: Int, column: Int) -> Int {
 
 // Every pin that had had its turn still has.
 spec fn keeps_turns(earlier: Driver, later: Driver) -> Bool {
-  earlier.picture == later.picture and every pin: Pin {
+  earlier.picture.is_same_size(later.picture) and every pin: Pin {
     if earlier.state(pin).has_had_turn { later.state(pin).has_had_turn }
   }
 }

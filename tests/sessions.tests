@@ -120,7 +120,7 @@ type Session {
   reports: Set<Pin> = Set(),
   // The listed pins that were up on the last reading that showed them untouched.
   left_up: Set<Pin> = Set(),
-  // On how many readings in a row each pin has been due, with no pulse and no new picture.
+  // On how many readings in a row each pin has been due, with no pulse.
   passed_over: Map<Pin, Int> = Map(),
 }
 
@@ -150,7 +150,6 @@ fn Session.follow_view(edit self) {
   expect @driver.overview_scale() == @plain_view.overview_scale()
   for edit plain in @plain {
     if picture.has(plain.pin) == plain.is_wanted { continue }
-    @passed_over = Map()
     plain = PlainPin { ..plain, is_wanted: not plain.is_wanted, pulses: 0, is_blocked: false }
     plain.has_had_turn = false
   }
@@ -530,6 +529,25 @@ test "no pin is held up by troubles that keep coming back" (seed: Int) {
     }
 
     _ = session.step()
+  }
+}
+
+test "no pin is held up by a picture that keeps changing" (seed: Int) {
+  var rng = random.new(seed), session = Session(3, 2, each(1, 2))
+  still = Bitmap.drawn_by(3, 2, _ => rng.below(4) > 0)
+  blinking = Bitmap.drawn_by(3, 2, _ => rng.below(2) == 0)
+  frames = List.filled_by(2 + rng.below(3), _ => {
+    Bitmap.drawn_by(3, 2, pin => if blinking.has(pin) { rng.below(2) == 0 } else { still.has(pin) })
+  })
+
+  session.bench.place_finger(Pin { row: rng.below(2), column: rng.below(3) }, 0, :light)
+  for turn in 0..80 {
+    session.show(frames[turn % frames.size])
+    _ = session.step()
+  }
+
+  for plain in session.plain {
+    expect blinking.has(plain.pin) or session.bench.grid.raised.has(plain.pin) == plain.is_wanted
   }
 }
 
