@@ -17,8 +17,8 @@
 6. Once I lift my hand, the picture gets finished, whatever pins are stuck.
 7. A pin is never newly listed for pulses from before a step that said complete or waiting with that
    pin in place.
-8. While the picture stays the same and readings keep arriving, a pin that stays due gets a pulse in
-   the end, whatever my hand and the other pins do.
+8. While readings keep arriving, a pin that stays due gets a pulse in the end, whatever my hand, the
+   other pins and the rest of the picture do.
 9. When a step says complete, each pin that isn't listed is up exactly if it covers a raised dot, so
    no line in view vanishes at any scale.
 10. A zoom leaves the dot that was my spot under the same pin.

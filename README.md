@@ -72,8 +72,10 @@ springs back keeps its warning. While it's listed it gets no pulses, and its `is
 
 Pulses go in *rounds*, so that the pins at the hand can't hold up the rest. A pin is *due* if it's
 wrong, and is neither listed nor blocked by a finger.
-- A pin has *had its turn* once a pulse of this round has selected it, confirmed or not. If a new
-  picture wants it the other way, it hasn't had its turn.
+- A pin has *had its turn* once a pulse of this round has selected it, confirmed or not. It keeps
+  its turn until the round ends, even if a new picture, sheet or view wants it the other way. So a
+  blinking pin can't stop the graph, but after a pan during a drawing, the pins at your hand may get
+  only every second pulse.
 - A pulse starts from the due pin that's nearest to the hand. If that pin had had its turn, the
   pulse is a *repeat*, and the next one starts from the nearest due pin that hasn't.
 - A new round begins when a reading leaves no due pin that hasn't had its turn, and only then.
@@ -156,9 +158,9 @@ lifted it since. Before any touch, it's the top left pin.
 - **At least every second pulse includes a due pin that's nearest to the hand.** Only the pulse
   after a repeat may leave it out, and that one includes the nearest due pin that hasn't had its
   turn. A pulse's other pins may be anywhere. Turns and rounds follow the rules above.
-- **No pin is held up for ever.** While the picture stays the same, a pin that stays due is passed
-  over on at most 4 x width x height readings before it's sent a pulse. That's so whatever the hand
-  and the other pins do, and whichever readings or confirmations are lost.
+- **No pin is held up for ever.** A pin that stays due, and is wanted the same way, is passed over
+  on at most 4 x width x height readings before it's sent a pulse. That's so whatever the hand, the
+  other pins and the rest of the picture do, and whichever readings or confirmations are lost.
 - **The picture gets finished once you lift your hand.** If you make no call but `step`, every
   reading arrives and shows no finger, and every pulse is confirmed, then a step says `:complete`
   within 3 x width x height pulses, however pins stick or slip.

@@ -20,7 +20,7 @@ pub type History {
   pub readonly faulty: u64 = 0,
   // Reported as stuck, and not listed yet.
   pub readonly reported: u64 = 0,
-  // Selected by a pulse of this round, and not given a new place to go since.
+  // Selected by a pulse of this round.
   pub readonly had_turn: u64 = 0,
 }
   // Listing a pin uses up its report.
@@ -96,7 +96,8 @@ pub inline fn History.excuse_in_place(edit self, wanted: u64) {
   @excuse(~(@raised ^ wanted))
 }
 
-// These pins have a new place to go, so earlier pulses say nothing about them.
+// These pins have a new place to go, so earlier pulses aren't held against them. They keep their
+// turns, or one that blinks could take every pulse.
 pub inline fn History.retarget(edit self, changed: u64) {
   claim every bit in 0..64 {
     was = (old self).pin(bit)
@@ -104,7 +105,6 @@ pub inline fn History.retarget(edit self, changed: u64) {
   }
 
   @blocked &= ~changed
-  @had_turn &= ~changed
   @excuse(changed)
 }
 

@@ -57,7 +57,7 @@ pub spec fn PinState.paused(self, is_wanted: Bool) -> PinState {
 
 // The picture now wants the pin the other way.
 pub spec fn PinState.retargeted(self) -> PinState {
-  PinState { ..self, pulses: 0, is_blocked: false, has_had_turn: false }
+  PinState { ..self, pulses: 0, is_blocked: false }
 }
 
 // A report named the pin, which changes nothing if it's listed.

@@ -68,12 +68,10 @@ pub type Driver {
       if @is_reported(pin) { (old self).is_reported(pin) }
     }
   }
-  // Only a step can end a round or give a pin its turn. A pin only gets its turn back by being
-  // wanted the other way.
+  // Only a step can end a round or give a pin its turn, and no picture gives a turn back.
   claim every pub method except [step] {
     @was_repeat == old @was_repeat and every pin: Pin {
-      @state(pin).has_had_turn
-        == ((old self).state(pin).has_had_turn and @picture.has(pin) == (old @picture).has(pin))
+      @state(pin).has_had_turn == (old self).state(pin).has_had_turn
     }
   }
 
@@ -253,7 +251,7 @@ fn Driver.change_view(edit self, view: View) {
   @picture = picture
 }
 
-// Starts afresh with each pin that the next picture wants the other way.
+// Stops holding earlier pulses against each pin that the next picture wants the other way.
 fn Driver.retarget(edit self, next: Bitmap) {
   proved require next.is_same_size(@picture)
   claim every pin: Pin {

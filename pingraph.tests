@@ -473,10 +473,23 @@ test "a touch, a lost reading, a new picture and a cleaning neither end a round 
   for column in [1, 0, 2] { expect rig.pulsed_columns() == [column] }
 }
 
-test "a pin that a new picture wants the other way hasn't had its turn" {
+test "a pin keeps its turn when a new picture, sheet or view wants it the other way" {
   var rig = jammed_rig()
   for column in [0, 0, 1, 0] { expect rig.pulsed_columns() == [column] }
-  rig.driver.show(Bitmap.parse("#.##\n"))
+  match each(0..3) {
+    0 => rig.driver.show(Bitmap.parse("#.##\n"))
+    1 => rig.driver.open(Bitmap.parse("#...#.#.\n"))
+    else => {
+      rig.driver.open(Bitmap.parse("##.####.\n"))
+      rig.driver.zoom(1)
+      _ = rig.driver.pan(0, 1)
+    }
+  }
+
+  expect rig.driver.picture.drawing() == "#.##\n"
+
+  // The last pulse was a repeat, so column 1 has to wait for one more, though it's nearer.
+  expect rig.pulsed_columns() == [2]
   expect rig.step() == :pulsed(Pulse { direction: :lower, rows: [1], columns: [0b0010] })
 }
 

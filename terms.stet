@@ -96,8 +96,9 @@ pub spec fn Driver.state_after_step(self, pin: Pin) -> PinState {
   }
 }
 
-// The driver has taken its picture as a new one. Each pin that's now wanted the other way starts
-// afresh, no pin was listed or unlisted, and nothing else that a step goes by has changed.
+// The driver has taken its picture as a new one. Each pin that's now wanted the other way has a
+// fresh three pulses and isn't blocked, no pin was listed or unlisted, and nothing else that a step
+// goes by has changed.
 pub spec fn Driver.is_retargeted_from(self, earlier: Driver) -> Bool {
   @picture.is_same_size(earlier.picture)
     and @hand == earlier.hand

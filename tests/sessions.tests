@@ -151,7 +151,6 @@ fn Session.follow_view(edit self) {
   for edit plain in @plain {
     if picture.has(plain.pin) == plain.is_wanted { continue }
     plain = PlainPin { ..plain, is_wanted: not plain.is_wanted, pulses: 0, is_blocked: false }
-    plain.has_had_turn = false
   }
 }
 
@@ -555,7 +554,11 @@ test "if no pin needs a second pulse, every pulse starts from the nearest" (seed
   var rng = random.new(seed), session = Session(7, 4, each(1, 5))
   for turn in 0..60 {
     if turn == 0 or rng.below(10) == 0 {
-      session.show(Bitmap.drawn_by(7, 4, _ => rng.below(2) == 0))
+      // A pin that has had its turn would need a second pulse if it were wanted the other way.
+      session.show(Bitmap.drawn_by(7, 4, pin => {
+        plain = session.plain[7 * pin.row + pin.column]
+        if plain.has_had_turn { plain.is_wanted } else { rng.below(2) == 0 }
+      }))
     }
 
     session.bench.grid.lift_fingers()
