@@ -1,17 +1,14 @@
 # Notes
 
 ## Open questions
-- Should a reported pin be listed while my finger is on it? The ticket has the next reading list it,
-  but rule 4 and SPEC.md say that a touched pin is never declared broken, and the ticket doesn't
-  lift that. So for now rule 4 wins. The report stands until a reading shows no finger on the pin,
-  then or since the reading before. Meanwhile the pin is treated like any other: if it's wrong it's
-  pulsed and waited for, and if it's right a step can say "complete" without listing it.
+None.
 
 ## Rules that must always hold
 1. A pulse never moves a pin that was already correct.
 2. A pulse never moves more pins at once than the limit allows.
 3. When the driver says it's complete, every pin matches the picture or is listed as faulty.
-4. A pin that I'm touching, or that my finger blocked, is never declared broken.
+4. A pin that I'm touching, or that my finger blocked, is never declared broken, even if I report
+   it.
 5. The pins nearest to my hand change first, except in the pulse after a repeat. So at least every
    second pulse includes a due pin that's nearest to my hand.
 6. Once I lift my hand, the picture gets finished, whatever pins are stuck.
@@ -28,6 +25,7 @@
 13. A pin that I didn't report is never listed without its three pulses.
 14. A reading that shows a finger on a listed pin, then or since the reading before, never takes it
     off the list.
+15. The suspect pins are just those that are listed, or whose reports still stand.
 
 README.md says what *due*, a *round*, a *repeat* and my *spot* are, and has the rules for sheets,
 zooming, panning and reports.

@@ -52,6 +52,7 @@ fn main() {
 | `show(picture)` | Changes the picture, even halfway through the last one. It has to be the tablet's size. Only the pins that differ move. |
 | `faults()` | Lists the stuck pins. One `is_misleading` if this picture needs it the other way. |
 | `report_stuck(pins)` | Reports pins that you know are stuck, so that they're listed with no pulses first. |
+| `suspect_pins()` | Gives each pin that's listed, or whose report still stands. These are the ones to save. |
 | `forget_faults()` | Tries the stuck pins again, drops any reports, and gives every pin a fresh three pulses. Call it after a cleaning. |
 | `Bitmap.parse`, `Bitmap.drawn_by` | Make a picture from a drawing, or from a test of each pin. |
 
@@ -88,8 +89,9 @@ finger that comes and goes during three pulses running can get a sound pin liste
 goes if other code calls `read`, since the driver never sees the touches that were reported there.
 
 ## Reporting stuck pins
-A new driver knows of no faults. Keep your own list between runs, and report it at any time, even
-before the first step.
+A new driver knows of no faults. **Save `suspect_pins()` between runs,** and report them at any
+time, even before the first step. Don't save `faults()`, which leaves out a reported pin until a
+reading has shown it untouched.
 
 ```stet
 driver.report_stuck([Pin { row: 1, column: 3 }]) catch refusal { Console.print("{refusal}") }
@@ -101,7 +103,7 @@ driver.report_stuck([Pin { row: 1, column: 3 }]) catch refusal { Console.print("
   chooses a pulse, each as up or down as that reading shows it, even if the picture wants it there.
 - **A touched pin isn't listed, even if you reported it.** Its report stands until a reading shows
   no finger on it, then or since the reading before. Until then it's driven like any other pin. So
-  keep stepping after `:complete`.
+  keep stepping after `:complete`, and use `suspect_pins()` to warn of it meanwhile.
 - A lost reading, or a new picture, sheet or view, leaves a report standing. `forget_faults()` drops
   it.
 - Once a pin is listed, its report is used up, and it's a fault like any other.
@@ -182,6 +184,8 @@ lifted it since. Before any touch, it's the top left pin.
 - **A report is never lost.** It stands until its pin is listed or you forget the faults. The first
   reading that shows the pin untouched lists it as up or down, and uses up the report. A report
   lists nothing by itself, and does nothing to a pin that's already listed or that it doesn't name.
+- **The suspects are just the pins that are listed or have a report standing,** each once and in
+  reading order.
 - **A report is refused just when a pin is off the tablet.** The refusal names the first such pin,
   and changes nothing.
 

@@ -149,12 +149,51 @@ pub fn Bitmap.clear(edit self) {
   @words.fill(0)
 }
 
+// The pins whose bits are set, in reading order.
+internal fn Bitmap.pins(self) -> List<Pin> {
+  claim every pin: Pin { result.has(pin) == @has(pin) }
+  claim is_in_reading_order(result)
+
+  var pins = List<Pin>()
+  for row in 0..@height {
+    for index, word in @row(row) {
+      invariant is_in_reading_order(pins)
+      invariant every pin: Pin {
+        pins.has(pin) == (@has(pin) and comes_before(pin, row, 64 * index))
+      }
+
+      if word == 0 { continue }
+      for bit in 0..64 {
+        invariant is_in_reading_order(pins)
+        invariant every pin: Pin {
+          pins.has(pin) == (@has(pin) and comes_before(pin, row, 64 * index + bit))
+        }
+
+        if (word >> bit) & 1 == 1 { pins.push(Pin { row, column: 64 * index + bit }) }
+      }
+    }
+  }
+
+  pins
+}
+
 // Returns a bitmap of the same size, made from each word and its position.
 internal inline fn Bitmap.map_words(self, make: fn(Int, u64) -> u64) -> Bitmap {
   proved require every at, word in @words { make(at, word) & spare_bits(@width, at) == 0 }
 
   words = List.filled_by(@words.size, at => make(at, @words[at]))
   Bitmap { width: @width, height: @height, stride: @stride, words }
+}
+
+// Each pin comes before all those that follow it, so none is there twice.
+pub spec fn is_in_reading_order(pins: [Pin]) -> Bool {
+  every at, later in pins {
+    every earlier in 0..at { comes_before(pins[earlier], later.row, later.column) }
+  }
+}
+
+spec fn comes_before(pin: Pin, row: Int, column: Int) -> Bool {
+  pin.row < row or (pin.row == row and pin.column < column)
 }
 
 // The bits of word `at` that are past the last column.

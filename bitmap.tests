@@ -33,6 +33,12 @@ test "setting a pin changes no other, on either side of a word's edge" {
   expect bitmap.is_blank()
 }
 
+test "pins are given in reading order, on either side of a word's edge" {
+  pins = [(0, 63), (0, 64), (0, 129), (2, 0), (2, 128)].map(((row, column)) => Pin { row, column })
+  expect Bitmap.drawn_by(130, 3, pin => pins.has(pin)).pins() == pins
+  expect Bitmap(each(0, 130), each(0, 3)).pins() == []
+}
+
 test "a row's bits past the last column are dropped" {
   width = each(1, 63, 64, 65, 128)
   var bitmap = Bitmap(width, 3)

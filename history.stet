@@ -127,6 +127,9 @@ pub inline fn History.forget_faults(edit self) {
   @reported = 0
 }
 
+// The pins that are listed, or whose reports still stand.
+pub inline fn History.suspect(self) -> u64 { @faulty | @reported }
+
 // The pins that still have to move.
 pub inline fn History.unfinished(self, wanted: u64) -> u64 { (@raised ^ wanted) & ~@faulty }
 

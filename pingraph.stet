@@ -13,7 +13,7 @@ pub module
 
 part terms, proofs/pingraph
 
-import ./bitmap { Bitmap, Pin, spare_bits }
+import ./bitmap { Bitmap, Pin, is_in_reading_order, spare_bits }
 import ./hand { Hand }
 import ./history { History, sensed_bit }
 import ./pin_state { PinState, Sensed }
@@ -481,6 +481,16 @@ fn Driver.list_faults(self, row: Int, index: Int, edit faults: List<Fault>) {
     is_raised = (history.raised >> bit) & 1 == 1
     faults.push(Fault { pin, is_raised, is_misleading: is_raised != @picture.has(pin) })
   }
+}
+
+// The pins that are listed, or whose reports still stand, in reading order. These are the ones to
+// save, and to report on the next run.
+pub fn Driver.suspect_pins(self) -> List<Pin> {
+  claim every pin: Pin { result.has(pin) == (@is_faulty(pin) or @is_reported(pin)) }
+  claim is_in_reading_order(result)
+
+  proof bitmap.pins_have_bits(@picture)
+  @picture.map_words((at, _) => @histories[at].suspect()).pins()
 }
 
 // Reports pins that are known to be stuck. Each is listed by the next step whose reading shows no

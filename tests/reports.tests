@@ -140,7 +140,7 @@ test "a reported pin doesn't keep the picture from completing when every fourth 
   expect desk.step() == :complete([stuck_down(at(0, 1))])
 }
 
-// The next three are where rule 4 of NOTES.md outranks listing at the next reading.
+// The next three are rule 4 of NOTES.md, which holds for a reported pin too.
 test "a reported pin that's wrong isn't listed until the finger on it has gone" {
   var desk = Desk([at(0, 1)])
   desk.grid.place_finger(at(0, 1), 0, each(:light, :firm))
@@ -217,11 +217,38 @@ test "a listed pin that a finger pushes down comes off the list once it's seen d
   expect desk.step() == :complete([])
 }
 
+test "a reported pin is a suspect before it's listed, and while a finger keeps it off the list" {
+  both = [at(0, 1), at(1, 1)]
+  var desk = Desk(both)
+  desk.driver.report_stuck([at(1, 1), at(0, 1), at(1, 1)])
+  expect desk.driver.faults() == [] and desk.driver.suspect_pins() == both
+  expect Tablet.read never called
+
+  desk.grid.place_finger(at(1, 1), 0, :light)
+  expect desk.settle() == :complete([stuck_down(at(0, 1))]) and desk.driver.suspect_pins() == both
+
+  desk.grid.lift_fingers()
+  for _ in 0..2 { _ = desk.step() }
+  expect desk.driver.faults().map(fault => fault.pin) == both and desk.driver.suspect_pins() == both
+
+  desk.driver.forget_faults()
+  expect desk.driver.suspect_pins() == []
+}
+
+test "the suspects are the reported pins and those that the driver found" {
+  var desk = Desk([at(0, 1), at(1, 3)])
+  desk.grid.place_finger(at(0, 1), 0, :light)
+  desk.driver.report_stuck([at(0, 1)])
+  expect desk.settle() == :waiting(1) and desk.driver.faults() == [stuck_down(at(1, 3))]
+  expect desk.driver.suspect_pins() == [at(0, 1), at(1, 3)]
+}
+
 test "every pin of a full-size tablet can be reported at once, and none gets a pulse" {
   picture = Bitmap.drawn_by(120, 60, pin => pin.row % 5 == 0)
   var desk = Desk { driver: Driver(picture, 24), grid: Simulator(120, 60, 24) }
   pins = List.filled_by(120 * 60, n => at(n / 120, n % 120))
   desk.driver.report_stuck(pins.reversed() + pins)
+  expect desk.driver.suspect_pins() == pins
   faults = pins.map(pin => Fault { pin, is_raised: false, is_misleading: picture.has(pin) })
   expect desk.step() == :complete(faults)
 }

@@ -152,6 +152,14 @@ fn Session.follow_view(edit self) {
     if picture.has(plain.pin) == plain.is_wanted { continue }
     plain = PlainPin { ..plain, is_wanted: not plain.is_wanted, pulses: 0, is_blocked: false }
   }
+
+  @check_lists()
+}
+
+// This follows each call, since the lists can be asked for at any time.
+fn Session.check_lists(self) {
+  suspects = @plain.filter(plain => plain.is_faulty or plain.is_reported)
+  expect @driver.suspect_pins() == suspects.map(plain => plain.pin)
 }
 
 // Opens a sheet, zooms, pans or goes back to the overview.
@@ -229,6 +237,7 @@ fn Session.report(edit self, pins: [Pin]) {
   }
 
   expect @driver.faults() == known
+  @check_lists()
 }
 
 fn Session.forget_faults(edit self) {
@@ -239,6 +248,8 @@ fn Session.forget_faults(edit self) {
   for edit plain in @plain {
     plain = PlainPin { ..plain, pulses: 0, is_faulty: false, is_reported: false }
   }
+
+  @check_lists()
 }
 
 // Returns none if the step failed.
@@ -266,6 +277,7 @@ fn Session.step(edit self) -> Progress? {
     @bench.free_pulses.retain((pin, _) => raised.has(pin) != picture.has(pin))
   }
 
+  @check_lists()
   progress
 }
 
