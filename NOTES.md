@@ -26,6 +26,8 @@ None.
 14. A reading that shows a finger on a listed pin, then or since the reading before, never takes it
     off the list.
 15. The suspect pins are just those that are listed, or whose reports still stand.
+16. The unfinished pins are just those that aren't listed, and that the last reading showed the
+    other way from the present picture.
 
 README.md says what *due*, a *round*, a *repeat* and my *spot* are, and has the rules for sheets,
 zooming, panning and reports.
@@ -33,7 +35,7 @@ zooming, panning and reports.
 ## Other rules
 - A pin under a finger is pulsed once, since a light touch may let it move. If it doesn't, it isn't
   retried until the finger is off it, even if the pressure eases. The driver says "waiting", not
-  "complete", until then, and doesn't say which pins it's waiting for.
+  "complete", until then, and its count is of the unfinished pins.
 - Rule 4 is about when a pin gets on the list, so it doesn't clash with rule 14.
 - The tablet has to report each pin that was touched at any moment since the last reading. Without
   that, no driver can tell a stuck pin from one that a finger blocked only during the pulse.

@@ -51,10 +51,17 @@ fn main() {
 | `step()` | Reads the sensors and sends at most one pulse. If the tablet doesn't answer it fails, and you can step again. |
 | `show(picture)` | Changes the picture, even halfway through the last one. It has to be the tablet's size. Only the pins that differ move. |
 | `faults()` | Lists the stuck pins. One `is_misleading` if this picture needs it the other way. |
+| `unfinished_pins()` | Gives each pin that isn't listed, and that the last reading showed the other way from the present picture. |
 | `report_stuck(pins)` | Reports pins that you know are stuck, so that they're listed with no pulses first. |
 | `suspect_pins()` | Gives each pin that's listed, or whose report still stands. These are the ones to save. |
 | `forget_faults()` | Tries the stuck pins again, drops any reports, and gives every pin a fresh three pulses. Call it after a cleaning. |
 | `Bitmap.parse`, `Bitmap.drawn_by` | Make a picture from a drawing, or from a test of each pin. |
+
+A wrong pin that a finger keeps coming back to may never be listed, so use `unfinished_pins()` to
+tell the reader which dots and gaps are false. Before any reading, every pin counts as down. A pulse
+or a lost reading doesn't change the answer, and a new picture or view changes it at once. You can
+ask for the unfinished or the suspect pins at any time. Each comes once, in reading order, and
+asking doesn't use the tablet or change anything.
 
 Keep stepping now and then after `:complete`, and pins that get knocked down are raised again. When
 a step says `:complete` or `:waiting`, every pin that's in place gets a fresh three pulses. Until
@@ -157,6 +164,9 @@ lifted it since. Before any touch, it's the top left pin.
   pin was pulsed, and every reading since has shown it wrong and under a finger.
 - **Complete means complete.** When a step says `:complete`, every pin matches the picture or is in
   its list. That list has just the listed pins, each marked as misleading exactly if it's wrong.
+- **The unfinished pins are just those that aren't listed, and are wrong** for the present picture,
+  each once and in reading order. They go by the last reading that arrived and was the right size,
+  and before any, every pin counts as down.
 - **At least every second pulse includes a due pin that's nearest to the hand.** Only the pulse
   after a repeat may leave it out, and that one includes the nearest due pin that hasn't had its
   turn. A pulse's other pins may be anywhere. Turns and rounds follow the rules above.

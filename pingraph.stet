@@ -56,6 +56,10 @@ pub type Driver {
         and if @is_faulty(pin) { (old self).is_faulty(pin) }
     }
   }
+  // Only a step can change where a pin is taken to be.
+  claim every pub method except [step] {
+    every pin: Pin { @state(pin).is_raised == (old self).state(pin).is_raised }
+  }
   // A report stands until its pin is listed or the faults are forgotten.
   claim every pub method except [forget_faults] {
     every pin: Pin {
@@ -377,6 +381,15 @@ pub fn Driver.step(edit self) -> Progress fails Problem uses Tablet {
     }
   }
 
+  // A pin is taken to be where the last reading that arrived showed it, even after a pulse.
+  claim every pin: Pin {
+    if last Tablet.read returned :sensed(reading) and is_readable(reading, @picture) {
+      @state(pin).is_raised == reading.raised.has(pin)
+    } else {
+      @state(pin).is_raised == (old self).state(pin).is_raised
+    }
+  }
+
   claim every pin: Pin { @state(pin) == (old self).state_after_step(pin) }
   claim every pin: Pin {
     if last Tablet.read returned :sensed(reading) and is_readable(reading, @picture) {
@@ -491,6 +504,19 @@ pub fn Driver.suspect_pins(self) -> List<Pin> {
 
   proof bitmap.pins_have_bits(@picture)
   @picture.map_words((at, _) => @histories[at].suspect()).pins()
+}
+
+// The pins that aren't listed, and that the last reading showed the other way from the picture, in
+// reading order. Before any reading, every pin counts as down.
+pub fn Driver.unfinished_pins(self) -> List<Pin> {
+  claim every pin: Pin {
+    result.has(pin) == (not @is_faulty(pin) and @state(pin).is_raised != @picture.has(pin))
+  }
+
+  claim is_in_reading_order(result)
+
+  proof bitmap.pins_have_bits(@picture)
+  @picture.map_words((at, wanted) => @histories[at].unfinished(wanted)).pins()
 }
 
 // Reports pins that are known to be stuck. Each is listed by the next step whose reading shows no

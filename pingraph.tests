@@ -57,6 +57,7 @@ test "pins that were left up before the driver started come down" {
 test "a tablet with no pins is complete" {
   var rig = Rig(each("", "\n"))
   expect rig.step() == :complete([])
+  expect rig.driver.suspect_pins() == [] and rig.driver.unfinished_pins() == []
 }
 
 test "the picture starts beside the hand, and follows it" {
@@ -512,4 +513,19 @@ test "a pin that blinks at the hand doesn't hold up the rest" {
   expect rig.step() == :complete([])
   rig.driver.show(Bitmap.parse(".###\n"))
   expect rig.step() == :pulsed(Pulse { direction: :lower, rows: [1], columns: [0b0001] })
+}
+
+test "the unfinished pins go by the last reading that arrived, and the present picture" {
+  var rig = Rig("##..\n...#\n", 4)
+  wanted = [at(0, 0), at(0, 1), at(1, 3)]
+  expect rig.driver.unfinished_pins() == wanted and Tablet.read never called
+  expect rig.pulsed_columns() == [0, 1] and rig.driver.unfinished_pins() == wanted
+  Tablet.read.answer_next(:down)
+  expect rig.step() fails :tablet_down
+  expect rig.driver.unfinished_pins() == wanted
+  expect rig.pulsed_columns() == [3] and rig.driver.unfinished_pins() == [at(1, 3)]
+  expect rig.step() == :complete([]) and rig.driver.unfinished_pins() == []
+
+  rig.driver.show(Bitmap.parse("#...\n#...\n"))
+  expect rig.driver.unfinished_pins() == [at(0, 1), at(1, 0), at(1, 3)]
 }

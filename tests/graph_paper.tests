@@ -66,6 +66,20 @@ test "graph paper appears while a cursor blinks under the finger" {
   expect lesson.count_down_except(_ => false) == 0 and lesson.driver.faults() == []
 }
 
+test "a jammed pin that a finger keeps stroking is unfinished, and isn't declared broken" {
+  var lesson = Lesson()
+  gap = Pin { row: 30, column: 31 }
+  lesson.grid.set_jammed(gap, true)
+  for step in 0..300 {
+    lesson.grid.lift_fingers()
+    lesson.grid.place_finger(Pin { row: 30, column: 36 - (step % 20 - 10).abs() }, 3, :light)
+    _ = lesson.step()
+  }
+
+  expect lesson.driver.faults() == [] and lesson.driver.suspect_pins() == []
+  expect lesson.driver.unfinished_pins() == [gap]
+}
+
 // How many of the picture's pins are still down, apart from those that have an excuse.
 fn Lesson.count_down_except(self, is_excused: fn(Pin) -> Bool) -> Int {
   down = Bitmap.drawn_by(120, 60, pin => {

@@ -230,9 +230,10 @@ test "a reported pin is a suspect before it's listed, and while a finger keeps i
   desk.grid.lift_fingers()
   for _ in 0..2 { _ = desk.step() }
   expect desk.driver.faults().map(fault => fault.pin) == both and desk.driver.suspect_pins() == both
+  expect desk.driver.unfinished_pins() == []
 
   desk.driver.forget_faults()
-  expect desk.driver.suspect_pins() == []
+  expect desk.driver.suspect_pins() == [] and desk.driver.unfinished_pins() == [at(0, 1)]
 }
 
 test "the suspects are the reported pins and those that the driver found" {
@@ -241,6 +242,7 @@ test "the suspects are the reported pins and those that the driver found" {
   desk.driver.report_stuck([at(0, 1)])
   expect desk.settle() == :waiting(1) and desk.driver.faults() == [stuck_down(at(1, 3))]
   expect desk.driver.suspect_pins() == [at(0, 1), at(1, 3)]
+  expect desk.driver.unfinished_pins() == [at(0, 1)]
 }
 
 test "every pin of a full-size tablet can be reported at once, and none gets a pulse" {

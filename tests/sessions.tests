@@ -160,6 +160,8 @@ fn Session.follow_view(edit self) {
 fn Session.check_lists(self) {
   suspects = @plain.filter(plain => plain.is_faulty or plain.is_reported)
   expect @driver.suspect_pins() == suspects.map(plain => plain.pin)
+  unfinished = @plain.filter(plain => plain.is_unfinished())
+  expect @driver.unfinished_pins() == unfinished.map(plain => plain.pin)
 }
 
 // Opens a sheet, zooms, pans or goes back to the overview.
