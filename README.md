@@ -146,6 +146,13 @@ Console.print("Moved {moved.rows} pins down, at scale {driver.view.scale}")
 A new view or sheet is a new picture under all the rules on this page, even halfway through a
 drawing. Faults belong to the tablet's pins, and `is_misleading` follows the view at once.
 
+Zooming has two limits:
+- A zoom may go to your other hand, since the spot is the first raised dot under either. It may also
+  go to the start of a stroke that you lifted from between two steps, since the whole stroke then
+  counts as your hand.
+- Zooming out to the overview's scale may leave part of the sheet out of view, since the spot stays
+  under its pin. Use `show_overview()` to get all of it back.
+
 ## What's proved
 These hold for every picture, sheet, size and limit, within the gaps under "Where the proofs stop".
 The claims are on `Driver` in pingraph.stet, and those that span many calls are in proved.stet.

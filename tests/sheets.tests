@@ -200,6 +200,38 @@ test "thin lines show on a full-size tablet, and a zoom stays on the line at the
   expect pins.size == 123 and pins.has(at(49, 49))
 }
 
+// The next two are the limits that README.md gives for zooming.
+fn diagonal() -> Desk {
+  var desk = Desk(120, 60, 24)
+  desk.driver.open(Bitmap.drawn_by(400, 400, dot => dot.row == dot.column))
+  desk
+}
+
+test "the spot may be under the other hand, or at the start of a stroke that was lifted" {
+  var desk = diagonal()
+  desk.touch([at(50, 50), at(5, 5)])
+  expect desk.driver.spot() == at(35, 35)
+
+  desk.touch([])
+  for line in 10..=50 {
+    desk.grid.place_finger(at(line, line), 0, :light)
+    desk.grid.lift_fingers()
+  }
+
+  _ = desk.settle()
+  expect desk.driver.spot() == at(70, 70)
+}
+
+test "zooming out to the overview's scale may leave part of the sheet out of view" {
+  var desk = diagonal()
+  desk.driver.zoom(1)
+  desk.touch([at(55, 55)])
+  desk.driver.zoom(desk.driver.overview_scale())
+  expect desk.driver.view == view_at(7, -330, -330) and desk.settled_pins().size == 13
+  desk.driver.show_overview()
+  expect desk.settled_pins().size == 58
+}
+
 // The start, zoomed all the way in on the middle dot.
 fn zoomed_in() -> Desk {
   var desk = start()
