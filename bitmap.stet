@@ -157,14 +157,12 @@ internal fn Bitmap.pins(self) -> List<Pin> {
   var pins = List<Pin>()
   for row in 0..@height {
     for index, word in @row(row) {
-      invariant is_in_reading_order(pins)
       invariant every pin: Pin {
         pins.has(pin) == (@has(pin) and comes_before(pin, row, 64 * index))
       }
 
       if word == 0 { continue }
       for bit in 0..64 {
-        invariant is_in_reading_order(pins)
         invariant every pin: Pin {
           pins.has(pin) == (@has(pin) and comes_before(pin, row, 64 * index + bit))
         }

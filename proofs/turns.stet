@@ -147,6 +147,14 @@ fn step_past(edit driver: Driver, pin: Pin) {
   spec is_new_round =
     last Tablet.read returned :sensed(reading) and earlier.is_round_over_on(reading)
   prove readings(driver.picture) == if has_reading { 1 } else { 0 }
+
+  // Only a new round takes a turn back.
+  prove every other: Pin {
+    if earlier.state(other).has_had_turn and not driver.state(other).has_had_turn {
+      has_reading and is_new_round
+    }
+  }
+
   prove if not has_reading or not is_new_round { keeps_turns(earlier, driver) }
 
   // The pin is due, so there was a pulse.
