@@ -228,7 +228,8 @@ lifted it since. Before any touch, it's the top left pin.
   three pulses that worked. A report is taken on trust.
 - **A stuck pin may not be listed.** One that's stuck where the picture wants it is only listed if
   you report it. A reported pin isn't listed while a finger stays on it, so it can still be pulsed,
-  or be missing from the list in `:complete`.
+  or be missing from the list in `:complete`. One that gives under a finger, and hasn't sprung back
+  by the first reading that shows it untouched, comes off the list.
 - **The driver may never say `:complete`, or list a stuck pin,** while fingers keep coming back, the
   tablet keeps losing readings or confirmations, or you keep changing the picture or forgetting the
   faults (see NOTES.md).

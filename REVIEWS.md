@@ -1,4 +1,7 @@
 # Reviews
+Each review describes the commit that it names. The owner has since answered all eleven questions.
+Numbers 7 and 8 were fixed, 2 and 9 led to `unfinished_pins()` and `suspect_pins()`, and the other
+gaps stay.
 
 ## 2027-01-07, at 17ec77f
 **I found no bug.** I added the package to a separate program, and tried these:
