@@ -1,4 +1,5 @@
 import random
+import ./tests/support/pins { pins_in }
 
 fn hand_on(drawing: Str) -> Hand {
   var hand = Hand()
@@ -24,14 +25,6 @@ test "with no pins, none is nearest" {
   expect Hand().nearest(Bitmap(each(0, 70), each(0, 3))) is none
 }
 
-fn listed(bitmap: Bitmap) -> List<Pin> {
-  List
-    .filled_by(bitmap.width * bitmap.height, at => {
-      Pin { row: at / bitmap.width, column: at % bitmap.width }
-    })
-    .filter(pin => bitmap.has(pin))
-}
-
 test "the nearest pin is the one that measuring every pair finds" (seed: Int) {
   var rng = random.new(seed)
   width = [1, 7, 64, 65, 140][rng.below(5)]
@@ -46,8 +39,8 @@ test "the nearest pin is the one that measuring every pair finds" (seed: Int) {
   var pins = Bitmap.drawn_by(width, height, _ => rng.below(rarity) == 0), hand = Hand()
   hand.move_to(touches)
 
-  touched = listed(touches)
-  expected = listed(pins).sorted_by(pin => {
+  touched = pins_in(touches)
+  expected = pins_in(pins).sorted_by(pin => {
     touched.map(at => (at.row - pin.row).pow(2) + (at.column - pin.column).pow(2)).min() else 0
   })
 

@@ -1,29 +1,7 @@
+import random
+import ./tests/support/pins { all_pins, at }
+import ./tests/support/rig { Rig, small_tablet, stuck_down }
 import ./simulator { Simulator }
-
-// A driver and the simulated tablet that it drives.
-type Rig { driver: Driver, grid: Simulator }
-
-fn Rig.new(drawing: Str, pin_limit: PinLimit = 99) -> Rig {
-  picture = Bitmap.parse(drawing)
-  grid = Simulator(picture.width, picture.height, pin_limit)
-  Rig { driver: Driver(picture, pin_limit), grid }
-}
-
-fn Rig.step(edit self) -> Progress {
-  with Tablet = edit @grid { @driver.step() }
-}
-
-// Steps until there's nothing to send.
-fn Rig.settle(edit self) -> Progress {
-  for _ in 0..1000 {
-    progress = @step()
-    if progress is not :pulsed(_) { return progress }
-  }
-
-  panic("the driver never stopped pulsing")
-}
-
-fn at(row: Int, column: Int) -> Pin { Pin { row, column } }
 
 test "a picture is raised in shared pulses, and then left alone" {
   var rig = Rig("#.#.#\n#####\n#.#.#\n")
@@ -145,8 +123,6 @@ test "the driver reports a lost call, and carries on afterward" {
   expect rig.step() fails :no_answer
   expect rig.settle() == :complete([]) and rig.grid.raised.drawing() == "##\n"
 }
-
-fn stuck_down(pin: Pin) -> Fault { Fault { pin, is_raised: false, is_misleading: true } }
 
 test "a stuck pin is reported after three pulses, and the rest is finished" {
   var rig = Rig("###\n")
@@ -516,7 +492,7 @@ test "a pin that blinks at the hand doesn't hold up the rest" {
 }
 
 test "the unfinished pins go by the last reading that arrived, and the present picture" {
-  var rig = Rig("##..\n...#\n", 4)
+  var rig = small_tablet()
   wanted = [at(0, 0), at(0, 1), at(1, 3)]
   expect rig.driver.unfinished_pins() == wanted and Tablet.read never called
   expect rig.pulsed_columns() == [0, 1] and rig.driver.unfinished_pins() == wanted
@@ -528,4 +504,37 @@ test "the unfinished pins go by the last reading that arrived, and the present p
 
   rig.driver.show(Bitmap.parse("#...\n#...\n"))
   expect rig.driver.unfinished_pins() == [at(0, 1), at(1, 0), at(1, 3)]
+}
+
+test "a picture takes no more pulses than sending it a row at a time" (seed: Int) {
+  var rng = random.new(seed)
+  pin_limit = [3, 16, 200][rng.below(3)]
+  percent = [5, 50, 95][rng.below(3)]
+  before = Bitmap.drawn_by(70, 8, _ => rng.below(100) < 30)
+  picture = Bitmap.drawn_by(70, 8, _ => rng.below(100) < percent)
+  var rig = Rig.showing(picture, pin_limit), row_by_row = 0
+  for row in all_pins(picture).chunks(70) {
+    for pin in row { rig.grid.push(pin, before.has(pin)) }
+    row_by_row += row.count(pin => picture.has(pin) and not before.has(pin)).ceil_div(pin_limit)
+    row_by_row += row.count(pin => before.has(pin) and not picture.has(pin)).ceil_div(pin_limit)
+  }
+
+  rig.grid.place_finger(at(rng.below(8), rng.below(70)), 1, :light)
+  _ = rig.settle()
+  expect rig.grid.raised == picture and rig.grid.pulse_count <= row_by_row
+}
+
+test "a full-size tablet is finished around two hands and scattered stuck pins" {
+  picture = Bitmap.drawn_by(120, 60, pin => pin.row % 5 == 0 or pin.row == pin.column / 2)
+  var rig = Rig.showing(picture, 24)
+  jammed = [at(0, 0), at(10, 63), at(10, 64), at(59, 119)]
+  for pin in jammed { rig.grid.set_jammed(pin, true) }
+  for column in [30, 90] { rig.grid.place_finger(at(41, column), 2, :firm) }
+
+  // Each finger covers three pins of row 40.
+  expect rig.settle() == :waiting(6)
+  rig.grid.lift_fingers()
+  expect rig.settle() == :complete(jammed.map(stuck_down))
+  expect rig.grid.raised
+    == Bitmap.drawn_by(120, 60, pin => picture.has(pin) and not jammed.has(pin))
 }

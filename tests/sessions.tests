@@ -1,6 +1,7 @@
 // Plays random reading sessions through the public interface, and checks the rules after each step.
 import random
-import ./plain_view { PlainView }
+import ./support/pins { all_pins }
+import ./support/plain_view { PlainView }
 import ../bitmap { Bitmap, Pin }
 import ../pingraph { Driver, Fault, OffTablet, Problem, Progress }
 import ../planner
@@ -128,9 +129,7 @@ fn Session.new(width: Size, height: Size, pin_limit: Int) -> Session {
   Session {
     driver: Driver(Bitmap(width, height), pin_limit),
     bench: Bench { grid: Simulator(width, height, pin_limit) },
-    plain: List.filled_by(width * height, at => {
-      PlainPin { pin: Pin { row: at / width, column: at % width } }
-    }),
+    plain: all_pins(Bitmap(width, height)).map(pin => PlainPin { pin }),
     plain_view: PlainView { width, height, sheet: Bitmap(width, height) },
   }
 }
@@ -631,49 +630,5 @@ test "stuck pins that only move under a finger never lose their warnings" (seed:
     _ = session.step()
     expect session.driver.faults().map(fault => fault.pin) == stuck
     if session.bench.sent is some(pulse) { expect not stuck.any(pin => pulse.selects(pin)) }
-  }
-}
-
-test "a picture takes no more pulses than sending it a row at a time" (seed: Int) {
-  var rng = random.new(seed)
-  pin_limit = [3, 16, 200][rng.below(3)]
-  percent = [5, 50, 95][rng.below(3)]
-  before = Bitmap.drawn_by(70, 8, _ => rng.below(100) < 30)
-  picture = Bitmap.drawn_by(70, 8, _ => rng.below(100) < percent)
-  var grid = Simulator(70, 8, pin_limit), driver = Driver(picture, pin_limit), row_by_row = 0
-  for row in 0..8 {
-    pins = List.filled_by(70, column => Pin { row, column })
-    for pin in pins { grid.push(pin, before.has(pin)) }
-    row_by_row += pins.count(pin => picture.has(pin) and not before.has(pin)).ceil_div(pin_limit)
-    row_by_row += pins.count(pin => before.has(pin) and not picture.has(pin)).ceil_div(pin_limit)
-  }
-
-  grid.place_finger(Pin { row: rng.below(8), column: rng.below(70) }, 1, :light)
-  with Tablet = edit grid {
-    while driver.step() is :pulsed(_) {}
-  }
-
-  expect grid.raised == picture and grid.pulse_count <= row_by_row
-}
-
-test "a full-size tablet is finished around two hands and scattered stuck pins" {
-  picture = Bitmap.drawn_by(120, 60, pin => pin.row % 5 == 0 or pin.row == pin.column / 2)
-  var grid = Simulator(120, 60, 24), driver = Driver(picture, 24)
-  jammed = [(0, 0), (10, 63), (10, 64), (59, 119)].map(((row, column)) => Pin { row, column })
-  for pin in jammed { grid.set_jammed(pin, true) }
-  for column in [30, 90] { grid.place_finger(Pin { row: 41, column }, 2, :firm) }
-
-  // Each finger covers three pins of row 40.
-  expect settle(edit driver, edit grid) == :waiting(6)
-  grid.lift_fingers()
-  faults = jammed.map(pin => Fault { pin, is_raised: false, is_misleading: true })
-  expect settle(edit driver, edit grid) == :complete(faults)
-  expect grid.raised == Bitmap.drawn_by(120, 60, pin => picture.has(pin) and not jammed.has(pin))
-}
-
-fn settle(edit driver: Driver, edit grid: Simulator) -> Progress {
-  loop {
-    progress = with Tablet = edit grid { driver.step() }
-    if progress is not :pulsed(_) { return progress }
   }
 }

@@ -1,5 +1,7 @@
-// The plain version of a view, from the ticket's words. It goes a dot and a pin at a time.
-import ../bitmap { Bitmap, Pin }
+// The plain version of a view, from "Zooming and panning" in README.md. It goes a dot and a pin at
+// a time.
+import /bitmap { Bitmap, Pin }
+import ./pins { all_pins }
 
 pub data PlainView {
   // The tablet's size.
@@ -11,12 +13,6 @@ pub data PlainView {
   left: Int = 0,
 }
 
-// In reading order.
-fn PlainView.dots(self) -> List<Pin> {
-  width = @sheet.width
-  List.filled_by(width * @sheet.height, at => Pin { row: at / width, column: at % width })
-}
-
 // The pin may be off the tablet.
 pub fn PlainView.pin_over(self, dot: Pin) -> Pin {
   Pin { row: (dot.row - @top).floor_div(@scale), column: (dot.column - @left).floor_div(@scale) }
@@ -24,7 +20,7 @@ pub fn PlainView.pin_over(self, dot: Pin) -> Pin {
 
 pub fn PlainView.picture(self) -> Bitmap {
   var picture = Bitmap(@width, @height)
-  for dot in @dots() {
+  for dot in all_pins(@sheet) {
     pin = @pin_over(dot)
     if @sheet.has(dot) and picture.is_on_grid(pin) { picture.set(pin, true) }
   }
@@ -48,7 +44,7 @@ pub fn PlainView.open(edit self, sheet: Bitmap) {
 }
 
 pub fn PlainView.spot(self, hand: [Pin]) -> Pin? {
-  felt = @dots().filter(dot => hand.has(@pin_over(dot)))
+  felt = all_pins(@sheet).filter(dot => hand.has(@pin_over(dot)))
   felt.first_where(dot => @sheet.has(dot)) else felt.first()
 }
 
