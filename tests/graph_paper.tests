@@ -12,17 +12,17 @@ test "graph paper is drawn again each time that a book flattens it" {
   var rig = graph_paper()
   for _ in 0..5 {
     for _ in 0..108 { expect rig.step() is :pulsed(_) }
-    expect rig.step() == :complete([]) and rig.grid.raised == rig.driver.picture
-    for pin in all_pins(rig.driver.picture) { rig.grid.push(pin, false) }
+    expect rig.step() == :complete([]) and rig.bench.grid.raised == rig.driver.picture
+    for pin in all_pins(rig.driver.picture) { rig.bench.grid.push(pin, false) }
   }
 }
 
 test "graph paper appears while a firm finger strokes a line" {
   var rig = graph_paper(), stroked = Bitmap(120, 60)
   for step in 0..220 {
-    rig.grid.lift_fingers()
-    rig.grid.place_finger(Pin { row: 30, column: 40 - (step % 40 - 20).abs() }, 2, :firm)
-    stroked = Bitmap.drawn_by(120, 60, pin => stroked.has(pin) or rig.grid.touching.has(pin))
+    rig.bench.grid.lift_fingers()
+    rig.bench.grid.place_finger(Pin { row: 30, column: 40 - (step % 40 - 20).abs() }, 2, :firm)
+    stroked = Bitmap.drawn_by(120, 60, pin => stroked.has(pin) or rig.bench.grid.touching.has(pin))
     _ = rig.step()
   }
 
@@ -32,7 +32,7 @@ test "graph paper appears while a firm finger strokes a line" {
 test "graph paper appears though the top left pin is stuck and every fourth reading is lost" {
   var rig = graph_paper()
   stuck = Pin { row: 0, column: 0 }
-  rig.grid.set_jammed(stuck, true)
+  rig.jam(stuck)
 
   // That's 225 pulses, and at most every second one goes back to the stuck pin.
   for _ in 0..75 {
@@ -48,7 +48,7 @@ test "graph paper appears while a cursor blinks under the finger" {
   var rig = graph_paper()
   (paper, cursor) = (rig.driver.picture, Pin { row: 31, column: 31 })
   with_cursor = Bitmap.drawn_by(120, 60, pin => paper.has(pin) or pin == cursor)
-  rig.grid.place_finger(cursor, 2, :light)
+  rig.bench.grid.place_finger(cursor, 2, :light)
   for step in 1..=220 {
     rig.driver.show(if step % 2 == 1 { with_cursor } else { paper })
     _ = rig.step()
@@ -60,10 +60,10 @@ test "graph paper appears while a cursor blinks under the finger" {
 test "a jammed pin that a finger keeps stroking is unfinished, and isn't declared broken" {
   var rig = graph_paper()
   gap = Pin { row: 30, column: 31 }
-  rig.grid.set_jammed(gap, true)
+  rig.jam(gap)
   for step in 0..300 {
-    rig.grid.lift_fingers()
-    rig.grid.place_finger(Pin { row: 30, column: 36 - (step % 20 - 10).abs() }, 3, :light)
+    rig.bench.grid.lift_fingers()
+    rig.bench.grid.place_finger(Pin { row: 30, column: 36 - (step % 20 - 10).abs() }, 3, :light)
     _ = rig.step()
   }
 
@@ -73,5 +73,5 @@ test "a jammed pin that a finger keeps stroking is unfinished, and isn't declare
 
 // How many of the picture's pins are still down, apart from those that have an excuse.
 fn Rig.count_down_except(self, is_excused: fn(Pin) -> Bool) -> Int {
-  pins_in(@driver.picture).count(pin => not @grid.raised.has(pin) and not is_excused(pin))
+  pins_in(@driver.picture).count(pin => not @bench.grid.raised.has(pin) and not is_excused(pin))
 }

@@ -8,7 +8,7 @@ import ./support/rig { Rig, small_tablet, stuck_down }
 // Checks that the picture is drawn just as if nothing had been reported.
 fn Rig.expect_no_report(edit self) {
   expect @settle() == :complete([]) and @pulses.size == 2
-  expect @grid.raised.drawing() == "##..\n...#\n"
+  expect @drawing() == "##..\n...#\n"
 }
 
 test "a reported pin is listed by the next step, and gets no pulse" {
@@ -21,8 +21,8 @@ test "a reported pin is listed by the next step, and gets no pulse" {
 
 test "a reported pin is listed where the reading shows it, even if the picture wants it there" {
   var rig = small_tablet([at(1, 1)])
-  rig.grid.push(at(1, 0), true)
-  rig.grid.set_jammed(at(1, 0), true)
+  rig.bench.grid.push(at(1, 0), true)
+  rig.jam(at(1, 0))
   rig.driver.report_stuck([at(1, 1), at(1, 0), at(1, 1)])
   up = Fault { pin: at(1, 0), is_raised: true, is_misleading: true }
   down = Fault { pin: at(1, 1), is_raised: false, is_misleading: false }
@@ -53,10 +53,10 @@ test "a report is used up once its pin is listed, and naming a listed pin change
   expect rig.settle() == :complete([stuck_down(at(0, 1))])
 
   if each(true, false) { rig.driver.report_stuck([at(0, 1)]) }
-  rig.grid.push(at(0, 1), true)
+  rig.bench.grid.push(at(0, 1), true)
   expect rig.step() == :complete([])
 
-  rig.grid.push(at(0, 1), false)
+  rig.bench.grid.push(at(0, 1), false)
   expect rig.step() is :pulsed(pulse) and pulse.pins() == [at(0, 1)]
   expect rig.step() == :complete([])
 }
@@ -112,25 +112,25 @@ test "a reported pin doesn't keep the picture from completing when every fourth 
 // The next three are rule 4 of NOTES.md, which holds for a reported pin too.
 test "a reported pin that's wrong isn't listed until the finger on it has gone" {
   var rig = small_tablet([at(0, 1)])
-  rig.grid.place_finger(at(0, 1), 0, each(:light, :firm))
+  rig.bench.grid.place_finger(at(0, 1), 0, each(:light, :firm))
   rig.driver.report_stuck([at(0, 1), at(1, 3)])
   for _ in 0..5 {
     expect rig.settle() == :waiting(1) and rig.driver.faults() == [stuck_down(at(1, 3))]
   }
 
   // The first reading still shows that the finger was there, so the pin gets one more pulse.
-  rig.grid.lift_fingers()
+  rig.bench.grid.lift_fingers()
   expect rig.settle() == :complete([stuck_down(at(0, 1)), stuck_down(at(1, 3))])
   expect rig.pulses == [(:raise, [at(0, 1)])]
 }
 
 test "a report outlasts steps that complete with a finger on its pin" {
   var rig = small_tablet([at(1, 1)])
-  rig.grid.place_finger(at(1, 1), 0, :light)
+  rig.bench.grid.place_finger(at(1, 1), 0, :light)
   rig.driver.report_stuck([at(1, 1)])
   for _ in 0..5 { expect rig.settle() == :complete([]) }
 
-  rig.grid.lift_fingers()
+  rig.bench.grid.lift_fingers()
   expect rig.step() == :complete([])
   expect rig.step() == :complete([Fault { pin: at(1, 1), is_raised: false, is_misleading: false }])
 }
@@ -138,8 +138,8 @@ test "a report outlasts steps that complete with a finger on its pin" {
 test "a tap since the last reading puts a report off by one reading" {
   var rig = small_tablet()
   _ = rig.settle()
-  rig.grid.place_finger(at(0, 1), 0, :firm)
-  rig.grid.lift_fingers()
+  rig.bench.grid.place_finger(at(0, 1), 0, :firm)
+  rig.bench.grid.lift_fingers()
   rig.driver.report_stuck([at(0, 1)])
   expect rig.step() is :pulsed(_) and rig.driver.faults() == []
   expect rig.step() == :complete([Fault { pin: at(0, 1), is_raised: true, is_misleading: false }])
@@ -148,23 +148,23 @@ test "a tap since the last reading puts a report off by one reading" {
 test "a listed pin that gives under a finger and springs back keeps its warning" {
   var rig = small_tablet()
   pin = at(1, 0)
-  rig.grid.push(pin, true)
-  rig.grid.set_jammed(pin, true)
+  rig.bench.grid.push(pin, true)
+  rig.jam(pin)
   rig.driver.report_stuck([pin])
   up = Fault { pin, is_raised: true, is_misleading: true }
   expect rig.settle() == :complete([up])
 
-  rig.grid.set_jammed(pin, false)
-  rig.grid.place_finger(pin, 0, :firm)
+  rig.free(pin)
+  rig.bench.grid.place_finger(pin, 0, :firm)
   expect rig.step() == :complete([Fault { pin, is_raised: false, is_misleading: false }])
 
-  rig.grid.lift_fingers()
-  rig.grid.place_finger(pin, 0, :light)
-  rig.grid.push(pin, true)
-  rig.grid.set_jammed(pin, true)
+  rig.bench.grid.lift_fingers()
+  rig.bench.grid.place_finger(pin, 0, :light)
+  rig.bench.grid.push(pin, true)
+  rig.jam(pin)
   expect rig.step() == :complete([up])
 
-  rig.grid.lift_fingers()
+  rig.bench.grid.lift_fingers()
   for _ in 0..2 { expect rig.step() == :complete([up]) }
   expect Tablet.pulse.calls.all(call => not call.args.pulse.selects(pin))
 }
@@ -176,13 +176,13 @@ test "a listed pin that a finger pushes down comes off the list once it's seen d
   rig.driver.report_stuck([pin])
   expect rig.step() == :complete([Fault { pin, is_raised: true, is_misleading: false }])
 
-  rig.grid.place_finger(pin, 0, :firm)
+  rig.bench.grid.place_finger(pin, 0, :firm)
   expect rig.step() == :complete([stuck_down(pin)])
-  rig.grid.lift_fingers()
+  rig.bench.grid.lift_fingers()
   expect rig.step() == :complete([stuck_down(pin)])
 
   expect rig.step() is :pulsed(pulse) and pulse.pins() == [pin]
-  expect rig.driver.faults() == [] and rig.grid.raised.has(pin)
+  expect rig.driver.faults() == [] and rig.bench.grid.raised.has(pin)
   expect rig.step() == :complete([])
 }
 
@@ -193,10 +193,10 @@ test "a reported pin is a suspect before it's listed, and while a finger keeps i
   expect rig.driver.faults() == [] and rig.driver.suspect_pins() == both
   expect Tablet.read never called
 
-  rig.grid.place_finger(at(1, 1), 0, :light)
+  rig.bench.grid.place_finger(at(1, 1), 0, :light)
   expect rig.settle() == :complete([stuck_down(at(0, 1))]) and rig.driver.suspect_pins() == both
 
-  rig.grid.lift_fingers()
+  rig.bench.grid.lift_fingers()
   for _ in 0..2 { _ = rig.step() }
   expect rig.driver.faults().map(fault => fault.pin) == both and rig.driver.suspect_pins() == both
   expect rig.driver.unfinished_pins() == []
@@ -207,7 +207,7 @@ test "a reported pin is a suspect before it's listed, and while a finger keeps i
 
 test "the suspects are the reported pins and those that the driver found" {
   var rig = small_tablet([at(0, 1), at(1, 3)])
-  rig.grid.place_finger(at(0, 1), 0, :light)
+  rig.bench.grid.place_finger(at(0, 1), 0, :light)
   rig.driver.report_stuck([at(0, 1)])
   expect rig.settle() == :waiting(1) and rig.driver.faults() == [stuck_down(at(1, 3))]
   expect rig.driver.suspect_pins() == [at(0, 1), at(1, 3)]

@@ -1,12 +1,14 @@
 // Plays random reading sessions through the public interface, and checks the rules after each step.
 import random
+import ./support/bench { Mishap, Tap }
+import ./support/rig { Rig }
 import ./support/pins { all_pins }
 import ./support/plain_view { PlainView }
 import ../bitmap { Bitmap, Pin }
-import ../pingraph { Driver, Fault, OffTablet, Problem, Progress }
+import ../pingraph { Fault, OffTablet, Progress }
 import ../planner
-import ../simulator { Pressure, Simulator }
-import ../tablet { Pulse, Reading, Tablet }
+import ../simulator { Pressure }
+import ../tablet { Pulse, Reading }
 
 // The plain version of what the driver remembers, for one pin and with a counter.
 type PlainPin {
@@ -37,84 +39,17 @@ fn PlainPin.observe(edit self, reading: Reading) {
   if @is_faulty { @is_reported = false }
 }
 
-// A lost or garbled reading still uses up the tablet's memory of touches. A lost pulse moves
-// nothing, and an unconfirmed one moves its pins.
-table Mishap        | problem: Problem {
-  no_scan           | :tablet_down
-  lost_reading      | :no_answer
-  garbled_reading   | :wrong_reading_size
-  lost_pulse        | :tablet_down
-  unconfirmed_pulse | :no_answer
-}
-
-// A simulator that keeps what it was asked, and can have a finger come and go during a pulse.
-type Bench {
-  grid: Simulator,
-  // These are waiting for the next call that they apply to.
-  tap: Pin? = none,
-  mishap: Mishap? = none,
-  // What happened in this step.
-  reading: Reading? = none,
-  sent: Pulse? = none,
-  suffered: Mishap? = none,
-  // How many pulses have really reached each pin since it was last touched, cleaned, or in
-  // place at a step that completed or waited.
-  free_pulses: Map<Pin, Int> = Map(),
-}
-
-fn Bench.place_finger(edit self, center: Pin, radius: Size, pressure: Pressure) {
-  @grid.place_finger(center, radius, pressure)
-  touching = @grid.touching
-  @free_pulses.retain((pin, _) => not touching.has(pin))
-}
-
-// Jams a pin up or down, even if it was jammed the other way.
-fn Bench.stick(edit self, pin: Pin, is_up: Bool) {
-  @grid.set_jammed(pin, false)
-  @grid.push(pin, is_up)
-  @grid.set_jammed(pin, true)
-}
-
-fn Bench.suffers(edit self, mishap: Mishap) -> Bool {
-  if @mishap != mishap { return false }
-  @suffered = @mishap.take()
-  true
-}
-
-Bench is Tablet {
-  fn read(edit self) -> Tablet.read {
-    (@reading, @sent, @suffered) = (none, none, none)
-    if @suffers(:no_scan) { return :down }
-    reading = @grid.scan()
-    if @suffers(:lost_reading) { return :malformed }
-    if @suffers(:garbled_reading) { return :sensed(Reading { ..reading, touched: Bitmap(0, 0) }) }
-    @reading = reading
-    :sensed(reading)
-  }
-
-  fn pulse(edit self, pulse: Pulse) -> Tablet.pulse {
-    @sent = pulse
-    if @suffers(:lost_pulse) { return :down }
-    if @tap is some(pin) { @place_finger(pin, 1, :firm) }
-    @grid.apply(pulse) catch _ { panic("a pulse broke the hardware's rules") }
-    for pin in pulse.pins() {
-      if not @grid.touching.has(pin) { @free_pulses.increment(pin) }
-    }
-
-    if @tap.take() is not none { @grid.lift_fingers() }
-    if @suffers(:unconfirmed_pulse) { :malformed } else { :sent }
-  }
-}
-
 type Session {
-  driver: Driver,
-  bench: Bench,
+  rig: Rig,
   plain: List<PlainPin>,
   plain_view: PlainView,
   hand: List<Pin> = [Pin { row: 0, column: 0 }],
   was_repeat: Bool = false,
   // Whether the last pulse left out the nearest due pin.
   missed_nearest: Bool = false,
+  // How many pulses have really reached each pin since it was last touched, cleaned, or in
+  // place at a step that completed or waited.
+  free_pulses: Map<Pin, Int> = Map(),
   // The pins that have ever jammed or slipped.
   damaged: Set<Pin> = Set(),
   // The pins whose reports were accepted, and that haven't been listed or forgotten since.
@@ -127,26 +62,38 @@ type Session {
 
 fn Session.new(width: Size, height: Size, pin_limit: Int) -> Session {
   Session {
-    driver: Driver(Bitmap(width, height), pin_limit),
-    bench: Bench { grid: Simulator(width, height, pin_limit) },
+    rig: Rig.showing(Bitmap(width, height), pin_limit),
     plain: all_pins(Bitmap(width, height)).map(pin => PlainPin { pin }),
     plain_view: PlainView { width, height, sheet: Bitmap(width, height) },
   }
 }
 
+fn Session.place_finger(edit self, center: Pin, radius: Size, pressure: Pressure) {
+  @rig.bench.grid.place_finger(center, radius, pressure)
+  touching = @rig.bench.grid.touching
+  @free_pulses.retain((pin, _) => not touching.has(pin))
+}
+
+// Jams a pin up or down, even if it was jammed the other way.
+fn Session.stick(edit self, pin: Pin, is_up: Bool) {
+  @rig.free(pin)
+  @rig.bench.grid.push(pin, is_up)
+  @rig.jam(pin)
+}
+
 fn Session.show(edit self, picture: Bitmap) {
-  @driver.show(picture)
+  @rig.driver.show(picture)
   @plain_view.open(picture)
   @follow_view()
 }
 
 // A new view or sheet is a new picture.
 fn Session.follow_view(edit self) {
-  (view, picture) = (@driver.view, @plain_view.picture())
-  expect @driver.picture == picture and @driver.sheet == @plain_view.sheet
+  (view, picture) = (@rig.driver.view, @plain_view.picture())
+  expect @rig.driver.picture == picture and @rig.driver.sheet == @plain_view.sheet
   expect view.scale == @plain_view.scale
   expect view.corner == Pin { row: @plain_view.top, column: @plain_view.left }
-  expect @driver.overview_scale() == @plain_view.overview_scale()
+  expect @rig.driver.overview_scale() == @plain_view.overview_scale()
   for edit plain in @plain {
     if picture.has(plain.pin) == plain.is_wanted { continue }
     plain = PlainPin { ..plain, is_wanted: not plain.is_wanted, pulses: 0, is_blocked: false }
@@ -158,64 +105,64 @@ fn Session.follow_view(edit self) {
 // This follows each call, since the lists can be asked for at any time.
 fn Session.check_lists(self) {
   suspects = @plain.filter(plain => plain.is_faulty or plain.is_reported)
-  expect @driver.suspect_pins() == suspects.map(plain => plain.pin)
+  expect @rig.driver.suspect_pins() == suspects.map(plain => plain.pin)
   unfinished = @plain.filter(plain => plain.is_unfinished())
-  expect @driver.unfinished_pins() == unfinished.map(plain => plain.pin)
+  expect @rig.driver.unfinished_pins() == unfinished.map(plain => plain.pin)
 }
 
 // Opens a sheet, zooms, pans or goes back to the overview.
 fn Session.navigate(edit self, edit rng: random.Rng) {
-  known = @driver.faults()
+  known = @rig.driver.faults()
   match rng.below(12) {
     0 | 1 => {
-      (width, height) = (@driver.picture.width, @driver.picture.height)
+      (width, height) = (@rig.driver.picture.width, @rig.driver.picture.height)
       @open(edit rng, rng.below(5 * width + 4), rng.below(5 * height + 4))
     }
     2 => @open(edit rng, @plain_view.sheet.width, @plain_view.sheet.height)
     3 => {
-      @driver.show_overview()
+      @rig.driver.show_overview()
       @plain_view.show_overview()
     }
     4..=7 => @zoom(rng.below(@plain_view.overview_scale() + 2))
     else => {
       moves = [Int.min_value(), -2, -1, 0, 1, 2, Int.max_value()]
       (rows, columns) = (moves[rng.below(7)], moves[rng.below(7)])
-      moved = @driver.pan(rows, columns)
+      moved = @rig.driver.pan(rows, columns)
       expect (moved.rows, moved.columns) == @plain_view.pan(rows, columns)
     }
   }
 
   @follow_view()
-  expect @driver.faults() == known.map(fault => {
-    Fault { ..fault, is_misleading: fault.is_raised != @driver.picture.has(fault.pin) }
+  expect @rig.driver.faults() == known.map(fault => {
+    Fault { ..fault, is_misleading: fault.is_raised != @rig.driver.picture.has(fault.pin) }
   })
 }
 
 fn Session.open(edit self, edit rng: random.Rng, width: Size, height: Size) {
   percent = [2, 10, 50][rng.below(3)]
   sheet = Bitmap.drawn_by(width, height, _ => rng.below(100) < percent)
-  @driver.open(sheet)
+  @rig.driver.open(sheet)
   @plain_view.open(sheet)
 }
 
 fn Session.zoom(edit self, scale: Int) {
   (spot, largest) = (@plain_view.spot(@hand), @plain_view.overview_scale())
-  expect @driver.spot() == spot
+  expect @rig.driver.spot() == spot
   if scale < 1 or scale > largest {
-    expect @driver.zoom(scale) fails :bad_scale(told) and told == largest
+    expect @rig.driver.zoom(scale) fails :bad_scale(told) and told == largest
   } else if spot is some(dot) {
     pin = @plain_view.pin_over(dot)
-    @driver.zoom(scale)
+    @rig.driver.zoom(scale)
     @plain_view.zoom(scale, dot)
     expect @plain_view.pin_over(dot) == pin
   } else {
-    expect @driver.zoom(scale) fails :no_spot
+    expect @rig.driver.zoom(scale) fails :no_spot
   }
 }
 
 // Reports a few pins, which may be listed, repeated or just off the tablet.
 fn Session.report_some(edit self, edit rng: random.Rng) {
-  (width, height) = (@driver.picture.width, @driver.picture.height)
+  (width, height) = (@rig.driver.picture.width, @rig.driver.picture.height)
   pins = List.filled_by(rng.below(4), _ => {
     margin = if rng.below(5) == 0 { 1 } else { 0 }
     row = rng.below(height + 2 * margin) - margin
@@ -226,26 +173,26 @@ fn Session.report_some(edit self, edit rng: random.Rng) {
 }
 
 fn Session.report(edit self, pins: [Pin]) {
-  known = @driver.faults()
+  known = @rig.driver.faults()
   if pins.first_where(pin => not @plain.any(plain => plain.pin == pin)) is some(off) {
-    expect @driver.report_stuck(pins) fails OffTablet { pin } and pin == off
+    expect @rig.driver.report_stuck(pins) fails OffTablet { pin } and pin == off
   } else {
-    @driver.report_stuck(pins)
+    @rig.driver.report_stuck(pins)
     @reports.extend(pins.filter(pin => not known.any(fault => fault.pin == pin)))
     for edit plain in @plain {
       if pins.has(plain.pin) and not plain.is_faulty { plain.is_reported = true }
     }
   }
 
-  expect @driver.faults() == known
+  expect @rig.driver.faults() == known
   @check_lists()
 }
 
 fn Session.forget_faults(edit self) {
-  @driver.forget_faults()
-  @bench.free_pulses = Map()
+  @rig.driver.forget_faults()
+  @free_pulses = Map()
   @reports = Set()
-  expect @driver.faults() == []
+  expect @rig.driver.faults() == []
   for edit plain in @plain {
     plain = PlainPin { ..plain, pulses: 0, is_faulty: false, is_reported: false }
   }
@@ -255,27 +202,32 @@ fn Session.forget_faults(edit self) {
 
 // Returns none if the step failed.
 fn Session.step(edit self) -> Progress? {
-  known = @driver.faults()
+  known = @rig.driver.faults()
 
   // Pins are judged at the reading, so a tap during this step's own pulse comes too late to count.
-  free_pulses = @bench.free_pulses
+  free_pulses = @free_pulses
   progress = @try_step()
   @check_harm(known, free_pulses, progress)
-  for fault in @driver.faults() { _ = @reports.swap_remove(fault.pin) }
-  if @bench.reading is some(reading) {
-    @left_up = Set.of(@driver.faults().map(fault => fault.pin).filter(pin => {
+  if @rig.bench.log.sent is some(pulse) and @rig.bench.log.touching_in_pulse is some(touching) {
+    for pin in pulse.pins() { @free_pulses.increment(pin) }
+    @free_pulses.retain((pin, _) => not touching.has(pin))
+  }
+
+  for fault in @rig.driver.faults() { _ = @reports.swap_remove(fault.pin) }
+  if @rig.bench.log.reading is some(reading) {
+    @left_up = Set.of(@rig.driver.faults().map(fault => fault.pin).filter(pin => {
       if reading.touched.has(pin) { @left_up.has(pin) } else { reading.raised.has(pin) }
     }))
 
     @check_against_plain(reading, progress)
   } else {
-    expect @bench.sent is none and @driver.faults() == known
+    expect @rig.bench.log.sent is none and @rig.driver.faults() == known
     for edit plain in @plain { plain.pulses = 0 }
   }
 
   if progress is some(:complete(_) | :waiting(_)) {
-    (raised, picture) = (@bench.grid.raised, @driver.picture)
-    @bench.free_pulses.retain((pin, _) => raised.has(pin) != picture.has(pin))
+    (raised, picture) = (@rig.bench.grid.raised, @rig.driver.picture)
+    @free_pulses.retain((pin, _) => raised.has(pin) != picture.has(pin))
   }
 
   @check_lists()
@@ -283,28 +235,28 @@ fn Session.step(edit self) -> Progress? {
 }
 
 fn Session.try_step(edit self) -> Progress? {
-  progress = with Tablet = edit @bench { @driver.step() } catch problem {
-    expect @bench.suffered?.problem == problem
+  progress = @rig.step() catch problem {
+    expect @rig.bench.log.mishap?.problem == problem
     return none
   }
 
-  expect @bench.suffered is none
+  expect @rig.bench.log.mishap is none
   progress
 }
 
 // These checks use the spec's words and the simulated grid, and not the plain version.
 fn Session.check_harm(self, known: [Fault], free_pulses: Map<Pin, Int>, progress: Progress?) {
-  picture = @driver.picture
-  faults = @driver.faults()
+  picture = @rig.driver.picture
+  faults = @rig.driver.faults()
   for fault in faults {
     if known.any(earlier => earlier.pin == fault.pin) { continue }
-    expect @bench.reading is some(reading) and not reading.touched.has(fault.pin)
+    expect @rig.bench.log.reading is some(reading) and not reading.touched.has(fault.pin)
     if @reports.has(fault.pin) { continue }
     expect @damaged.has(fault.pin) and (free_pulses.get(fault.pin) else 0) >= 3
   }
 
   // Only a finger or a lost reading keeps a reported pin off the list.
-  if @bench.reading is some(reading) {
+  if @rig.bench.log.reading is some(reading) {
     for pin in @reports {
       expect reading.touched.has(pin) or faults.any(fault => fault.pin == pin)
     }
@@ -312,22 +264,22 @@ fn Session.check_harm(self, known: [Fault], free_pulses: Map<Pin, Int>, progress
 
   for fault in known {
     if faults.any(later => later.pin == fault.pin) { continue }
-    expect @bench.reading is some(reading)
+    expect @rig.bench.log.reading is some(reading)
       and not reading.touched.has(fault.pin)
       and reading.raised.has(fault.pin) != @left_up.has(fault.pin)
   }
 
-  if @bench.sent is some(pulse) {
-    expect 1 <= pulse.pins().size <= @driver.pin_limit
-    expect @bench.reading is some(reading)
+  if @rig.bench.log.sent is some(pulse) {
+    expect 1 <= pulse.pins().size <= @rig.driver.pin_limit
+    expect @rig.bench.log.reading is some(reading)
       and pulse.pins().all(pin => reading.raised.has(pin) != picture.has(pin))
   }
 
   match progress else return {
-    :pulsed(pulse) => expect @bench.sent == pulse
-    :waiting(_) => expect @bench.sent is none and not @bench.grid.touching.is_blank()
+    :pulsed(pulse) => expect @rig.bench.log.sent == pulse
+    :waiting(_) => expect @rig.bench.log.sent is none and not @rig.bench.grid.touching.is_blank()
     :complete(listed) => for plain in @plain {
-      is_wrong = @bench.grid.raised.has(plain.pin) != picture.has(plain.pin)
+      is_wrong = @rig.bench.grid.raised.has(plain.pin) != picture.has(plain.pin)
       expect is_wrong == listed.any(fault => fault.pin == plain.pin and fault.is_misleading)
     }
   }
@@ -345,7 +297,7 @@ fn Session.check_against_plain(edit self, reading: Reading, progress: Progress?)
     Fault { pin: plain.pin, is_raised: plain.is_raised, is_misleading }
   })
 
-  expect @driver.faults() == faults
+  expect @rig.driver.faults() == faults
 
   unfinished = @plain.count(plain => plain.is_unfinished())
   due = @plain.filter(plain => plain.is_unfinished() and not plain.is_blocked).map(p => p.pin)
@@ -353,7 +305,7 @@ fn Session.check_against_plain(edit self, reading: Reading, progress: Progress?)
     for edit plain in @plain { plain.has_had_turn = false }
   }
 
-  if copy @bench.sent is some(pulse) {
+  if copy @rig.bench.log.sent is some(pulse) {
     @check_turn(pulse, due)
     is_missed = due.min_by(pin => distance(@hand, pin)) is some(pin) and not pulse.selects(pin)
     expect not (is_missed and @missed_nearest)
@@ -393,10 +345,15 @@ fn Session.check_turn(edit self, pulse: Pulse, due: [Pin]) {
 
 // The spare budget goes to any due pins, whether or not they've had their turn.
 fn Session.pulse_from(self, start: Pin, due: [Pin]) -> Pulse {
-  picture = @driver.picture
+  picture = @rig.driver.picture
   var movable = Bitmap(picture.width, picture.height)
   for pin in due { movable.set(pin, picture.has(pin) == picture.has(start)) }
-  planner.plan(movable, start, if picture.has(start) { :raise } else { :lower }, @driver.pin_limit)
+  planner.plan(
+    movable,
+    start,
+    if picture.has(start) { :raise } else { :lower },
+    @rig.driver.pin_limit,
+  )
 }
 
 fn Session.check_nothing_is_held_up(edit self, left_out: [Pin]) {
@@ -416,7 +373,7 @@ fn Session.play(
   has_sheets: Bool = false,
   has_reports: Bool = false,
 ) {
-  (width, height) = (@driver.picture.width, @driver.picture.height)
+  (width, height) = (@rig.driver.picture.width, @rig.driver.picture.height)
   for turn in 0..100 {
     if has_sheets and rng.below(3) == 0 { @navigate(edit rng) }
     if has_reports and rng.below(8) == 0 { @report_some(edit rng) }
@@ -430,34 +387,34 @@ fn Session.play(
         percent = [10, 50, 100][rng.below(3)]
         @show(Bitmap.drawn_by(width, height, _ => rng.below(100) < percent))
       }
-      1 => @bench.place_finger(pin, rng.below(3), :firm)
-      2 => @bench.place_finger(pin, rng.below(3), :light)
-      3 | 4 => @bench.grid.lift_fingers()
-      5 | 6 => @bench.tap = pin
+      1 => @place_finger(pin, rng.below(3), :firm)
+      2 => @place_finger(pin, rng.below(3), :light)
+      3 | 4 => @rig.bench.grid.lift_fingers()
+      5 | 6 => @rig.bench.tap = Tap { center: pin, radius: 1 }
       7 | 8 => {
-        @bench.grid.set_jammed(pin, rng.below(4) > 0)
+        @rig.bench.grid.set_jammed(pin, rng.below(4) > 0)
         @damaged.add(pin)
       }
       9 => {
-        @bench.grid.push(pin, rng.below(2) == 0)
+        @rig.bench.grid.push(pin, rng.below(2) == 0)
         @damaged.add(pin)
       }
       24 => @forget_faults()
-      25..=27 => @bench.mishap = rng.choice(Mishap.all)
+      25..=27 => @rig.bench.mishap = rng.choice(Mishap.all)
       else => _ = @step()
     }
   }
 
   // With the hand gone and the tablet answering, no pin needs more than three pulses.
-  @bench.grid.lift_fingers()
-  (@bench.tap, @bench.mishap) = (none, none)
+  @rig.bench.grid.lift_fingers()
+  (@rig.bench.tap, @rig.bench.mishap) = (none, none)
   var pulses = 0
   while @step() is not some(:complete(_)) {
     pulses += 1
     expect pulses <= 3 * width * height
   }
 
-  expect @driver.picture == @plain_view.picture()
+  expect @rig.driver.picture == @plain_view.picture()
 }
 
 test "the rules hold whatever fingers, pins and the tablet's link do" (seed: Int) {
@@ -488,15 +445,15 @@ test "views match the plain version, wherever a hand of any shape is" (seed: Int
   session.open(edit rng, 1 + rng.below(200), 1 + rng.below(20))
   session.follow_view()
   for _ in 0..20 {
-    session.bench.grid.lift_fingers()
+    session.rig.bench.grid.lift_fingers()
     for _ in 0..rng.below(4) {
       pin = Pin { row: rng.below(height), column: rng.below(width) }
-      session.bench.place_finger(pin, rng.below(3), :light)
+      session.place_finger(pin, rng.below(3), :light)
     }
 
     _ = session.step()
     session.navigate(edit rng)
-    expect session.driver.spot() == session.plain_view.spot(session.hand)
+    expect session.rig.driver.spot() == session.plain_view.spot(session.hand)
   }
 }
 
@@ -504,9 +461,9 @@ test "views match the plain version, wherever a hand of any shape is" (seed: Int
 test "the rules hold through mishaps when half of the pins are stuck" (seed: Int) {
   var rng = random.new(seed), session = Session(3, 2, each(1, 6))
   for pin in session.plain.map(plain => plain.pin) {
-    session.bench.grid.push(pin, rng.below(2) == 0)
+    session.rig.bench.grid.push(pin, rng.below(2) == 0)
     if rng.below(2) == 0 { continue }
-    session.bench.grid.set_jammed(pin, true)
+    session.rig.bench.grid.set_jammed(pin, true)
     session.damaged.add(pin)
   }
 
@@ -519,8 +476,8 @@ test "no pin is held up by troubles that keep coming back" (seed: Int) {
   picture = Bitmap.drawn_by(3, 2, _ => rng.below(4) > 0)
   session.damaged = Set.of(pins)
   for pin in pins {
-    session.bench.grid.push(pin, not picture.has(pin))
-    session.bench.grid.set_jammed(pin, rng.below(4) == 0)
+    session.rig.bench.grid.push(pin, not picture.has(pin))
+    session.rig.bench.grid.set_jammed(pin, rng.below(4) == 0)
   }
 
   habit = List.filled_by(1 + rng.below(4), _ => {
@@ -530,12 +487,12 @@ test "no pin is held up by troubles that keep coming back" (seed: Int) {
   for turn in 0..80 {
     (trouble, pin, mishap) = habit[turn % habit.size]
     session.show(picture)
-    session.bench.grid.lift_fingers()
+    session.rig.bench.grid.lift_fingers()
     match trouble {
-      0 => session.bench.place_finger(pin, 0, :firm)
-      1 => session.bench.tap = pin
-      2 => session.bench.grid.push(pin, not picture.has(pin))
-      3 => session.bench.mishap = mishap
+      0 => session.place_finger(pin, 0, :firm)
+      1 => session.rig.bench.tap = Tap { center: pin, radius: 1 }
+      2 => session.rig.bench.grid.push(pin, not picture.has(pin))
+      3 => session.rig.bench.mishap = mishap
       4 => session.forget_faults()
       else => {}
     }
@@ -552,14 +509,15 @@ test "no pin is held up by a picture that keeps changing" (seed: Int) {
     Bitmap.drawn_by(3, 2, pin => if blinking.has(pin) { rng.below(2) == 0 } else { still.has(pin) })
   })
 
-  session.bench.place_finger(Pin { row: rng.below(2), column: rng.below(3) }, 0, :light)
+  session.place_finger(Pin { row: rng.below(2), column: rng.below(3) }, 0, :light)
   for turn in 0..80 {
     session.show(frames[turn % frames.size])
     _ = session.step()
   }
 
   for plain in session.plain {
-    expect blinking.has(plain.pin) or session.bench.grid.raised.has(plain.pin) == plain.is_wanted
+    expect blinking.has(plain.pin)
+      or session.rig.bench.grid.raised.has(plain.pin) == plain.is_wanted
   }
 }
 
@@ -574,8 +532,8 @@ test "if no pin needs a second pulse, every pulse starts from the nearest" (seed
       }))
     }
 
-    session.bench.grid.lift_fingers()
-    session.bench.place_finger(Pin { row: rng.below(4), column: rng.below(7) }, 1, :light)
+    session.rig.bench.grid.lift_fingers()
+    session.place_finger(Pin { row: rng.below(4), column: rng.below(7) }, 1, :light)
     _ = session.step()
     expect not session.was_repeat and not session.missed_nearest
   }
@@ -589,15 +547,15 @@ test "pins that only slip after a step has completed or waited are never listed"
     pin = Pin { row: rng.below(height), column: rng.below(width) }
     match if turn == 0 { 0 } else { rng.below(8) } {
       0 => session.show(Bitmap.drawn_by(width, height, _ => rng.below(2) == 0))
-      1 => session.bench.place_finger(pin, rng.below(2), :firm)
-      2 => session.bench.grid.lift_fingers()
-      3 => session.bench.mishap = rng.choice(Mishap.all)
+      1 => session.place_finger(pin, rng.below(2), :firm)
+      2 => session.rig.bench.grid.lift_fingers()
+      3 => session.rig.bench.mishap = rng.choice(Mishap.all)
       else => {}
     }
 
     while session.step() is not some(:complete(_) | :waiting(_)) {}
-    expect session.driver.faults() == []
-    for plain in session.plain { session.bench.grid.push(plain.pin, rng.below(4) == 0) }
+    expect session.rig.driver.faults() == []
+    for plain in session.plain { session.rig.bench.grid.push(plain.pin, rng.below(4) == 0) }
   }
 }
 
@@ -607,7 +565,7 @@ test "stuck pins that only move under a finger never lose their warnings" (seed:
   var session = Session(width, height, [1, 5][rng.below(2)])
   stuck = session.plain.map(plain => plain.pin).filter(_ => rng.below(3) > 0)
   resting = Bitmap.drawn_by(width, height, _ => rng.below(2) == 0)
-  for pin in stuck { session.bench.stick(pin, resting.has(pin)) }
+  for pin in stuck { session.stick(pin, resting.has(pin)) }
   session.report(stuck)
   _ = session.step()
 
@@ -615,20 +573,20 @@ test "stuck pins that only move under a finger never lose their warnings" (seed:
     center = Pin { row: rng.below(height), column: rng.below(width) }
     match rng.below(6) {
       0 => session.show(Bitmap.drawn_by(width, height, _ => rng.below(2) == 0))
-      1 => session.bench.mishap = rng.choice(Mishap.all)
-      2 => session.bench.grid.lift_fingers()
-      else => session.bench.place_finger(center, rng.below(3), :light)
+      1 => session.rig.bench.mishap = rng.choice(Mishap.all)
+      2 => session.rig.bench.grid.lift_fingers()
+      else => session.place_finger(center, rng.below(3), :light)
     }
 
     // A pin may go either way under a finger, and may still be there on the reading after a lift.
     for pin in stuck {
-      is_loose = session.bench.grid.touching.has(pin)
-      session.bench.stick(pin, if is_loose { rng.below(2) == 0 } else { resting.has(pin) })
+      is_loose = session.rig.bench.grid.touching.has(pin)
+      session.stick(pin, if is_loose { rng.below(2) == 0 } else { resting.has(pin) })
     }
 
-    if rng.below(4) == 0 { session.bench.grid.lift_fingers() }
+    if rng.below(4) == 0 { session.rig.bench.grid.lift_fingers() }
     _ = session.step()
-    expect session.driver.faults().map(fault => fault.pin) == stuck
-    if session.bench.sent is some(pulse) { expect not stuck.any(pin => pulse.selects(pin)) }
+    expect session.rig.driver.faults().map(fault => fault.pin) == stuck
+    if session.rig.bench.log.sent is some(pulse) { expect not stuck.any(pin => pulse.selects(pin)) }
   }
 }

@@ -13,15 +13,15 @@ fn blank(width: Size, height: Size, pin_limit: Int) -> Rig {
 
 // Moves the hand to just these pins, and settles.
 fn Rig.touch(edit self, pins: [Pin], pressure: Pressure = :light) {
-  @grid.lift_fingers()
-  for pin in pins { @grid.place_finger(pin, 0, pressure) }
+  @bench.grid.lift_fingers()
+  for pin in pins { @bench.grid.place_finger(pin, 0, pressure) }
   _ = @settle()
 }
 
 // The pins that are up once the driver has completed, with no faults.
 fn Rig.settled_pins(edit self) -> List<Pin> {
   expect @settle() == :complete([])
-  pins_in(@grid.raised)
+  pins_in(@bench.grid.raised)
 }
 
 fn view_at(scale: Int, row: Int, column: Int) -> View { View { scale, corner: at(row, column) } }
@@ -112,7 +112,7 @@ test "with no raised dot under the hand, the spot is the first dot of the sheet 
 
 test "the spot is under the top left pin at first, and then where a step last felt the hand" {
   var rig = start()
-  rig.grid.place_finger(at(0, 1), 0, :light)
+  rig.bench.grid.place_finger(at(0, 1), 0, :light)
   expect rig.driver.spot() == at(0, 0)
   _ = rig.settle()
   expect rig.driver.spot() == at(2, 4)
@@ -161,7 +161,7 @@ test "a pin that a finger blocks still waits for it after a zoom" {
   expect rig.driver.view == view_at(1, 2, 3) and rig.settle() == :waiting(1)
   expect rig.pulses == [(:lower, [at(0, 0)]), (:lower, [at(1, 3)])]
 
-  rig.grid.lift_fingers()
+  rig.bench.grid.lift_fingers()
   expect rig.settle() == :complete([]) and rig.pulses == [(:raise, [at(0, 1)])]
 }
 
@@ -170,7 +170,7 @@ test "thin lines show on a full-size tablet, and a zoom stays on the line at the
   rig.driver.open(Bitmap.drawn_by(400, 400, dot => dot.row == 201 or dot.row == dot.column))
   expect rig.driver.view.scale == 7 and rig.settled_pins().size == 115
 
-  rig.grid.place_finger(at(50, 50), 2, :light)
+  rig.bench.grid.place_finger(at(50, 50), 2, :light)
   _ = rig.settle()
   expect rig.driver.spot() == at(343, 343)
   rig.driver.zoom(4)
@@ -193,8 +193,8 @@ test "the spot may be under the other hand, or at the start of a stroke that was
 
   rig.touch([])
   for line in 10..=50 {
-    rig.grid.place_finger(at(line, line), 0, :light)
-    rig.grid.lift_fingers()
+    rig.bench.grid.place_finger(at(line, line), 0, :light)
+    rig.bench.grid.lift_fingers()
   }
 
   _ = rig.settle()
@@ -257,7 +257,7 @@ test "rows and columns pan separately, even on an empty sheet or tablet" {
 
 test "a fault stays with its pin, and whether it misleads follows the view at once" {
   var rig = blank(4, 2, 4)
-  rig.grid.set_jammed(at(0, 1), true)
+  rig.jam(at(0, 1))
   rig.driver.open(three_dots())
   fault = stuck_down(at(0, 1))
   expect rig.settle() == :complete([fault]) and rig.driver.spot() == at(0, 0)

@@ -3,11 +3,12 @@ import /bitmap { Bitmap, Pin }
 import /pingraph { Driver, Fault, PinLimit, Progress }
 import /simulator { Simulator }
 import /tablet { Direction, Tablet }
+import ./bench { Bench }
 
 // A driver and the simulated tablet that it drives.
 pub data Rig {
   driver: Driver,
-  grid: Simulator,
+  bench: Bench,
   // The pulses of the last settle.
   pulses: List<(Direction, List<Pin>)> = [],
 }
@@ -19,18 +20,18 @@ pub fn Rig.new(drawing: Str, pin_limit: PinLimit = 99) -> Rig {
 
 pub fn Rig.showing(picture: Bitmap, pin_limit: PinLimit) -> Rig {
   grid = Simulator(picture.width, picture.height, pin_limit)
-  Rig { driver: Driver(picture, pin_limit), grid }
+  Rig { driver: Driver(picture, pin_limit), bench: Bench { grid } }
 }
 
 // A flat tablet 4 wide and 2 high, with these pins jammed down.
 pub fn small_tablet(jammed: [Pin] = []) -> Rig {
   var rig = Rig("##..\n...#\n", 4)
-  for pin in jammed { rig.grid.set_jammed(pin, true) }
+  for pin in jammed { rig.jam(pin) }
   rig
 }
 
 pub fn Rig.step(edit self) -> Progress {
-  with Tablet = edit @grid { @driver.step() }
+  with Tablet = edit @bench { @driver.step() }
 }
 
 // Steps until there's nothing to send.
@@ -44,6 +45,14 @@ pub fn Rig.settle(edit self) -> Progress {
 
   panic("the driver never stopped pulsing")
 }
+
+// Sticks a pin where it is now.
+pub fn Rig.jam(edit self, pin: Pin) { @bench.grid.set_jammed(pin, true) }
+
+pub fn Rig.free(edit self, pin: Pin) { @bench.grid.set_jammed(pin, false) }
+
+// The pins as they really are.
+pub fn Rig.drawing(self) -> Text { @bench.grid.raised.drawing() }
 
 // The fault of a pin that's down, and is wanted up.
 pub fn stuck_down(pin: Pin) -> Fault { Fault { pin, is_raised: false, is_misleading: true } }
