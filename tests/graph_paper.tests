@@ -1,6 +1,6 @@
 // Draws graph paper on a full-size tablet, through the troubles of a real lesson.
-import ../bitmap { Bitmap, Pin }
-import ../tablet { Tablet }
+import /bitmap { Bitmap, Pin }
+import /tablet { Tablet }
 import ./support/pins { all_pins, pins_in }
 import ./support/rig { Rig }
 

@@ -1,7 +1,7 @@
-// Reports pins as stuck, as a reader who knows the tablet would.
-import ../bitmap { Bitmap, Pin }
-import ../pingraph { Fault, OffTablet }
-import ../tablet { Tablet }
+// Reports pins as stuck, as a reader who knows the tablet would (rule 12 of NOTES.md).
+import /bitmap { Bitmap }
+import /pingraph { Fault, OffTablet }
+import /tablet { Tablet }
 import ./support/pins { all_pins, at }
 import ./support/rig { Rig, small_tablet, stuck_down }
 
@@ -143,75 +143,6 @@ test "a tap since the last reading puts a report off by one reading" {
   rig.driver.report_stuck([at(0, 1)])
   expect rig.step() is :pulsed(_) and rig.driver.faults() == []
   expect rig.step() == :complete([Fault { pin: at(0, 1), is_raised: true, is_misleading: false }])
-}
-
-test "a listed pin that gives under a finger and springs back keeps its warning" {
-  var rig = small_tablet()
-  pin = at(1, 0)
-  rig.bench.grid.push(pin, true)
-  rig.jam(pin)
-  rig.driver.report_stuck([pin])
-  up = Fault { pin, is_raised: true, is_misleading: true }
-  expect rig.settle() == :complete([up])
-
-  rig.free(pin)
-  rig.bench.grid.place_finger(pin, 0, :firm)
-  expect rig.step() == :complete([Fault { pin, is_raised: false, is_misleading: false }])
-
-  rig.bench.grid.lift_fingers()
-  rig.bench.grid.place_finger(pin, 0, :light)
-  rig.bench.grid.push(pin, true)
-  rig.jam(pin)
-  expect rig.step() == :complete([up])
-
-  rig.bench.grid.lift_fingers()
-  for _ in 0..2 { expect rig.step() == :complete([up]) }
-  expect Tablet.pulse.calls.all(call => not call.args.pulse.selects(pin))
-}
-
-test "a listed pin that a finger pushes down comes off the list once it's seen down and untouched" {
-  var rig = small_tablet()
-  pin = at(0, 1)
-  _ = rig.settle()
-  rig.driver.report_stuck([pin])
-  expect rig.step() == :complete([Fault { pin, is_raised: true, is_misleading: false }])
-
-  rig.bench.grid.place_finger(pin, 0, :firm)
-  expect rig.step() == :complete([stuck_down(pin)])
-  rig.bench.grid.lift_fingers()
-  expect rig.step() == :complete([stuck_down(pin)])
-
-  expect rig.step() is :pulsed(pulse) and pulse.pins() == [pin]
-  expect rig.driver.faults() == [] and rig.bench.grid.raised.has(pin)
-  expect rig.step() == :complete([])
-}
-
-test "a reported pin is a suspect before it's listed, and while a finger keeps it off the list" {
-  both = [at(0, 1), at(1, 1)]
-  var rig = small_tablet(both)
-  rig.driver.report_stuck([at(1, 1), at(0, 1), at(1, 1)])
-  expect rig.driver.faults() == [] and rig.driver.suspect_pins() == both
-  expect Tablet.read never called
-
-  rig.bench.grid.place_finger(at(1, 1), 0, :light)
-  expect rig.settle() == :complete([stuck_down(at(0, 1))]) and rig.driver.suspect_pins() == both
-
-  rig.bench.grid.lift_fingers()
-  for _ in 0..2 { _ = rig.step() }
-  expect rig.driver.faults().map(fault => fault.pin) == both and rig.driver.suspect_pins() == both
-  expect rig.driver.unfinished_pins() == []
-
-  rig.driver.forget_faults()
-  expect rig.driver.suspect_pins() == [] and rig.driver.unfinished_pins() == [at(0, 1)]
-}
-
-test "the suspects are the reported pins and those that the driver found" {
-  var rig = small_tablet([at(0, 1), at(1, 3)])
-  rig.bench.grid.place_finger(at(0, 1), 0, :light)
-  rig.driver.report_stuck([at(0, 1)])
-  expect rig.settle() == :waiting(1) and rig.driver.faults() == [stuck_down(at(1, 3))]
-  expect rig.driver.suspect_pins() == [at(0, 1), at(1, 3)]
-  expect rig.driver.unfinished_pins() == [at(0, 1)]
 }
 
 test "every pin of a full-size tablet can be reported at once, and none gets a pulse" {

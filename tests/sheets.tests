@@ -1,8 +1,9 @@
-// Opens sheets that are larger than the tablet, and moves around them as a reader would.
-import ../bitmap { Bitmap, Pin }
-import ../pingraph { Driver, Fault, ZoomRefusal }
-import ../simulator { Pressure }
-import ../view { Pan, View }
+// Opens sheets that are larger than the tablet, and moves around them as a reader would (rules 9 to
+// 11 of NOTES.md).
+import /bitmap { Bitmap, Pin }
+import /pingraph { Driver, Fault, ZoomRefusal }
+import /simulator { Pressure }
+import /view { Pan, View }
 import ./support/pins { at, pins_in }
 import ./support/rig { Rig, stuck_down }
 

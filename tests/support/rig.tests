@@ -34,6 +34,18 @@ pub fn Rig.step(edit self) -> Progress {
   with Tablet = edit @bench { @driver.step() }
 }
 
+// Steps, and returns the columns that the pulse selected.
+pub fn Rig.pulsed_columns(edit self) -> List<Int> {
+  :pulsed(pulse) = @step() else panic("the step sent no pulse")
+  pulse.pins().map(pin => pin.column)
+}
+
+// Takes a step whose pulse moves its pins, but whose answer is lost.
+pub fn Rig.step_unconfirmed(edit self) {
+  @bench.mishap = :unconfirmed_pulse
+  expect @step() fails :no_answer
+}
+
 // Steps until there's nothing to send.
 pub fn Rig.settle(edit self) -> Progress {
   @pulses = []
