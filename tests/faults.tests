@@ -1,5 +1,6 @@
 // A pin is listed after three pulses, and its count starts over when it should (rules 3 and 7 of
 // NOTES.md).
+import /bitmap { Bitmap }
 import ./support/pins { at }
 import ./support/rig { Rig, stuck_down }
 
@@ -102,4 +103,39 @@ test "pins that are held down through three pulses with no touch sensed are list
 
   rig.knock_down([0, 1])
   expect rig.step() == :complete([stuck_down(at(0, 0)), stuck_down(at(0, 1))])
+}
+
+test "a pin that comes off the list keeps its three pulses until a step completes" {
+  var rig = Rig("#.\n", 1)
+  pin = at(0, 0)
+  rig.jam(pin)
+  expect rig.settle() == :complete([stuck_down(pin)])
+
+  rig.free(pin)
+  rig.bench.grid.push(pin, true)
+  rig.driver.show(Bitmap.parse("##\n"))
+  expect rig.pulsed() == (:raise, [at(0, 1)]) and rig.driver.faults() == []
+
+  slips_at_once = each(true, false)
+  if slips_at_once {
+    rig.knock_down([0])
+    expect rig.step() == :complete([stuck_down(pin)]) and rig.bench.log.sent is none
+  } else {
+    expect rig.step() == :complete([])
+    rig.knock_down([0])
+    expect rig.pulsed() == (:raise, [pin])
+    expect rig.step() == :complete([])
+  }
+}
+
+test "a stuck pin is never listed while the faults are forgotten before each step" {
+  var rig = Rig("#\n")
+  pin = at(0, 0)
+  rig.jam(pin)
+  for _ in 0..10 {
+    rig.driver.forget_faults()
+    expect rig.pulsed() == (:raise, [pin]) and rig.driver.faults() == []
+  }
+
+  expect rig.settle() == :complete([stuck_down(pin)]) and rig.pulses.size == 2
 }

@@ -2,7 +2,7 @@
 import /bitmap { Bitmap }
 import ./support/bench { Tap }
 import ./support/pins { at }
-import ./support/rig { Rig, stuck_down }
+import ./support/rig { Rig, small_tablet, stuck_down }
 
 test "a blocked pin isn't pushed again until the finger lifts" {
   var rig = Rig("###\n")
@@ -68,4 +68,21 @@ test "a full-size tablet is finished around two hands and scattered stuck pins" 
   expect rig.settle() == :complete(jammed.map(stuck_down))
   expect rig.bench.grid.raised
     == Bitmap.drawn_by(120, 60, pin => picture.has(pin) and not jammed.has(pin))
+}
+
+test "a blocked pin isn't retried when the finger only eases" {
+  var rig = small_tablet()
+  pin = at(0, 1)
+  rig.bench.grid.place_finger(pin, 0, :firm)
+  expect rig.settle() == :waiting(1)
+
+  rig.bench.grid.lift_fingers()
+  rig.bench.grid.place_finger(pin, 0, :light)
+  for _ in 0..2 {
+    expect rig.step() == :waiting(1) and rig.driver.unfinished_pins() == [pin]
+  }
+
+  rig.bench.grid.lift_fingers()
+  expect rig.pulsed() == (:raise, [pin])
+  expect rig.step() == :complete([])
 }

@@ -91,3 +91,11 @@ test "an unconfirmed pulse neither counts against a stuck pin nor excuses it" {
   expect rig.step() is :pulsed(_)
   expect rig.step() == :complete([stuck_down(at(0, 0))])
 }
+
+test "the driver only waits for a finger once a pulse to its pin has been confirmed" {
+  var rig = Rig("#\n")
+  rig.bench.grid.place_finger(at(0, 0), 0, :firm)
+  rig.step_unconfirmed()
+  expect rig.pulsed() == (:raise, [at(0, 0)])
+  expect rig.step() == :waiting(1) and rig.driver.faults() == []
+}

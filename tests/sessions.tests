@@ -74,13 +74,6 @@ fn Session.place_finger(edit self, center: Pin, radius: Size, pressure: Pressure
   @free_pulses.retain((pin, _) => not touching.has(pin))
 }
 
-// Jams a pin up or down, even if it was jammed the other way.
-fn Session.stick(edit self, pin: Pin, is_up: Bool) {
-  @rig.free(pin)
-  @rig.bench.grid.push(pin, is_up)
-  @rig.jam(pin)
-}
-
 fn Session.show(edit self, picture: Bitmap) {
   @rig.driver.show(picture)
   @plain_view.open(picture)
@@ -565,7 +558,7 @@ test "stuck pins that only move under a finger never lose their warnings" (seed:
   var session = Session(width, height, [1, 5][rng.below(2)])
   stuck = session.plain.map(plain => plain.pin).filter(_ => rng.below(3) > 0)
   resting = Bitmap.drawn_by(width, height, _ => rng.below(2) == 0)
-  for pin in stuck { session.stick(pin, resting.has(pin)) }
+  for pin in stuck { session.rig.stick(pin, resting.has(pin)) }
   session.report(stuck)
   _ = session.step()
 
@@ -581,7 +574,7 @@ test "stuck pins that only move under a finger never lose their warnings" (seed:
     // A pin may go either way under a finger, and may still be there on the reading after a lift.
     for pin in stuck {
       is_loose = session.rig.bench.grid.touching.has(pin)
-      session.stick(pin, if is_loose { rng.below(2) == 0 } else { resting.has(pin) })
+      session.rig.stick(pin, if is_loose { rng.below(2) == 0 } else { resting.has(pin) })
     }
 
     if rng.below(4) == 0 { session.rig.bench.grid.lift_fingers() }

@@ -5,7 +5,7 @@ import /pingraph { Driver, Fault, ZoomRefusal }
 import /simulator { Pressure }
 import /view { Pan, View }
 import ./support/pins { at, pins_in }
-import ./support/rig { Rig, stuck_down }
+import ./support/rig { Rig, small_tablet, stuck_down }
 
 // A flat tablet with a blank picture.
 fn blank(width: Size, height: Size, pin_limit: Int) -> Rig {
@@ -288,4 +288,16 @@ test "a sheet of the same size as the last keeps the view" {
   expect rig.driver.view == view_at(2, 0, 0) and rig.settled_pins() == [at(1, 1), at(1, 2)]
   rig.driver.show(Bitmap(4, 2))
   expect rig.driver.view.scale == 1 and rig.driver.overview_scale() == 1
+}
+
+test "the unfinished pins follow each view at once, with no step between" {
+  var rig = small_tablet()
+  rig.driver.open(three_dots())
+  _ = rig.settle()
+  rig.driver.zoom(1)
+  expect rig.driver.unfinished_pins() == [at(0, 1), at(1, 3)]
+  _ = rig.driver.pan(2, 3)
+  expect rig.driver.unfinished_pins() == [at(0, 0), at(1, 3)]
+  rig.driver.show_overview()
+  expect rig.driver.unfinished_pins() == [] and rig.step() == :complete([])
 }

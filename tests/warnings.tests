@@ -71,3 +71,24 @@ test "a listed pin that a finger pushes down comes off the list once it's seen d
   expect rig.driver.faults() == [] and rig.bench.grid.raised.has(pin)
   expect rig.step() == :complete([])
 }
+
+test "a listed pin that gives and stays down comes off the list, and is found again if it sticks" {
+  var rig = small_tablet()
+  pin = at(1, 0)
+  rig.stick(pin, is_up: true)
+  rig.driver.report_stuck([pin])
+  up = Fault { pin, is_raised: true, is_misleading: true }
+  expect rig.settle() == :complete([up])
+
+  rig.free(pin)
+  rig.bench.grid.place_finger(pin, 0, :firm)
+  down = Fault { pin, is_raised: false, is_misleading: false }
+  expect rig.step() == :complete([down])
+  rig.bench.grid.lift_fingers()
+  expect rig.step() == :complete([down])
+  expect rig.step() == :complete([]) and rig.driver.suspect_pins() == []
+
+  rig.stick(pin, is_up: true)
+  expect rig.settle() == :complete([up])
+  expect rig.pulses == [(:lower, [pin]), (:lower, [pin]), (:lower, [pin])]
+}

@@ -34,10 +34,16 @@ pub fn Rig.step(edit self) -> Progress {
   with Tablet = edit @bench { @driver.step() }
 }
 
+// Steps, and returns what the pulse did.
+pub fn Rig.pulsed(edit self) -> (Direction, List<Pin>) {
+  :pulsed(pulse) = @step() else panic("the step sent no pulse")
+  (pulse.direction, pulse.pins())
+}
+
 // Steps, and returns the columns that the pulse selected.
 pub fn Rig.pulsed_columns(edit self) -> List<Int> {
-  :pulsed(pulse) = @step() else panic("the step sent no pulse")
-  pulse.pins().map(pin => pin.column)
+  (_, pins) = @pulsed()
+  pins.map(pin => pin.column)
 }
 
 // Takes a step whose pulse moves its pins, but whose answer is lost.
@@ -62,6 +68,13 @@ pub fn Rig.settle(edit self) -> Progress {
 pub fn Rig.jam(edit self, pin: Pin) { @bench.grid.set_jammed(pin, true) }
 
 pub fn Rig.free(edit self, pin: Pin) { @bench.grid.set_jammed(pin, false) }
+
+// Jams a pin up or down, even if it was jammed the other way.
+pub fn Rig.stick(edit self, pin: Pin, is_up: Bool) {
+  @free(pin)
+  @bench.grid.push(pin, is_up)
+  @jam(pin)
+}
 
 // The pins as they really are.
 pub fn Rig.drawing(self) -> Text { @bench.grid.raised.drawing() }
