@@ -1,4 +1,6 @@
 import random
+import ./tests/support/pins { all_pins }
+import ./tests/support/plain_planner { plain_plan }
 
 // Draws the pins that a pulse from the given start would select.
 fn planned(drawing: Str, row: Int, column: Int, pin_limit: PinLimit) -> Text {
@@ -21,23 +23,6 @@ test "only whole rows are added, nearest first, and within the limit" {
   expect planned("##\n##\n##\n##\n", 2, 0, 5) == "..\n##\n##\n..\n"
 }
 
-// The plain version sorts lists of lines, and uses no masks.
-fn plain_plan(movable: Bitmap, start: Pin, pin_limit: Int) -> List<Pin> {
-  columns = List
-    .filled_by(movable.width, column => column)
-    .filter(column => movable.has(Pin { row: start.row, column }))
-    .sorted_by(column => (column - start.column).abs())
-    .first_items(pin_limit)
-    .sorted()
-  rows = List
-    .filled_by(movable.height, row => row)
-    .filter(row => columns.all(column => movable.has(Pin { row, column })))
-    .sorted_by(row => (row - start.row).abs())
-    .first_items(pin_limit / columns.size)
-    .sorted()
-  rows.flat_map(row => columns.map(column => Pin { row, column }))
-}
-
 test "the masks select what the plain version does" (seed: Int) {
   var rng = random.new(seed)
   width = [1, 5, 64, 65, 130][rng.below(5)]
@@ -48,7 +33,8 @@ test "the masks select what the plain version does" (seed: Int) {
   movable = Bitmap.drawn_by(width, height, pin => pin == start or rng.below(100) < percent)
 
   pulse = plan(movable, start, :lower, pin_limit)
-  expect pulse.pins() == plain_plan(movable, start, pin_limit)
+  expect pulse == plain_plan(movable, start, :lower, pin_limit)
+  expect pulse.pins() == all_pins(movable).filter(pin => pulse.selects(pin))
   expect pulse.selects(start) and pulse.pin_count() <= pin_limit
   expect pulse.rows.size == height.ceil_div(64) and pulse.columns.size == width.ceil_div(64)
 }

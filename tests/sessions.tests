@@ -3,48 +3,15 @@ import random
 import ./support/bench { Mishap, Tap }
 import ./support/rig { Rig }
 import ./support/pins { all_pins }
-import ./support/plain_view { PlainView }
+import ./support/plain_driver { PlainDriver }
 import ../bitmap { Bitmap, Pin }
 import ../pingraph { Fault, OffTablet, Progress }
-import ../planner
 import ../simulator { Pressure }
-import ../tablet { Pulse, Reading }
-
-// The plain version of what the driver remembers, for one pin and with a counter.
-type PlainPin {
-  pin: Pin,
-  is_wanted: Bool = false,
-  is_raised: Bool = false,
-  was_raised_untouched: Bool = false,
-  pulses: Int = 0,
-  is_blocked: Bool = false,
-  is_faulty: Bool = false,
-  is_reported: Bool = false,
-  has_had_turn: Bool = false,
-}
-
-fn PlainPin.is_unfinished(self) -> Bool { @is_raised != @is_wanted and not @is_faulty }
-
-fn PlainPin.observe(edit self, reading: Reading) {
-  @is_raised = reading.raised.has(@pin)
-  if not reading.touched.has(@pin) {
-    if @is_raised != @was_raised_untouched { @is_faulty = false }
-    @was_raised_untouched = @is_raised
-  }
-
-  if reading.touched.has(@pin) { @pulses = 0 }
-  if @is_raised == @is_wanted or not reading.touching.has(@pin) { @is_blocked = false }
-  if @is_raised != @is_wanted and @pulses >= 3 { @is_faulty = true }
-  if @is_reported and not reading.touched.has(@pin) { @is_faulty = true }
-  if @is_faulty { @is_reported = false }
-}
+import ../tablet { Pulse }
 
 type Session {
   rig: Rig,
-  plain: List<PlainPin>,
-  plain_view: PlainView,
-  hand: List<Pin> = [Pin { row: 0, column: 0 }],
-  was_repeat: Bool = false,
+  plain: PlainDriver,
   // Whether the last pulse left out the nearest due pin.
   missed_nearest: Bool = false,
   // How many pulses have really reached each pin since it was last touched, cleaned, or in
@@ -63,8 +30,7 @@ type Session {
 fn Session.new(width: Size, height: Size, pin_limit: Int) -> Session {
   Session {
     rig: Rig.showing(Bitmap(width, height), pin_limit),
-    plain: all_pins(Bitmap(width, height)).map(pin => PlainPin { pin }),
-    plain_view: PlainView { width, height, sheet: Bitmap(width, height) },
+    plain: PlainDriver(width, height, pin_limit),
   }
 }
 
@@ -76,31 +42,24 @@ fn Session.place_finger(edit self, center: Pin, radius: Size, pressure: Pressure
 
 fn Session.show(edit self, picture: Bitmap) {
   @rig.driver.show(picture)
-  @plain_view.open(picture)
-  @follow_view()
+  @plain.open(picture)
+  @check_view()
 }
 
-// A new view or sheet is a new picture.
-fn Session.follow_view(edit self) {
-  (view, picture) = (@rig.driver.view, @plain_view.picture())
-  expect @rig.driver.picture == picture and @rig.driver.sheet == @plain_view.sheet
-  expect view.scale == @plain_view.scale
-  expect view.corner == Pin { row: @plain_view.top, column: @plain_view.left }
-  expect @rig.driver.overview_scale() == @plain_view.overview_scale()
-  for edit plain in @plain {
-    if picture.has(plain.pin) == plain.is_wanted { continue }
-    plain = PlainPin { ..plain, is_wanted: not plain.is_wanted, pulses: 0, is_blocked: false }
-  }
-
+fn Session.check_view(self) {
+  (driver, plain) = (@rig.driver, @plain.view)
+  expect driver.picture == plain.picture() and driver.sheet == plain.sheet
+  expect driver.view.scale == plain.scale
+  expect driver.view.corner == Pin { row: plain.top, column: plain.left }
+  expect driver.overview_scale() == plain.overview_scale()
   @check_lists()
 }
 
 // This follows each call, since the lists can be asked for at any time.
 fn Session.check_lists(self) {
-  suspects = @plain.filter(plain => plain.is_faulty or plain.is_reported)
-  expect @rig.driver.suspect_pins() == suspects.map(plain => plain.pin)
-  unfinished = @plain.filter(plain => plain.is_unfinished())
-  expect @rig.driver.unfinished_pins() == unfinished.map(plain => plain.pin)
+  expect @rig.driver.faults() == @plain.faults()
+  expect @rig.driver.suspect_pins() == @plain.suspect_pins()
+  expect @rig.driver.unfinished_pins() == @plain.unfinished_pins()
 }
 
 // Opens a sheet, zooms, pans or goes back to the overview.
@@ -111,21 +70,21 @@ fn Session.navigate(edit self, edit rng: random.Rng) {
       (width, height) = (@rig.driver.picture.width, @rig.driver.picture.height)
       @open(edit rng, rng.below(5 * width + 4), rng.below(5 * height + 4))
     }
-    2 => @open(edit rng, @plain_view.sheet.width, @plain_view.sheet.height)
+    2 => @open(edit rng, @plain.view.sheet.width, @plain.view.sheet.height)
     3 => {
       @rig.driver.show_overview()
-      @plain_view.show_overview()
+      @plain.show_overview()
     }
-    4..=7 => @zoom(rng.below(@plain_view.overview_scale() + 2))
+    4..=7 => @zoom(rng.below(@plain.view.overview_scale() + 2))
     else => {
       moves = [Int.min_value(), -2, -1, 0, 1, 2, Int.max_value()]
       (rows, columns) = (moves[rng.below(7)], moves[rng.below(7)])
       moved = @rig.driver.pan(rows, columns)
-      expect (moved.rows, moved.columns) == @plain_view.pan(rows, columns)
+      expect (moved.rows, moved.columns) == @plain.pan(rows, columns)
     }
   }
 
-  @follow_view()
+  @check_view()
   expect @rig.driver.faults() == known.map(fault => {
     Fault { ..fault, is_misleading: fault.is_raised != @rig.driver.picture.has(fault.pin) }
   })
@@ -135,22 +94,22 @@ fn Session.open(edit self, edit rng: random.Rng, width: Size, height: Size) {
   percent = [2, 10, 50][rng.below(3)]
   sheet = Bitmap.drawn_by(width, height, _ => rng.below(100) < percent)
   @rig.driver.open(sheet)
-  @plain_view.open(sheet)
+  @plain.open(sheet)
 }
 
 fn Session.zoom(edit self, scale: Int) {
-  (spot, largest) = (@plain_view.spot(@hand), @plain_view.overview_scale())
+  spot = @plain.spot()
   expect @rig.driver.spot() == spot
-  if scale < 1 or scale > largest {
-    expect @rig.driver.zoom(scale) fails :bad_scale(told) and told == largest
-  } else if spot is some(dot) {
-    pin = @plain_view.pin_over(dot)
-    @rig.driver.zoom(scale)
-    @plain_view.zoom(scale, dot)
-    expect @plain_view.pin_over(dot) == pin
-  } else {
-    expect @rig.driver.zoom(scale) fails :no_spot
+  pin = spot.map(dot => @plain.view.pin_over(dot))
+  match @plain.zoom(scale) {
+    some(:bad_scale(largest)) => {
+      expect @rig.driver.zoom(scale) fails :bad_scale(told) and told == largest
+    }
+    some(:no_spot) => expect @rig.driver.zoom(scale) fails :no_spot
+    none => @rig.driver.zoom(scale)
   }
+
+  expect spot.map(dot => @plain.view.pin_over(dot)) == pin
 }
 
 // Reports a few pins, which may be listed, repeated or just off the tablet.
@@ -167,14 +126,11 @@ fn Session.report_some(edit self, edit rng: random.Rng) {
 
 fn Session.report(edit self, pins: [Pin]) {
   known = @rig.driver.faults()
-  if pins.first_where(pin => not @plain.any(plain => plain.pin == pin)) is some(off) {
+  if @plain.report_stuck(pins) is some(off) {
     expect @rig.driver.report_stuck(pins) fails OffTablet { pin } and pin == off
   } else {
     @rig.driver.report_stuck(pins)
     @reports.extend(pins.filter(pin => not known.any(fault => fault.pin == pin)))
-    for edit plain in @plain {
-      if pins.has(plain.pin) and not plain.is_faulty { plain.is_reported = true }
-    }
   }
 
   expect @rig.driver.faults() == known
@@ -183,13 +139,10 @@ fn Session.report(edit self, pins: [Pin]) {
 
 fn Session.forget_faults(edit self) {
   @rig.driver.forget_faults()
+  @plain.forget_faults()
   @free_pulses = Map()
   @reports = Set()
   expect @rig.driver.faults() == []
-  for edit plain in @plain {
-    plain = PlainPin { ..plain, pulses: 0, is_faulty: false, is_reported: false }
-  }
-
   @check_lists()
 }
 
@@ -212,10 +165,14 @@ fn Session.step(edit self) -> Progress? {
       if reading.touched.has(pin) { @left_up.has(pin) } else { reading.raised.has(pin) }
     }))
 
-    @check_against_plain(reading, progress)
+    @plain.observe(reading)
+    @count_waits(copy @rig.bench.log.sent)
+    expected = @plain.act(is_confirmed: @rig.bench.log.mishap is none)
+    expect @rig.bench.log.sent == if expected is :pulsed(pulse) { pulse } else { none }
+    expect progress is none or progress == expected
   } else {
     expect @rig.bench.log.sent is none and @rig.driver.faults() == known
-    for edit plain in @plain { plain.pulses = 0 }
+    @plain.lose_reading()
   }
 
   if progress is some(:complete(_) | :waiting(_)) {
@@ -271,92 +228,30 @@ fn Session.check_harm(self, known: [Fault], free_pulses: Map<Pin, Int>, progress
   match progress else return {
     :pulsed(pulse) => expect @rig.bench.log.sent == pulse
     :waiting(_) => expect @rig.bench.log.sent is none and not @rig.bench.grid.touching.is_blank()
-    :complete(listed) => for plain in @plain {
-      is_wrong = @rig.bench.grid.raised.has(plain.pin) != picture.has(plain.pin)
-      expect is_wrong == listed.any(fault => fault.pin == plain.pin and fault.is_misleading)
+    :complete(listed) => for pin in all_pins(picture) {
+      is_wrong = @rig.bench.grid.raised.has(pin) != picture.has(pin)
+      expect is_wrong == listed.any(fault => fault.pin == pin and fault.is_misleading)
     }
   }
 }
 
-fn Session.check_against_plain(edit self, reading: Reading, progress: Progress?) {
-  for edit plain in @plain { plain.observe(reading) }
-  felt = if reading.touching.is_blank() { reading.touched } else { reading.touching }
-  if not felt.is_blank() {
-    @hand = @plain.map(plain => plain.pin).filter(pin => felt.has(pin))
-  }
-
-  faults = @plain.filter(plain => plain.is_faulty).map(plain => {
-    is_misleading = plain.is_raised != plain.is_wanted
-    Fault { pin: plain.pin, is_raised: plain.is_raised, is_misleading }
-  })
-
-  expect @rig.driver.faults() == faults
-
-  unfinished = @plain.count(plain => plain.is_unfinished())
-  due = @plain.filter(plain => plain.is_unfinished() and not plain.is_blocked).map(p => p.pin)
-  if @plain.all(plain => plain.has_had_turn or not due.has(plain.pin)) {
-    for edit plain in @plain { plain.has_had_turn = false }
-  }
-
-  if copy @rig.bench.log.sent is some(pulse) {
-    @check_turn(pulse, due)
-    is_missed = due.min_by(pin => distance(@hand, pin)) is some(pin) and not pulse.selects(pin)
-    expect not (is_missed and @missed_nearest)
-    @missed_nearest = is_missed
-    expect pulse.pins().all(pin => due.has(pin))
-    @check_nothing_is_held_up(due.filter(pin => not pulse.selects(pin)))
-  }
-
-  if due.is_empty() {
+fn Session.count_waits(edit self, sent: Pulse?) {
+  pulse = sent else {
     @passed_over = Map()
-    for edit plain in @plain {
-      if plain.is_raised == plain.is_wanted { plain.pulses = 0 }
-    }
+    return
   }
 
-  match progress else return {
-    :complete(listed) => expect unfinished == 0 and listed == faults
-    :waiting(count) => expect due.is_empty() and count == unfinished and count > 0
-    :pulsed(pulse) => for edit plain in @plain {
-      if not pulse.selects(plain.pin) { continue }
-      plain.pulses += 1
-      plain.is_blocked = true
-    }
-  }
-}
+  due = @plain.due_pins()
+  is_missed = @plain.nearest(due) is some(pin) and not pulse.selects(pin)
+  expect not (is_missed and @missed_nearest)
+  @missed_nearest = is_missed
+  expect pulse.pins().all(pin => due.has(pin))
 
-fn Session.check_turn(edit self, pulse: Pulse, due: [Pin]) {
-  had_turn = @plain.filter(plain => plain.has_had_turn).map(plain => plain.pin)
-  starts = due.filter(pin => not (@was_repeat and had_turn.has(pin)))
-  start = starts.min_by(pin => distance(@hand, pin)) else panic("no pulse was called for")
-  expect pulse.selects(start) and pulse == @pulse_from(start, due)
-  @was_repeat = had_turn.has(start)
-  for edit plain in @plain {
-    if pulse.selects(plain.pin) { plain.has_had_turn = true }
-  }
-}
-
-// The spare budget goes to any due pins, whether or not they've had their turn.
-fn Session.pulse_from(self, start: Pin, due: [Pin]) -> Pulse {
-  picture = @rig.driver.picture
-  var movable = Bitmap(picture.width, picture.height)
-  for pin in due { movable.set(pin, picture.has(pin) == picture.has(start)) }
-  planner.plan(
-    movable,
-    start,
-    if picture.has(start) { :raise } else { :lower },
-    @rig.driver.pin_limit,
-  )
-}
-
-fn Session.check_nothing_is_held_up(edit self, left_out: [Pin]) {
+  left_out = due.filter(pin => not pulse.selects(pin))
   @passed_over = Map.of(left_out, pin => (pin, 1 + (@passed_over.get(pin) else 0)))
-  for _, readings in @passed_over { expect readings <= 4 * @plain.size }
-}
-
-fn distance(hand: [Pin], pin: Pin) -> Int {
-  hand.map(at => (at.row - pin.row).pow(2) + (at.column - pin.column).pow(2)).min()
-    else panic("the hand is always somewhere")
+  for _, readings in @passed_over {
+    expect readings <= 4 * @plain.view.width * @plain.view.height
+  }
 }
 
 fn Session.play(
@@ -407,7 +302,7 @@ fn Session.play(
     expect pulses <= 3 * width * height
   }
 
-  expect @rig.driver.picture == @plain_view.picture()
+  expect @rig.driver.picture == @plain.view.picture()
 }
 
 test "the rules hold whatever fingers, pins and the tablet's link do" (seed: Int) {
@@ -436,7 +331,7 @@ test "views match the plain version, wherever a hand of any shape is" (seed: Int
   (width, height) = [(1, 1), (4, 2), (5, 7), (66, 2)][rng.below(4)]
   var session = Session(width, height, 1000)
   session.open(edit rng, 1 + rng.below(200), 1 + rng.below(20))
-  session.follow_view()
+  session.check_view()
   for _ in 0..20 {
     session.rig.bench.grid.lift_fingers()
     for _ in 0..rng.below(4) {
@@ -446,14 +341,14 @@ test "views match the plain version, wherever a hand of any shape is" (seed: Int
 
     _ = session.step()
     session.navigate(edit rng)
-    expect session.rig.driver.spot() == session.plain_view.spot(session.hand)
+    expect session.rig.driver.spot() == session.plain.spot()
   }
 }
 
 // Stuck pins are rare above, so few mishaps there come in the middle of a pin's three pulses.
 test "the rules hold through mishaps when half of the pins are stuck" (seed: Int) {
   var rng = random.new(seed), session = Session(3, 2, each(1, 6))
-  for pin in session.plain.map(plain => plain.pin) {
+  for pin in all_pins(session.rig.driver.picture) {
     session.rig.bench.grid.push(pin, rng.below(2) == 0)
     if rng.below(2) == 0 { continue }
     session.rig.bench.grid.set_jammed(pin, true)
@@ -465,7 +360,7 @@ test "the rules hold through mishaps when half of the pins are stuck" (seed: Int
 
 test "no pin is held up by troubles that keep coming back" (seed: Int) {
   var rng = random.new(seed), session = Session(3, 2, each(1, 2))
-  pins = session.plain.map(plain => plain.pin)
+  pins = all_pins(session.rig.driver.picture)
   picture = Bitmap.drawn_by(3, 2, _ => rng.below(4) > 0)
   session.damaged = Set.of(pins)
   for pin in pins {
@@ -508,9 +403,8 @@ test "no pin is held up by a picture that keeps changing" (seed: Int) {
     _ = session.step()
   }
 
-  for plain in session.plain {
-    expect blinking.has(plain.pin)
-      or session.rig.bench.grid.raised.has(plain.pin) == plain.is_wanted
+  for pin in all_pins(still) {
+    expect blinking.has(pin) or session.rig.bench.grid.raised.has(pin) == still.has(pin)
   }
 }
 
@@ -519,16 +413,16 @@ test "if no pin needs a second pulse, every pulse starts from the nearest" (seed
   for turn in 0..60 {
     if turn == 0 or rng.below(10) == 0 {
       // A pin that has had its turn would need a second pulse if it were wanted the other way.
+      picture = session.rig.driver.picture
       session.show(Bitmap.drawn_by(7, 4, pin => {
-        plain = session.plain[7 * pin.row + pin.column]
-        if plain.has_had_turn { plain.is_wanted } else { rng.below(2) == 0 }
+        if session.plain.has_had_turn(pin) { picture.has(pin) } else { rng.below(2) == 0 }
       }))
     }
 
     session.rig.bench.grid.lift_fingers()
     session.place_finger(Pin { row: rng.below(4), column: rng.below(7) }, 1, :light)
     _ = session.step()
-    expect not session.was_repeat and not session.missed_nearest
+    expect not session.plain.was_repeat and not session.missed_nearest
   }
 }
 
@@ -548,7 +442,9 @@ test "pins that only slip after a step has completed or waited are never listed"
 
     while session.step() is not some(:complete(_) | :waiting(_)) {}
     expect session.rig.driver.faults() == []
-    for plain in session.plain { session.rig.bench.grid.push(plain.pin, rng.below(4) == 0) }
+    for other in all_pins(session.rig.driver.picture) {
+      session.rig.bench.grid.push(other, rng.below(4) == 0)
+    }
   }
 }
 
@@ -556,7 +452,7 @@ test "stuck pins that only move under a finger never lose their warnings" (seed:
   var rng = random.new(seed)
   (width, height) = [(1, 1), (3, 2), (66, 2)][rng.below(3)]
   var session = Session(width, height, [1, 5][rng.below(2)])
-  stuck = session.plain.map(plain => plain.pin).filter(_ => rng.below(3) > 0)
+  stuck = all_pins(session.rig.driver.picture).filter(_ => rng.below(3) > 0)
   resting = Bitmap.drawn_by(width, height, _ => rng.below(2) == 0)
   for pin in stuck { session.rig.stick(pin, resting.has(pin)) }
   session.report(stuck)
