@@ -1,108 +1,34 @@
 // Plays random reading sessions through the public interface, and checks the rules after each step.
 import random
-import /bitmap { Bitmap, Pin }
+import /bitmap { Bitmap }
 import ./support/bench { Mishap, Tap }
+import ./support/events {
+  Event, drawing, navigation, play, play_one, random_pin, random_sheet, setbacks,
+}
 import ./support/pins { all_pins }
 import ./support/session { Session }
-
-// Opens a sheet, zooms, pans or goes back to the overview.
-fn Session.navigate(edit self, edit rng: random.Rng) {
-  match rng.below(12) {
-    0 | 1 => {
-      (width, height) = (@rig.driver.picture.width, @rig.driver.picture.height)
-      @open(random_sheet(edit rng, rng.below(5 * width + 4), rng.below(5 * height + 4)))
-    }
-    2 => @open(random_sheet(edit rng, @plain.view.sheet.width, @plain.view.sheet.height))
-    3 => @show_overview()
-    4..=7 => @zoom(rng.below(@plain.view.overview_scale() + 2))
-    else => {
-      moves = [Int.min_value(), -2, -1, 0, 1, 2, Int.max_value()]
-      @pan(moves[rng.below(7)], moves[rng.below(7)])
-    }
-  }
-}
-
-fn random_sheet(edit rng: random.Rng, width: Size, height: Size) -> Bitmap {
-  percent = [2, 10, 50][rng.below(3)]
-  Bitmap.drawn_by(width, height, _ => rng.below(100) < percent)
-}
-
-// Reports a few pins, which may be listed, repeated or just off the tablet.
-fn Session.report_some(edit self, edit rng: random.Rng) {
-  (width, height) = (@rig.driver.picture.width, @rig.driver.picture.height)
-  pins = List.filled_by(rng.below(4), _ => {
-    margin = if rng.below(5) == 0 { 1 } else { 0 }
-    row = rng.below(height + 2 * margin) - margin
-    Pin { row, column: rng.below(width + 2 * margin) - margin }
-  })
-
-  @report_stuck(pins)
-}
-
-fn Session.play(
-  edit self,
-  edit rng: random.Rng,
-  has_mishaps: Bool,
-  has_sheets: Bool = false,
-  has_reports: Bool = false,
-) {
-  (width, height) = (@rig.driver.picture.width, @rig.driver.picture.height)
-  for turn in 0..100 {
-    if has_sheets and rng.below(3) == 0 { @navigate(edit rng) }
-    if has_reports and rng.below(8) == 0 { @report_some(edit rng) }
-    pin = Pin { row: rng.below(height), column: rng.below(width) }
-    match if turn == 0 {
-      0
-    } else {
-      rng.below(if has_mishaps { 28 } else { 24 })
-    } {
-      0 => {
-        percent = [10, 50, 100][rng.below(3)]
-        @show(Bitmap.drawn_by(width, height, _ => rng.below(100) < percent))
-      }
-      1 => @place_finger(pin, rng.below(3), :firm)
-      2 => @place_finger(pin, rng.below(3), :light)
-      3 | 4 => @lift_fingers()
-      5 | 6 => @rig.bench.tap = Tap { center: pin, radius: 1 }
-      7 | 8 => { @set_jammed(pin, rng.below(4) > 0) }
-      9 => { @slip(pin, rng.below(2) == 0) }
-      24 => @forget_faults()
-      25..=27 => @rig.bench.mishap = rng.choice(Mishap.all)
-      else => _ = @step()
-    }
-  }
-
-  // With the hand gone and the tablet answering, no pin needs more than three pulses.
-  @lift_fingers()
-  (@rig.bench.tap, @rig.bench.mishap) = (none, none)
-  var pulses = 0
-  while @step() is not some(:complete(_)) {
-    pulses += 1
-    expect pulses <= 3 * width * height
-  }
-
-  expect @rig.driver.picture == @plain.view.picture()
-}
 
 test "the rules hold whatever fingers, pins and the tablet's link do" (seed: Int) {
   var rng = random.new(seed)
   (width, height) = [(1, 1), (4, 3), (66, 2), (2, 66)][rng.below(4)]
   var session = Session(width, height, [1, 5, 40, 1000][rng.below(4)])
-  session.play(edit rng, has_mishaps: each(false, true))
+  play(edit session, edit rng, each(drawing, drawing + setbacks))
 }
 
 test "the rules hold while sheets are opened, zoomed and panned" (seed: Int) {
   var rng = random.new(seed)
   (width, height) = [(1, 1), (3, 2), (4, 5), (66, 1), (1, 66)][rng.below(5)]
   var session = Session(width, height, [1, 5, 1000][rng.below(3)])
-  session.play(edit rng, has_mishaps: true, has_sheets: true)
+  play(edit session, edit rng, drawing + setbacks + navigation)
 }
 
 test "the rules hold while pins are reported as stuck" (seed: Int) {
   var rng = random.new(seed)
   (width, height) = [(1, 1), (3, 2), (4, 5), (66, 2)][rng.below(4)]
   var session = Session(width, height, [1, 5, 1000][rng.below(3)])
-  session.play(edit rng, has_mishaps: true, has_sheets: rng.below(2) == 0, has_reports: true)
+  var kinds = drawing + setbacks + [Event.report]
+  if rng.below(2) == 0 { kinds += navigation }
+  play(edit session, edit rng, kinds)
 }
 
 test "views match the plain version, wherever a hand of any shape is" (seed: Int) {
@@ -113,12 +39,12 @@ test "views match the plain version, wherever a hand of any shape is" (seed: Int
   for _ in 0..20 {
     session.lift_fingers()
     for _ in 0..rng.below(4) {
-      pin = Pin { row: rng.below(height), column: rng.below(width) }
+      pin = random_pin(edit rng, session.rig.driver.picture)
       session.place_finger(pin, rng.below(3), :light)
     }
 
     _ = session.step()
-    session.navigate(edit rng)
+    play_one(edit session, edit rng, navigation)
     expect session.rig.driver.spot() == session.plain.spot()
   }
 }
@@ -132,8 +58,10 @@ test "the rules hold through mishaps when half of the pins are stuck" (seed: Int
     session.set_jammed(pin, true)
   }
 
-  session.play(edit rng, has_mishaps: true)
+  play(edit session, edit rng, drawing + setbacks)
 }
+
+type Trouble = press | tap | slip | mishap | cleaning | nothing
 
 test "no pin is held up by troubles that keep coming back" (seed: Int) {
   var rng = random.new(seed), session = Session(3, 2, each(1, 2))
@@ -145,7 +73,8 @@ test "no pin is held up by troubles that keep coming back" (seed: Int) {
   }
 
   habit = List.filled_by(1 + rng.below(4), _ => {
-    (rng.below(6), pins[rng.below(6)], rng.choice(Mishap.all))
+    trouble = Trouble.all[rng.below(Trouble.all.size)]
+    (trouble, random_pin(edit rng, picture), rng.choice(Mishap.all))
   })
 
   for turn in 0..80 {
@@ -153,12 +82,12 @@ test "no pin is held up by troubles that keep coming back" (seed: Int) {
     session.show(picture)
     session.lift_fingers()
     match trouble {
-      0 => session.place_finger(pin, 0, :firm)
-      1 => session.rig.bench.tap = Tap { center: pin, radius: 1 }
-      2 => session.slip(pin, not picture.has(pin))
-      3 => session.rig.bench.mishap = mishap
-      4 => session.forget_faults()
-      else => {}
+      :press => session.place_finger(pin, 0, :firm)
+      :tap => session.rig.bench.tap = Tap { center: pin, radius: 1 }
+      :slip => session.slip(pin, not picture.has(pin))
+      :mishap => session.rig.bench.mishap = mishap
+      :cleaning => session.forget_faults()
+      :nothing => {}
     }
 
     _ = session.step()
@@ -173,7 +102,7 @@ test "no pin is held up by a picture that keeps changing" (seed: Int) {
     Bitmap.drawn_by(3, 2, pin => if blinking.has(pin) { rng.below(2) == 0 } else { still.has(pin) })
   })
 
-  session.place_finger(Pin { row: rng.below(2), column: rng.below(3) }, 0, :light)
+  session.place_finger(random_pin(edit rng, session.rig.driver.picture), 0, :light)
   for turn in 0..80 {
     session.show(frames[turn % frames.size])
     _ = session.step()
@@ -196,7 +125,7 @@ test "if no pin needs a second pulse, every pulse starts from the nearest" (seed
     }
 
     session.lift_fingers()
-    session.place_finger(Pin { row: rng.below(4), column: rng.below(7) }, 1, :light)
+    session.place_finger(random_pin(edit rng, session.rig.driver.picture), 1, :light)
     _ = session.step()
     expect not session.plain.was_repeat and session.delays.nearest_missed == 0
   }
@@ -207,7 +136,7 @@ test "pins that only slip after a step has completed or waited are never listed"
   (width, height) = [(1, 1), (4, 3), (66, 2)][rng.below(3)]
   var session = Session(width, height, [5, 40][rng.below(2)])
   for turn in 0..12 {
-    pin = Pin { row: rng.below(height), column: rng.below(width) }
+    pin = random_pin(edit rng, session.rig.driver.picture)
     match if turn == 0 { 0 } else { rng.below(8) } {
       0 => session.show(Bitmap.drawn_by(width, height, _ => rng.below(2) == 0))
       1 => session.place_finger(pin, rng.below(2), :firm)
@@ -235,7 +164,7 @@ test "stuck pins that only move under a finger never lose their warnings" (seed:
   _ = session.step()
 
   for _ in 0..40 {
-    center = Pin { row: rng.below(height), column: rng.below(width) }
+    center = random_pin(edit rng, session.rig.driver.picture)
     match rng.below(6) {
       0 => session.show(Bitmap.drawn_by(width, height, _ => rng.below(2) == 0))
       1 => session.rig.bench.mishap = rng.choice(Mishap.all)

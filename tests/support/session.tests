@@ -78,6 +78,20 @@ fn Session.try_step(edit self) -> Progress? {
   progress
 }
 
+// Rule 6 of NOTES.md. With the hand gone and the tablet answering, no pin needs more than three
+// pulses.
+pub fn Session.finish(edit self) {
+  @lift_fingers()
+  (@rig.bench.tap, @rig.bench.mishap) = (none, none)
+  var pulses = 0
+  while @step() is not some(:complete(_)) {
+    pulses += 1
+    expect pulses <= 3 * @plain.view.width * @plain.view.height
+  }
+
+  expect @rig.driver.picture == @plain.view.picture()
+}
+
 pub fn Session.report_stuck(edit self, pins: [Pin]) {
   known = @rig.driver.faults()
   if @plain.report_stuck(pins) is some(off) {
