@@ -10,21 +10,21 @@ pub type History {
   raised_untouched: u64 = 0,
   // Pulsed in vain, and under a finger ever since.
   blocked: u64 = 0,
-  // Pulsed at least this often since the pin was last excused. A pulse that works counts too, until
+  // Pulsed at least this often since its count was last reset. A pulse that works counts too, until
   // a step completes or waits, or pins that keep slipping back could use up every pulse forever.
   pulsed_once: u64 = 0,
   pulsed_twice: u64 = 0,
   pulsed_thrice: u64 = 0,
   // Found wrong after three such pulses, or listed on a report, and not seen to move since,
   // except under a finger.
-  pub readonly faulty: u64 = 0,
+  pub readonly listed: u64 = 0,
   // Reported as stuck, and not listed yet.
   pub readonly reported: u64 = 0,
   // Selected by a pulse of this round.
   pub readonly had_turn: u64 = 0,
 }
   // Listing a pin uses up its report.
-  claim @reported & @faulty == 0
+  claim @reported & @listed == 0
 
 pub fn History.new() -> History {
   claim every bit in 0..64 { result.pin(bit) == PinState {} }
@@ -41,14 +41,14 @@ pub inline fn History.observe(edit self, wanted: u64, raised: u64, touching: u64
 
   wrong = raised ^ wanted
   felt = touching | touched
-  @excuse(felt)
+  @reset_pulses(felt)
 
   // A stuck pin can give under a finger and spring back, so only an untouched one counts as moved.
   moved = (raised ^ @raised_untouched) & ~felt
   @raised_untouched ^= moved
 
   // A touched pin is never declared broken, so its report waits for the finger to go.
-  @faulty = (@faulty & ~moved) | (@pulsed_thrice & wrong) | (@reported & ~felt)
+  @listed = (@listed & ~moved) | (@pulsed_thrice & wrong) | (@reported & ~felt)
   @reported &= felt
   @blocked &= touching & wrong
   @raised = raised
@@ -77,10 +77,10 @@ pub inline fn History.start_round(edit self) {
 }
 
 // Stops holding earlier pulses against these pins.
-pub inline fn History.excuse(edit self, pins: u64) {
+pub inline fn History.reset_pulses(edit self, pins: u64) {
   claim every bit in 0..64 {
     was = (old self).pin(bit)
-    @pin(bit) == if has_bit(pins, bit) { was.excused() } else { was }
+    @pin(bit) == if has_bit(pins, bit) { was.with_pulses_reset() } else { was }
   }
 
   @pulsed_once &= ~pins
@@ -88,12 +88,12 @@ pub inline fn History.excuse(edit self, pins: u64) {
   @pulsed_thrice &= ~pins
 }
 
-pub inline fn History.excuse_in_place(edit self, wanted: u64) {
+pub inline fn History.reset_pulses_if_in_place(edit self, wanted: u64) {
   claim every bit in 0..64 {
-    @pin(bit) == (old self).pin(bit).paused(has_bit(wanted, bit))
+    @pin(bit) == (old self).pin(bit).with_pulses_reset_if_in_place(has_bit(wanted, bit))
   }
 
-  @excuse(~(@raised ^ wanted))
+  @reset_pulses(~(@raised ^ wanted))
 }
 
 // These pins have a new place to go, so earlier pulses aren't held against them. They keep their
@@ -105,7 +105,7 @@ pub inline fn History.retarget(edit self, changed: u64) {
   }
 
   @blocked &= ~changed
-  @excuse(changed)
+  @reset_pulses(changed)
 }
 
 // A pin that's already listed takes no report, or that would list it again once it had moved.
@@ -116,22 +116,22 @@ pub inline fn History.report(edit self, bit: Int) {
     @pin(other) == if other == bit { was.reported() } else { was }
   }
 
-  @reported |= (u64(1) << bit) & ~@faulty
+  @reported |= (u64(1) << bit) & ~@listed
 }
 
 pub inline fn History.forget_faults(edit self) {
-  claim every bit in 0..64 { @pin(bit) == (old self).pin(bit).forgiven() }
+  claim every bit in 0..64 { @pin(bit) == (old self).pin(bit).with_faults_forgotten() }
 
-  @excuse(u64.max_value())
-  @faulty = 0
+  @reset_pulses(u64.max_value())
+  @listed = 0
   @reported = 0
 }
 
 // The pins that are listed, or whose reports still stand.
-pub inline fn History.suspect(self) -> u64 { @faulty | @reported }
+pub inline fn History.suspect(self) -> u64 { @listed | @reported }
 
 // The pins that still have to move.
-pub inline fn History.unfinished(self, wanted: u64) -> u64 { (@raised ^ wanted) & ~@faulty }
+pub inline fn History.unfinished(self, wanted: u64) -> u64 { (@raised ^ wanted) & ~@listed }
 
 // The unfinished pins that are worth a pulse now.
 pub inline fn History.due(self, wanted: u64) -> u64 { @unfinished(wanted) & ~@blocked }
@@ -144,11 +144,11 @@ pub spec fn History.pin(self, bit: Int) -> PinState {
   opaque
 
   claim 0 <= result.pulses <= 3
-  claim result.is_raised == has_bit(@raised, bit) and result.is_faulty == has_bit(@faulty, bit)
+  claim result.is_raised == has_bit(@raised, bit) and result.is_listed == has_bit(@listed, bit)
   claim result.was_raised_untouched == has_bit(@raised_untouched, bit)
   claim result.is_blocked == has_bit(@blocked, bit)
   claim result.is_reported == has_bit(@reported, bit)
-  claim not (result.is_reported and result.is_faulty)
+  claim not (result.is_reported and result.is_listed)
   claim result.has_had_turn == has_bit(@had_turn, bit)
 
   pulses = if has_bit(@pulsed_thrice, bit) {
@@ -166,7 +166,7 @@ pub spec fn History.pin(self, bit: Int) -> PinState {
     was_raised_untouched: has_bit(@raised_untouched, bit),
     pulses,
     is_blocked: has_bit(@blocked, bit),
-    is_faulty: has_bit(@faulty, bit),
+    is_listed: has_bit(@listed, bit),
     is_reported: has_bit(@reported, bit),
     has_had_turn: has_bit(@had_turn, bit),
   }

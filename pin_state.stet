@@ -12,7 +12,7 @@ pub spec data PinState {
   pulses: Int = 0,
   // Pulsed, and every reading since has shown it wrong with a finger on it.
   is_blocked: Bool = false,
-  is_faulty: Bool = false,
+  is_listed: Bool = false,
   // Reported as stuck, and not listed yet.
   is_reported: Bool = false,
   // A pulse of this round selected it, whether or not the tablet confirmed that pulse.
@@ -31,7 +31,7 @@ pub spec fn PinState.observed(self, is_wanted: Bool, sensed: Sensed) -> PinState
     was_raised_untouched: if has_finger { @was_raised_untouched } else { sensed.is_raised },
     pulses,
     is_blocked: @is_blocked and is_wrong and sensed.is_touched_now,
-    is_faulty: (@is_faulty and (has_finger or sensed.is_raised == @was_raised_untouched))
+    is_listed: (@is_listed and (has_finger or sensed.is_raised == @was_raised_untouched))
       or (is_wrong and pulses == 3)
       or (@is_reported and not has_finger),
     is_reported: @is_reported and has_finger,
@@ -47,12 +47,12 @@ pub spec fn PinState.pulsed(self, is_confirmed: Bool) -> PinState {
 
 pub spec fn PinState.in_new_round(self) -> PinState { PinState { ..self, has_had_turn: false } }
 
-// A reading was lost, and it may have shown a finger.
-pub spec fn PinState.excused(self) -> PinState { PinState { ..self, pulses: 0 } }
+// The pin gets a fresh three pulses, as it does when a lost reading may have shown a finger.
+pub spec fn PinState.with_pulses_reset(self) -> PinState { PinState { ..self, pulses: 0 } }
 
 // A step completed or waited, so the pulses that put a pin in place are no longer held against it.
-pub spec fn PinState.paused(self, is_wanted: Bool) -> PinState {
-  if @is_raised == is_wanted { @excused() } else { self }
+pub spec fn PinState.with_pulses_reset_if_in_place(self, is_wanted: Bool) -> PinState {
+  if @is_raised == is_wanted { @with_pulses_reset() } else { self }
 }
 
 // The picture now wants the pin the other way.
@@ -62,17 +62,17 @@ pub spec fn PinState.retargeted(self) -> PinState {
 
 // A report named the pin, which changes nothing if it's listed.
 pub spec fn PinState.reported(self) -> PinState {
-  if @is_faulty { self } else { PinState { ..self, is_reported: true } }
+  if @is_listed { self } else { PinState { ..self, is_reported: true } }
 }
 
 // The tablet was cleaned, so nothing from before is held against the pin.
-pub spec fn PinState.forgiven(self) -> PinState {
-  PinState { ..self, pulses: 0, is_faulty: false, is_reported: false }
+pub spec fn PinState.with_faults_forgotten(self) -> PinState {
+  PinState { ..self, pulses: 0, is_listed: false, is_reported: false }
 }
 
 // The pin still has to move.
 pub spec fn PinState.is_unfinished(self, is_wanted: Bool) -> Bool {
-  @is_raised != is_wanted and not @is_faulty
+  @is_raised != is_wanted and not @is_listed
 }
 
 // The pin is worth a pulse now.

@@ -8,6 +8,8 @@
 //
 // The picture is a view of a sheet, which may be larger than the tablet. It's worked out when the
 // sheet or the view changes, so a step never looks at the sheet.
+//
+// In every module, a Bitmap called `grid` is passed just for its size, which is the tablet's.
 
 pub module
 
@@ -41,9 +43,9 @@ pub type Driver {
   // Whether the last pulse was a repeat.
   was_repeat: Bool = false,
 } where histories.size == picture.words.size
-  // Nothing past the last column is ever sensed, reported or found faulty.
+  // Nothing past the last column is ever sensed, reported or listed.
   claim every at, history in @histories {
-    (history.raised | history.faulty | history.reported) & spare_bits(@picture.width, at) == 0
+    (history.raised | history.listed | history.reported) & spare_bits(@picture.width, at) == 0
   }
   claim @view.shows(@sheet, @picture)
   // No pan or zoom can lose the sheet.
@@ -53,7 +55,7 @@ pub type Driver {
   claim every pub method except [step] {
     every pin: Pin {
       @state(pin).pulses <= (old self).state(pin).pulses
-        and if @is_faulty(pin) { (old self).is_faulty(pin) }
+        and if @is_listed(pin) { (old self).is_listed(pin) }
     }
   }
   // Only a step can change where a pin is taken to be.
@@ -63,7 +65,7 @@ pub type Driver {
   // A report stands until its pin is listed or the faults are forgotten.
   claim every pub method except [forget_faults] {
     every pin: Pin {
-      if (old self).is_reported(pin) { @is_reported(pin) or @is_faulty(pin) }
+      if (old self).is_reported(pin) { @is_reported(pin) or @is_listed(pin) }
     }
   }
   // Only the caller can report a pin.
@@ -89,7 +91,7 @@ pub type Progress =
   // Every pin matches the picture or is in this list.
   | complete(List<Fault>)
 
-// A stuck pin. It's misleading if the picture needs it in the other position.
+// A listed pin. It's misleading if the picture needs it in the other position.
 pub data Fault { pin: Pin, is_raised: Bool, is_misleading: Bool }
 
 pub type Problem = wrong_picture_size | wrong_reading_size | tablet_down | no_answer
@@ -131,7 +133,7 @@ OffTablet is Shown {
 pub fn Driver.new(take picture: Bitmap, pin_limit: PinLimit) -> Driver {
   claim result.picture == old picture and result.pin_limit == pin_limit
   claim result.sheet == old picture and result.view.is_at(1, 0, 0)
-  claim every pin: Pin { not result.is_faulty(pin) }
+  claim every pin: Pin { not result.is_listed(pin) }
   claim every pin: Pin { result.state(pin) == PinState {} }
   claim every pin: Pin { result.is_hand_on(pin) == (pin.row == 0 and pin.column == 0) }
   claim not result.is_after_repeat()
@@ -290,7 +292,7 @@ pub fn Driver.step(edit self) -> Progress fails Problem uses Tablet {
       and only_corrects(pulse, reading.raised, old @picture)
   }
 
-  // A pulse leaves out faulty and blocked pins.
+  // A pulse leaves out listed and blocked pins.
   claim before Tablet.pulse(pulse) {
     last Tablet.read returned :sensed(reading) and every pin: Pin {
       if is_driven(pulse, pin) { (old self).is_due_on(pin, reading) }
@@ -327,7 +329,7 @@ pub fn Driver.step(edit self) -> Progress fails Problem uses Tablet {
       and count > 0
       and (any pin: Pin { @is_unfinished(pin) })
       and every pin: Pin {
-        if reading.raised.has(pin) != @picture.has(pin) and not @is_faulty(pin) {
+        if reading.raised.has(pin) != @picture.has(pin) and not @is_listed(pin) {
           reading.touching.has(pin) and (old self).state(pin).is_blocked
         }
       }
@@ -338,10 +340,10 @@ pub fn Driver.step(edit self) -> Progress fails Problem uses Tablet {
       and is_accounted_for(reading.raised, @picture, faults)
   }
 
-  // It lists just the faulty pins, including those that this picture happens to agree with.
+  // Its list has just the listed pins, including those that this picture happens to agree with.
   claim if succeeds and result is :complete(faults) {
     (every fault in faults { @is_accurate(fault) }) and every pin: Pin {
-      if @is_faulty(pin) { is_listed(pin, faults) }
+      if @is_listed(pin) { is_among(pin, faults) }
     }
   }
 
@@ -349,10 +351,10 @@ pub fn Driver.step(edit self) -> Progress fails Problem uses Tablet {
     last Tablet.read returned :sensed(reading) and is_marked_truly(faults, reading.raised, @picture)
   }
 
-  // A pin only becomes faulty on a reading that shows no finger on it, then or since the last one.
+  // A pin is only newly listed on a reading that shows no finger on it, then or since the last one.
   // Unless it was reported, it has had its three pulses, and that reading shows it wrong.
   claim every pin: Pin {
-    if @is_faulty(pin) and not (old self).is_faulty(pin) {
+    if @is_listed(pin) and not (old self).is_listed(pin) {
       last Tablet.read returned :sensed(reading)
         and is_untouched(pin, reading)
         and ((old self).is_reported(pin)
@@ -366,14 +368,14 @@ pub fn Driver.step(edit self) -> Progress fails Problem uses Tablet {
         and last Tablet.read returned :sensed(reading)
         and is_readable(reading, @picture)
         and is_untouched(pin, reading) {
-      @is_faulty(pin) and @state(pin).is_raised == reading.raised.has(pin) and not @is_reported(pin)
+      @is_listed(pin) and @state(pin).is_raised == reading.raised.has(pin) and not @is_reported(pin)
     }
   }
 
   // A pin only comes off the list on a reading that shows no finger on it, then or since the last
   // one, and shows it the other way from the last such reading.
   claim every pin: Pin {
-    if (old self).is_faulty(pin) and not @is_faulty(pin) {
+    if (old self).is_listed(pin) and not @is_listed(pin) {
       last Tablet.read returned :sensed(reading)
         and is_readable(reading, @picture)
         and is_untouched(pin, reading)
@@ -404,7 +406,7 @@ pub fn Driver.step(edit self) -> Progress fails Problem uses Tablet {
 
   reading = read_sensors(@picture) catch problem {
     // The lost reading may have been the only one to show a finger.
-    @excuse_all()
+    @reset_all_pulses()
     fail problem
   }
 
@@ -422,12 +424,12 @@ pub fn Driver.step(edit self) -> Progress fails Problem uses Tablet {
   prove every pin: Pin { @may_start(pin) == (old self).may_start_on(pin, reading) }
   unfinished = @unfinished_count()
   if unfinished == 0 {
-    @excuse_in_place()
+    @reset_pulses_if_in_place()
     return :complete(@faults())
   }
 
   Plan { pulse, is_repeat } = @next_pulse() else {
-    @excuse_in_place()
+    @reset_pulses_if_in_place()
     return :waiting(unfinished)
   }
 
@@ -441,10 +443,11 @@ pub fn Driver.step(edit self) -> Progress fails Problem uses Tablet {
   :pulsed(pulse)
 }
 
-// The pins that are known to be stuck, in reading order.
+// The listed pins, in reading order. Each was wrong after three pulses or was reported, so it's
+// taken to be stuck, though it may be sound.
 pub fn Driver.faults(self) -> List<Fault> {
   claim every pin: Pin {
-    if @is_faulty(pin) { is_listed(pin, result) }
+    if @is_listed(pin) { is_among(pin, result) }
   }
 
   claim every fault in result { @is_accurate(fault) and @picture.is_on_grid(fault.pin) }
@@ -453,8 +456,8 @@ pub fn Driver.faults(self) -> List<Fault> {
   for row in 0..@picture.height {
     for index in 0..@picture.stride {
       invariant every pin: Pin {
-        if @is_faulty(pin) and (pin.row < row or (pin.row == row and pin.column < 64 * index)) {
-          is_listed(pin, faults)
+        if @is_listed(pin) and (pin.row < row or (pin.row == row and pin.column < 64 * index)) {
+          is_among(pin, faults)
         }
       }
 
@@ -469,11 +472,11 @@ pub fn Driver.faults(self) -> List<Fault> {
 fn Driver.list_faults(self, row: Int, index: Int, edit faults: List<Fault>) {
   require 0 <= row < @picture.height, 0 <= index < @picture.stride
   claim every pin: Pin {
-    if is_listed(pin, old faults) { is_listed(pin, faults) }
+    if is_among(pin, old faults) { is_among(pin, faults) }
   }
 
   claim every pin: Pin {
-    if @is_faulty(pin) and pin.row == row and pin.column / 64 == index { is_listed(pin, faults) }
+    if @is_listed(pin) and pin.row == row and pin.column / 64 == index { is_among(pin, faults) }
   }
 
   claim if every fault in old faults { @is_accurate(fault) } {
@@ -481,15 +484,15 @@ fn Driver.list_faults(self, row: Int, index: Int, edit faults: List<Fault>) {
   }
 
   history = @histories[row * @picture.stride + index]
-  if history.faulty == 0 { return }
+  if history.listed == 0 { return }
   for bit in 0..64 {
     invariant every pin: Pin {
-      if @is_faulty(pin) and pin.row == row and 64 * index <= pin.column < 64 * index + bit {
-        is_listed(pin, faults)
+      if @is_listed(pin) and pin.row == row and 64 * index <= pin.column < 64 * index + bit {
+        is_among(pin, faults)
       }
     }
 
-    if (history.faulty >> bit) & 1 == 0 { continue }
+    if (history.listed >> bit) & 1 == 0 { continue }
     pin = Pin { row, column: 64 * index + bit }
     is_raised = (history.raised >> bit) & 1 == 1
     faults.push(Fault { pin, is_raised, is_misleading: is_raised != @picture.has(pin) })
@@ -499,7 +502,7 @@ fn Driver.list_faults(self, row: Int, index: Int, edit faults: List<Fault>) {
 // The pins that are listed, or whose reports still stand, in reading order. These are the ones to
 // save, and to report on the next run.
 pub fn Driver.suspect_pins(self) -> List<Pin> {
-  claim every pin: Pin { result.has(pin) == (@is_faulty(pin) or @is_reported(pin)) }
+  claim every pin: Pin { result.has(pin) == (@is_listed(pin) or @is_reported(pin)) }
   claim is_in_reading_order(result)
 
   proof bitmap.pins_have_bits(@picture)
@@ -510,7 +513,7 @@ pub fn Driver.suspect_pins(self) -> List<Pin> {
 // reading order. Before any reading, every pin counts as down.
 pub fn Driver.unfinished_pins(self) -> List<Pin> {
   claim every pin: Pin {
-    result.has(pin) == (not @is_faulty(pin) and @state(pin).is_raised != @picture.has(pin))
+    result.has(pin) == (not @is_listed(pin) and @state(pin).is_raised != @picture.has(pin))
   }
 
   claim is_in_reading_order(result)
@@ -566,20 +569,20 @@ fn Driver.report_pin(edit self, pin: Pin) {
 // Empties the list of faults, drops any reports and gives every pin a fresh three pulses, as after
 // a cleaning.
 pub fn Driver.forget_faults(edit self) {
-  claim every pin: Pin { not @is_faulty(pin) and not @is_reported(pin) }
-  claim every pin: Pin { @state(pin) == (old self).state(pin).forgiven() }
+  claim every pin: Pin { not @is_listed(pin) and not @is_reported(pin) }
+  claim every pin: Pin { @state(pin) == (old self).state(pin).with_faults_forgotten() }
   claim @hand == old @hand and @picture == old @picture and @pin_limit == old @pin_limit
   claim @sheet == old @sheet and @view == old @view
 
   for edit history in @histories { history.forget_faults() }
 }
 
-fn read_sensors(picture: Bitmap) -> Reading fails Problem {
+fn read_sensors(grid: Bitmap) -> Reading fails Problem {
   match Tablet.read() {
     :sensed(reading) => {
-      fits = reading.raised.is_same_size(picture)
-        and reading.touching.is_same_size(picture)
-        and reading.touched.is_same_size(picture)
+      fits = reading.raised.is_same_size(grid)
+        and reading.touching.is_same_size(grid)
+        and reading.touched.is_same_size(grid)
       if not fits { fail :wrong_reading_size }
       reading
     }
@@ -604,7 +607,7 @@ fn Driver.observe(edit self, reading: Reading) {
 
   for at, wanted in @picture.words {
     invariant every other, history in @histories {
-      (history.raised | history.faulty | history.reported) & spare_bits(@picture.width, other) == 0
+      (history.raised | history.listed | history.reported) & spare_bits(@picture.width, other) == 0
     }
 
     invariant every other in at..@histories.size { @histories[other] == (old @histories)[other] }
@@ -629,18 +632,18 @@ fn Driver.observe(edit self, reading: Reading) {
   @hand.move_to(if reading.touching.is_blank() { reading.touched } else { reading.touching })
 }
 
-fn Driver.excuse_all(edit self) {
-  claim every pin: Pin { @state(pin) == (old self).state(pin).excused() }
+fn Driver.reset_all_pulses(edit self) {
+  claim every pin: Pin { @state(pin) == (old self).state(pin).with_pulses_reset() }
 
-  for edit history in @histories { history.excuse(u64.max_value()) }
+  for edit history in @histories { history.reset_pulses(u64.max_value()) }
 }
 
-fn Driver.excuse_in_place(edit self) {
+fn Driver.reset_pulses_if_in_place(edit self) {
   claim every pin: Pin {
-    @state(pin) == (old self).state(pin).paused(@picture.has(pin))
+    @state(pin) == (old self).state(pin).with_pulses_reset_if_in_place(@picture.has(pin))
   }
 
-  for at, wanted in @picture.words { @histories[at].excuse_in_place(wanted) }
+  for at, wanted in @picture.words { @histories[at].reset_pulses_if_in_place(wanted) }
 }
 
 fn Driver.is_round_over(self) -> Bool {
@@ -709,7 +712,7 @@ fn Driver.next_pulse(self) -> Plan? {
   due = @picture.map_words((at, wanted) => @histories[at].due(wanted))
   proof bitmap.pins_have_bits(@picture)
   prove every pin: Pin { due.has(pin) == @is_due(pin) }
-  start = try if @was_repeat { @hand.nearest(@owed_pins()) } else { @hand.nearest(due) }
+  start = try if @was_repeat { @hand.nearest(@owed_bitmap()) } else { @hand.nearest(due) }
   is_raising = @picture.has(start)
   direction: Direction = if is_raising { :raise } else { :lower }
   movable = @picture.map_words((at, wanted) => {
@@ -725,7 +728,7 @@ fn Driver.next_pulse(self) -> Plan? {
   Plan { pulse, is_repeat: @has_had_turn(start) }
 }
 
-fn Driver.owed_pins(self) -> Bitmap {
+fn Driver.owed_bitmap(self) -> Bitmap {
   claim result.is_same_size(@picture)
   claim every pin: Pin { result.has(pin) == @is_owed(pin) }
 

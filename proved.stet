@@ -6,7 +6,7 @@ part proofs/finishing, proofs/turns
 import ./bitmap { Bitmap, Pin }
 import ./hand { squared_length }
 import ./pin_state { PinState }
-import ./pingraph { Driver, PinLimit, Progress, is_listed, is_readable, is_untouched, was_read }
+import ./pingraph { Driver, PinLimit, Progress, is_among, is_readable, is_untouched, was_read }
 import ./simulator  // So that the claim about who uses the Tablet is checked against it too.
 import ./tablet { Tablet, is_driven }
 
@@ -31,10 +31,10 @@ fn make(edit driver: Driver, change: Change) {
 
 // A pin that a finger blocked is never declared broken. Take any driver, whatever it has been
 // through, whose next reading shows that a finger was on a pin, or is lost. Whatever calls follow,
-// that pin only becomes faulty once the tablet has confirmed three new pulses to it, unless it's
+// that pin is only newly listed once the tablet has confirmed three new pulses to it, unless it's
 // reported.
 pub fn after_a_touch(edit driver: Driver, pin: Pin, calls: [Call]) uses Tablet {
-  claim if began_with_a_touch(pin) and driver.is_faulty(pin) and not (old driver).is_faulty(pin) {
+  claim if began_with_a_touch(pin) and driver.is_listed(pin) and not (old driver).is_listed(pin) {
     confirmed_pulses(pin) >= 3
       or (old driver).is_reported(pin)
       or reports(calls, pin, old driver.picture)
@@ -45,10 +45,10 @@ pub fn after_a_touch(edit driver: Driver, pin: Pin, calls: [Call]) uses Tablet {
 }
 
 // A pin is never blamed for what happened before a cleaning. Take any driver, whatever it has been
-// through, and forget its faults. Whatever calls follow, a pin is only faulty once the tablet has
+// through, and forget its faults. Whatever calls follow, a pin is only listed once the tablet has
 // confirmed three new pulses to it, or it has been reported since.
 pub fn after_a_cleaning(edit driver: Driver, pin: Pin, calls: [Call]) uses Tablet {
-  claim if driver.is_faulty(pin) {
+  claim if driver.is_listed(pin) {
     confirmed_pulses(pin) >= 3 or reports(calls, pin, old driver.picture)
   }
 
@@ -78,7 +78,7 @@ pub fn after_a_pause(edit driver: Driver, pin: Pin, calls: [Call]) -> Bool uses 
   if lists(driver, pin) { return false }
 
   // So only the last step can list it.
-  prove not driver.is_faulty(pin)
+  prove not driver.is_listed(pin)
   prove if was_in_place { driver.state(pin).pulses <= confirmed_pulses(pin) }
   step_watching(edit driver, pin)
 
@@ -132,7 +132,7 @@ pub fn after_a_report(edit driver: Driver, pins: [Pin], pin: Pin, calls: [Call])
 // Takes a step, and says just what that does to one pin's report.
 fn step_with_a_report(edit driver: Driver, pin: Pin) {
   claim driver.picture == old driver.picture
-  claim if (old driver).is_reported(pin) and not driver.is_faulty(pin) {
+  claim if (old driver).is_reported(pin) and not driver.is_listed(pin) {
     driver.is_reported(pin) and is_always_touched(pin, driver.picture)
   }
 
@@ -140,11 +140,9 @@ fn step_with_a_report(edit driver: Driver, pin: Pin) {
 }
 
 // Each reading that arrived showed a finger on the pin.
-spec fn is_always_touched(pin: Pin, picture: Bitmap) -> Bool {
+spec fn is_always_touched(pin: Pin, grid: Bitmap) -> Bool {
   every Tablet.read returned answer {
-    if answer is :sensed(reading) and is_readable(reading, picture) {
-      not is_untouched(pin, reading)
-    }
+    if answer is :sensed(reading) and is_readable(reading, grid) { not is_untouched(pin, reading) }
   }
 }
 
@@ -157,7 +155,7 @@ pub fn while_a_pin_stays_put(edit driver: Driver, pin: Pin, is_up: Bool, calls: 
   spec grid = old driver.picture
 
   claim if result and began_untouched(pin, grid) and stays_put(pin, is_up, grid) {
-    driver.is_faulty(pin) and is_never_pulsed(pin)
+    driver.is_listed(pin) and is_never_pulsed(pin)
   }
 
   step_with_a_fault(edit driver, pin, is_up)
@@ -165,7 +163,7 @@ pub fn while_a_pin_stays_put(edit driver: Driver, pin: Pin, is_up: Bool, calls: 
   for call in calls {
     invariant driver.picture.is_same_size(grid) and Tablet.read.calls.size >= 1
     invariant if began_untouched(pin, grid) and stays_put(pin, is_up, grid) {
-      driver.is_faulty(pin)
+      driver.is_listed(pin)
         and driver.state(pin).was_raised_untouched == is_up
         and is_never_pulsed(pin)
     }
@@ -186,15 +184,15 @@ fn step_with_a_fault(edit driver: Driver, pin: Pin, is_up: Bool) {
   spec was = (old driver).state(pin)
 
   claim Tablet.read.calls.size == 1 and driver.picture == old driver.picture
-  claim if driver.is_faulty(pin) { is_never_pulsed(pin) }
+  claim if driver.is_listed(pin) { is_never_pulsed(pin) }
   claim if stays_put(pin, is_up, driver.picture) and began_untouched(pin, driver.picture) {
     driver.state(pin).was_raised_untouched == is_up
   }
 
   claim if stays_put(pin, is_up, driver.picture)
-      and was.is_faulty
+      and was.is_listed
       and was.was_raised_untouched == is_up {
-    driver.is_faulty(pin) and driver.state(pin).was_raised_untouched == is_up
+    driver.is_listed(pin) and driver.state(pin).was_raised_untouched == is_up
   }
 
   _ = driver.step() catch _ {}
@@ -207,21 +205,21 @@ fn step_with_a_fault(edit driver: Driver, pin: Pin, is_up: Bool) {
   }
 
   prove if last Tablet.pulse(pulse) returned _ and is_driven(pulse, pin) {
-    not driver.is_faulty(pin)
+    not driver.is_listed(pin)
   }
 }
 
 // The first reading arrived, and showed no finger on the pin.
-spec fn began_untouched(pin: Pin, picture: Bitmap) -> Bool {
+spec fn began_untouched(pin: Pin, grid: Bitmap) -> Bool {
   Tablet.read.calls.first()?.result is some(:sensed(reading))
-    and is_readable(reading, picture)
+    and is_readable(reading, grid)
     and is_untouched(pin, reading)
 }
 
 // Each reading that showed the pin untouched showed it this way.
-spec fn stays_put(pin: Pin, is_up: Bool, picture: Bitmap) -> Bool {
+spec fn stays_put(pin: Pin, is_up: Bool, grid: Bitmap) -> Bool {
   every Tablet.read returned answer {
-    if answer is :sensed(reading) and is_readable(reading, picture) and is_untouched(pin, reading) {
+    if answer is :sensed(reading) and is_readable(reading, grid) and is_untouched(pin, reading) {
       reading.raised.has(pin) == is_up
     }
   }
@@ -232,7 +230,7 @@ spec fn is_never_pulsed(pin: Pin) -> Bool {
 }
 
 fn lists(driver: Driver, pin: Pin) -> Bool {
-  claim result == driver.is_faulty(pin)
+  claim result == driver.is_listed(pin)
 
   driver.faults().any(fault => fault.pin == pin)
 }
@@ -244,7 +242,7 @@ fn carry_on(edit driver: Driver, pin: Pin, calls: [Call]) {
 
   claim if driver.is_reported(pin) { is_reported }
   claim driver.state(pin).pulses <= (old driver).state(pin).pulses + confirmed_pulses(pin)
-  claim if driver.is_faulty(pin) and not (old driver).is_faulty(pin) {
+  claim if driver.is_listed(pin) and not (old driver).is_listed(pin) {
     is_reported or (old driver).state(pin).pulses + confirmed_pulses(pin) >= 3
   }
 
@@ -254,7 +252,7 @@ fn carry_on(edit driver: Driver, pin: Pin, calls: [Call]) {
     invariant driver.state(pin).pulses <= (old driver).state(pin).pulses + confirmed_pulses(pin)
 
     // A pin that has been listed so far was reported, or has had its three pulses.
-    invariant if driver.is_faulty(pin) and not (old driver).is_faulty(pin) {
+    invariant if driver.is_listed(pin) and not (old driver).is_listed(pin) {
       is_reported or (old driver).state(pin).pulses + confirmed_pulses(pin) >= 3
     }
 
@@ -274,7 +272,7 @@ fn step_watching(edit driver: Driver, pin: Pin) {
   claim driver.state(pin).pulses
     <= confirmed_pulses(pin)
       + if began_with_a_touch(pin) { 0 } else { (old driver).state(pin).pulses }
-  claim if driver.is_faulty(pin) and not (old driver).is_faulty(pin) {
+  claim if driver.is_listed(pin) and not (old driver).is_listed(pin) {
     not began_with_a_touch(pin)
       and ((old driver).is_reported(pin) or (old driver).state(pin).pulses == 3)
   }
@@ -322,7 +320,7 @@ spec fn confirmed_pulses(pin: Pin) -> Int {
 pub fn when_complete(edit driver: Driver) -> Progress uses Tablet {
   claim if succeeds and result is :complete(faults) {
     last Tablet.read returned :sensed(reading) and every pin: Pin {
-      if reading.raised.is_on_grid(pin) and not is_listed(pin, faults) {
+      if reading.raised.is_on_grid(pin) and not is_among(pin, faults) {
         reading.raised.has(pin) == (old driver.view).covers_raised(old driver.sheet, pin)
       }
     }
@@ -403,9 +401,9 @@ spec fn is_passed_over(driver: Driver, pin: Pin) -> Bool {
 }
 
 // How many readings arrived, and were the right size.
-spec fn readings(picture: Bitmap) -> Int {
+spec fn readings(grid: Bitmap) -> Int {
   Tablet.read.calls.count(call => {
-    call.result is some(:sensed(reading)) and is_readable(reading, picture)
+    call.result is some(:sensed(reading)) and is_readable(reading, grid)
   })
 }
 
@@ -417,10 +415,10 @@ pub fn a_step_never_panics(edit driver: Driver) uses Tablet {
 }
 
 // Every reading arrived and showed no finger, and every pulse was confirmed.
-spec fn is_undisturbed(picture: Bitmap) -> Bool {
+spec fn is_undisturbed(grid: Bitmap) -> Bool {
   (every Tablet.read returned answer {
     answer is :sensed(reading)
-      and is_readable(reading, picture)
+      and is_readable(reading, grid)
       and reading.touching.is_blank()
       and reading.touched.is_blank()
   }) and every Tablet.pulse returned answer { answer is :sent }

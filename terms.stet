@@ -3,17 +3,17 @@
 part of pingraph
 
 // The tablet's latest reading arrived, and was the right size.
-pub spec fn was_read(picture: Bitmap) -> Bool {
-  last Tablet.read returned :sensed(reading) and is_readable(reading, picture)
+pub spec fn was_read(grid: Bitmap) -> Bool {
+  last Tablet.read returned :sensed(reading) and is_readable(reading, grid)
 }
 
 pub spec fn was_confirmed() -> Bool { last Tablet.pulse returned :sent }
 
-// The reading is of a tablet that's the picture's size.
-pub spec fn is_readable(reading: Reading, picture: Bitmap) -> Bool {
-  reading.raised.is_same_size(picture)
-    and reading.touching.is_same_size(picture)
-    and reading.touched.is_same_size(picture)
+// The reading is of a tablet that's the grid's size.
+pub spec fn is_readable(reading: Reading, grid: Bitmap) -> Bool {
+  reading.raised.is_same_size(grid)
+    and reading.touching.is_same_size(grid)
+    and reading.touched.is_same_size(grid)
 }
 
 // Every pin that the pulse drives is on the grid, is wrong, and is sent where the picture wants it.
@@ -29,9 +29,7 @@ pub spec fn only_corrects(pulse: Pulse, raised: Bitmap, picture: Bitmap) -> Bool
 
 // Every pin matches the picture or is listed.
 pub spec fn is_accounted_for(raised: Bitmap, picture: Bitmap, faults: [Fault]) -> Bool {
-  every pin: Pin {
-    raised.has(pin) == picture.has(pin) or is_listed(pin, faults)
-  }
+  every pin: Pin { raised.has(pin) == picture.has(pin) or is_among(pin, faults) }
 }
 
 // A listed pin is on the grid, and is marked as misleading exactly when it's wrong.
@@ -47,18 +45,20 @@ pub spec fn is_untouched(pin: Pin, reading: Reading) -> Bool {
   not reading.touching.has(pin) and not reading.touched.has(pin)
 }
 
-pub spec fn is_listed(pin: Pin, faults: [Fault]) -> Bool {
+// One of the faults is about this pin.
+pub spec fn is_among(pin: Pin, faults: [Fault]) -> Bool {
   any fault in faults { fault.pin == pin }
 }
 
-pub spec fn Driver.is_faulty(self, pin: Pin) -> Bool { @state(pin).is_faulty }
+// `faults()` has the pin.
+pub spec fn Driver.is_listed(self, pin: Pin) -> Bool { @state(pin).is_listed }
 
 // The pin has a report standing.
 pub spec fn Driver.is_reported(self, pin: Pin) -> Bool { @state(pin).is_reported }
 
-// The pin is faulty, and the fault says truly where it was last sensed and whether that's wrong.
+// The pin is listed, and the fault says truly where it was last sensed and whether that's wrong.
 pub spec fn Driver.is_accurate(self, fault: Fault) -> Bool {
-  @is_faulty(fault.pin)
+  @is_listed(fault.pin)
     and fault.is_raised == @state(fault.pin).is_raised
     and fault.is_misleading == (fault.is_raised != @picture.has(fault.pin))
 }
@@ -85,14 +85,14 @@ pub spec fn Driver.state_after_step(self, pin: Pin) -> PinState {
     seen = @state_on_reading(pin, reading)
     ready = if @is_round_over_on(reading) { seen.in_new_round() } else { seen }
     if Tablet.pulse never called {
-      ready.paused(@picture.has(pin))
+      ready.with_pulses_reset_if_in_place(@picture.has(pin))
     } else if last Tablet.pulse(pulse) returned _ and is_driven(pulse, pin) {
       ready.pulsed(was_confirmed())
     } else {
       ready
     }
   } else {
-    @state(pin).excused()
+    @state(pin).with_pulses_reset()
   }
 }
 
@@ -104,7 +104,7 @@ pub spec fn Driver.is_retargeted_from(self, earlier: Driver) -> Bool {
     and @hand == earlier.hand
     and @pin_limit == earlier.pin_limit
     and @was_repeat == earlier.was_repeat
-    and (every pin: Pin { @is_faulty(pin) == earlier.is_faulty(pin) })
+    and (every pin: Pin { @is_listed(pin) == earlier.is_listed(pin) })
     and every pin: Pin {
       was = earlier.state(pin)
       @state(pin)
@@ -139,7 +139,7 @@ pub spec fn Driver.is_unfinished(self, pin: Pin) -> Bool {
 
 spec fn Driver.is_due(self, pin: Pin) -> Bool { @state(pin).is_due(@picture.has(pin)) }
 
-// After this reading, the pin is wrong, and is neither faulty nor blocked.
+// After this reading, the pin is wrong, and is neither listed nor blocked.
 pub spec fn Driver.is_due_on(self, pin: Pin, reading: Reading) -> Bool {
   @state_on_reading(pin, reading).is_due(@picture.has(pin))
 }

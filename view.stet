@@ -1,5 +1,5 @@
-// Which dots of a sheet each pin of the tablet covers. Where a function takes a `tablet`, that's
-// any bitmap of the tablet's size.
+// Which dots of a sheet each pin of the tablet covers. Where a function takes a `grid`, that's any
+// bitmap of the tablet's size.
 
 pub module
 
@@ -20,28 +20,28 @@ pub data View { scale: Scale, corner: Dot }
 pub data Pan { rows: Int, columns: Int }
 
 // The view of the whole sheet, at the smallest scale that fits.
-internal fn View.overview(sheet: Bitmap, tablet: Bitmap) -> View {
-  claim result.is_overview(sheet, tablet)
+internal fn View.overview(sheet: Bitmap, grid: Bitmap) -> View {
+  claim result.is_overview(sheet, grid)
 
   corner = Dot { row: 0, column: 0 }
-  if sheet.width == 0 or sheet.height == 0 or tablet.width == 0 or tablet.height == 0 {
+  if sheet.width == 0 or sheet.height == 0 or grid.width == 0 or grid.height == 0 {
     return View { scale: 1, corner }
   }
 
-  scale = max(sheet.width.ceil_div(tablet.width), sheet.height.ceil_div(tablet.height))
+  scale = max(sheet.width.ceil_div(grid.width), sheet.height.ceil_div(grid.height))
   View { scale, corner }
 }
 
 // The pins that cover a raised dot. Any dot will do, so close lines merge but none is lost.
-internal fn View.picture_of(self, sheet: Bitmap, tablet: Bitmap) -> Bitmap {
-  claim result.is_same_size(tablet) and @shows(sheet, result)
+internal fn View.picture_of(self, sheet: Bitmap, grid: Bitmap) -> Bitmap {
+  claim result.is_same_size(grid) and @shows(sheet, result)
 
-  var picture = Bitmap(tablet.width, tablet.height)
-  for row in 0..tablet.height {
-    for column in 0..tablet.width {
+  var picture = Bitmap(grid.width, grid.height)
+  for row in 0..grid.height {
+    for column in 0..grid.width {
       invariant every pin: Pin {
         is_done = pin.row < row or (pin.row == row and pin.column < column)
-        picture.has(pin) == (is_done and tablet.is_on_grid(pin) and @covers_raised(sheet, pin))
+        picture.has(pin) == (is_done and grid.is_on_grid(pin) and @covers_raised(sheet, pin))
       }
 
       if @area_under(row, column, column).first_raised(sheet) is none { continue }
@@ -53,23 +53,23 @@ internal fn View.picture_of(self, sheet: Bitmap, tablet: Bitmap) -> Bitmap {
 }
 
 // The first raised dot under the hand, or else the first dot of the sheet that's under it.
-internal fn View.spot(self, sheet: Bitmap, tablet: Bitmap, hand: Hand) -> Dot? {
-  proved require hand.fits(tablet.width, tablet.height)
-  claim if result is some(spot) { sheet.is_on_grid(spot) and @is_under(hand, tablet, spot) }
+internal fn View.spot(self, sheet: Bitmap, grid: Bitmap, hand: Hand) -> Dot? {
+  proved require hand.fits(grid.width, grid.height)
+  claim if result is some(spot) { sheet.is_on_grid(spot) and @is_under(hand, grid, spot) }
   claim every dot: Dot {
-    if sheet.is_on_grid(dot) and @is_under(hand, tablet, dot) {
+    if sheet.is_on_grid(dot) and @is_under(hand, grid, dot) {
       result is some(spot) and is_preferred(sheet, spot, dot)
     }
   }
 
   // A hand starts at the top left even if there's no pin there.
-  if tablet.width == 0 or tablet.height == 0 { return none }
+  if grid.width == 0 or grid.height == 0 { return none }
 
   // One run's dots may come between another's in reading order, so every run is searched.
   var best: Dot? = none
   for at, run in hand.runs {
     // The best so far is under the hand.
-    invariant if best is some(found) { sheet.is_on_grid(found) and @is_under(hand, tablet, found) }
+    invariant if best is some(found) { sheet.is_on_grid(found) and @is_under(hand, grid, found) }
 
     // No dot under the runs that are done comes before it.
     invariant every done in 0..at {
@@ -82,7 +82,7 @@ internal fn View.spot(self, sheet: Bitmap, tablet: Bitmap, hand: Hand) -> Dot? {
 
     under = @area_under(run.row, run.first, run.last)
     dot = (under.first_raised(sheet) else under.first_dot(sheet)) else continue
-    proof run_is_part_of_hand(self, hand, tablet, at, dot)
+    proof run_is_part_of_hand(self, hand, grid, at, dot)
     if best is some(found) and rank(sheet, found) <= rank(sheet, dot) { continue }
     best = dot
   }
@@ -106,10 +106,10 @@ internal fn View.zoomed(self, scale: Scale, spot: Dot) -> View {
 }
 
 // As much of a pan as the sheet's edges allow.
-internal fn View.limit_pan(self, pan: Pan, sheet: Bitmap, tablet: Bitmap) -> Pan {
+internal fn View.limit_pan(self, pan: Pan, sheet: Bitmap, grid: Bitmap) -> Pan {
   Pan {
-    rows: limit_move(pan.rows, @corner.row, @scale, tablet.height, sheet.height),
-    columns: limit_move(pan.columns, @corner.column, @scale, tablet.width, sheet.width),
+    rows: limit_move(pan.rows, @corner.row, @scale, grid.height, sheet.height),
+    columns: limit_move(pan.columns, @corner.column, @scale, grid.width, sheet.width),
   }
 }
 

@@ -25,20 +25,20 @@ pub spec fn View.is_at(self, scale: Int, row: Int, column: Int) -> Bool {
   @scale == scale and @corner.row == row and @corner.column == column
 }
 
-pub spec fn View.is_overview(self, sheet: Bitmap, tablet: Bitmap) -> Bool {
-  @is_at(@scale, 0, 0) and is_overview_scale(@scale, sheet, tablet)
+pub spec fn View.is_overview(self, sheet: Bitmap, grid: Bitmap) -> Bool {
+  @is_at(@scale, 0, 0) and is_overview_scale(@scale, sheet, grid)
 }
 
 // It's the smallest scale at which the whole sheet fits, or 1 if the sheet or the tablet is empty.
-pub spec fn is_overview_scale(scale: Int, sheet: Bitmap, tablet: Bitmap) -> Bool {
-  if is_empty(sheet) or is_empty(tablet) { return scale == 1 }
-  fits_at(scale, sheet, tablet) and not fits_at(scale - 1, sheet, tablet)
+pub spec fn is_overview_scale(scale: Int, sheet: Bitmap, grid: Bitmap) -> Bool {
+  if is_empty(sheet) or is_empty(grid) { return scale == 1 }
+  fits_at(scale, sheet, grid) and not fits_at(scale - 1, sheet, grid)
 }
 
 spec fn is_empty(bitmap: Bitmap) -> Bool { bitmap.width == 0 or bitmap.height == 0 }
 
-spec fn fits_at(scale: Int, sheet: Bitmap, tablet: Bitmap) -> Bool {
-  sheet.width <= tablet.width * scale and sheet.height <= tablet.height * scale
+spec fn fits_at(scale: Int, sheet: Bitmap, grid: Bitmap) -> Bool {
+  sheet.width <= grid.width * scale and sheet.height <= grid.height * scale
 }
 
 // A line of `pins` pins that started at dot `start` of `dots` has moved as far as was wanted, or
@@ -61,11 +61,11 @@ pub spec fn is_right_move(
 }
 
 // Some of the sheet is in view, unless the sheet or the tablet is empty.
-pub spec fn View.is_on(self, sheet: Bitmap, tablet: Bitmap) -> Bool {
+pub spec fn View.is_on(self, sheet: Bitmap, grid: Bitmap) -> Bool {
   is_empty(sheet)
-    or is_empty(tablet)
-    or (-tablet.height * @scale < @corner.row < sheet.height
-      and -tablet.width * @scale < @corner.column < sheet.width)
+    or is_empty(grid)
+    or (-grid.height * @scale < @corner.row < sheet.height
+      and -grid.width * @scale < @corner.column < sheet.width)
 }
 
 // The dot is the top left one of the pin's square.
@@ -74,9 +74,9 @@ pub spec fn View.starts_at(self, pin: Pin, dot: Dot) -> Bool {
 }
 
 // Some pin of the hand covers the dot.
-internal spec fn View.is_under(self, hand: Hand, tablet: Bitmap, dot: Dot) -> Bool {
+internal spec fn View.is_under(self, hand: Hand, grid: Bitmap, dot: Dot) -> Bool {
   any pin: Pin {
-    tablet.is_on_grid(pin) and hand.covers(pin) and @covers(pin, dot)
+    grid.is_on_grid(pin) and hand.covers(pin) and @covers(pin, dot)
   }
 }
 

@@ -113,8 +113,8 @@ proof fn some_turn_is_taken(driver: Driver) {
 spec fn is_no_worse(earlier: PinState, later: PinState) -> Bool {
   later.pulses <= earlier.pulses
     and (if later.is_blocked { earlier.is_blocked })
-    and if later.is_faulty {
-      earlier.is_faulty and later.was_raised_untouched == earlier.was_raised_untouched
+    and if later.is_listed {
+      earlier.is_listed and later.was_raised_untouched == earlier.was_raised_untouched
     }
 }
 
@@ -126,7 +126,7 @@ fn step_past(edit driver: Driver, pin: Pin) {
         and is_readable(reading, driver.picture)
         and (old driver).is_reported(pin)
         and is_untouched(pin, reading) {
-      driver.is_faulty(pin) and not (old driver).is_faulty(pin)
+      driver.is_listed(pin) and not (old driver).is_listed(pin)
     }
   }
 
@@ -166,9 +166,9 @@ fn step_past(edit driver: Driver, pin: Pin) {
     last Tablet.pulse(pulse) returned _ and not is_driven(pulse, pin)
   }
 
-  // It's due and wasn't pulsed, so it's neither blocked nor faulty.
+  // It's due and wasn't pulsed, so it's neither blocked nor listed.
   prove if is_passed {
-    not driver.state(pin).is_blocked and not driver.is_faulty(pin)
+    not driver.state(pin).is_blocked and not driver.is_listed(pin)
   }
 
   prove if is_passed { driver.state(pin).pulses <= earlier.state(pin).pulses }

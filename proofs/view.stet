@@ -7,14 +7,14 @@ spec fn View.is_under_run(self, run: Run, dot: Dot) -> Bool {
     and @corner.column + run.first * @scale <= dot.column < @corner.column + (run.last + 1) * @scale
 }
 
-proof fn run_is_part_of_hand(view: View, hand: Hand, tablet: Bitmap, at: Int, dot: Dot) {
+proof fn run_is_part_of_hand(view: View, hand: Hand, grid: Bitmap, at: Int, dot: Dot) {
   require 0 <= at < hand.runs.size, view.is_under_run(hand.runs[at], dot)
-  require tablet.width > 0, tablet.height > 0, hand.fits(tablet.width, tablet.height)
-  claim view.is_under(hand, tablet, dot)
+  require grid.width > 0, grid.height > 0, hand.fits(grid.width, grid.height)
+  claim view.is_under(hand, grid, dot)
 
   run = hand.runs[at]
   column = (dot.column - view.corner.column) / view.scale
   prove run.first <= column <= run.last
   pin = Pin { row: run.row, column }
-  prove tablet.is_on_grid(pin) and hand.covers(pin) and view.covers(pin, dot)
+  prove grid.is_on_grid(pin) and hand.covers(pin) and view.covers(pin, dot)
 }
