@@ -157,10 +157,8 @@ pub fn Driver.show(edit self, take picture: Bitmap) fails Problem {
   claim @is_retargeted_from(old self)
 
   if not picture.is_same_size(@picture) { fail :wrong_picture_size }
-  @retarget(picture)
-  @view = View.overview(picture, picture)
-  @sheet = picture
-  @picture = picture
+  view = View.overview(picture, picture)
+  @replace_picture(picture, view, new_sheet: picture)
 }
 
 // Shows a sheet of any size. One of the same size as the last keeps the view, and any other opens
@@ -174,11 +172,7 @@ pub fn Driver.open(edit self, take sheet: Bitmap) {
   }
 
   view = if sheet.is_same_size(@sheet) { @view } else { View.overview(sheet, @picture) }
-  picture = view.picture_of(sheet, @picture)
-  @retarget(picture)
-  @view = view
-  @sheet = sheet
-  @picture = picture
+  @replace_picture(view.picture_of(sheet, @picture), view, new_sheet: sheet)
 }
 
 // Changes the scale, and makes the spot the top left dot of the pin that covered it. A zoom to the
@@ -251,10 +245,23 @@ fn Driver.change_view(edit self, view: View) {
   proved require view.is_on(@sheet, @picture)
   claim @view == view and @sheet == old @sheet and @is_retargeted_from(old self)
 
-  picture = view.picture_of(@sheet, @picture)
+  @replace_picture(view.picture_of(@sheet, @picture), view, new_sheet: none)
+}
+
+// Puts a new picture in place, with the view that gives it. The sheet is only passed if it's new,
+// so that a zoom or a pan doesn't copy it.
+fn Driver.replace_picture(edit self, take picture: Bitmap, view: View, take new_sheet: Bitmap?) {
+  proved require picture.is_same_size(@picture)
+  proved require view.shows(new_sheet else @sheet, picture)
+  proved require view.is_on(new_sheet else @sheet, picture)
+  claim @picture == old picture and @view == view and @sheet == (old new_sheet else old @sheet)
+  claim @is_retargeted_from(old self)
+
+  // This has to come first, since it needs the old picture to tell which pins have changed.
   @retarget(picture)
-  @view = view
   @picture = picture
+  @view = view
+  if take new_sheet is some(sheet) { @sheet = sheet }
 }
 
 // Stops holding earlier pulses against each pin that the next picture wants the other way.
