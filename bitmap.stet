@@ -101,10 +101,10 @@ pub fn Bitmap.set(edit self, pin: Pin, is_set: Bool) {
     @has(other) == if other == pin { is_set } else { (old self).has(other) }
   }
 
-  bit = u64(1) << (pin.column % 64)
-  at = pin.row * @stride + pin.column / 64
+  (at, bit) = @locate(pin)
+  mask = u64(1) << bit
   proof spare_bits_of_row(@width, pin.row, pin.column / 64)
-  @words[at] = if is_set { @words[at] | bit } else { @words[at] & ~bit }
+  @words[at] = if is_set { @words[at] | mask } else { @words[at] & ~mask }
 }
 
 // Replaces a whole row, as a sensor's registers give it. Bits past the last column are ignored,
@@ -147,6 +147,13 @@ pub fn Bitmap.clear(edit self) {
   claim every pin: Pin { not @has(pin) }
 
   @words.fill(0)
+}
+
+// Which word has the pin, and which bit of that word.
+internal inline fn Bitmap.locate(self, pin: Pin) -> (Int, Int) {
+  proved require @is_on_grid(pin)
+
+  (pin.row * @stride + pin.column / 64, pin.column % 64)
 }
 
 // The pins whose bits are set, in reading order.
@@ -203,5 +210,6 @@ internal spec fn spare_bits(width: Int, at: Int) -> u64 {
   ~(u64.max_value() >> (64 * stride - width))
 }
 
-// The position of the word that has this pin's bit.
+// The position of the word that has this pin's bit. It's for claims, which don't share `locate`
+// with the code.
 internal spec fn Bitmap.word_of(self, pin: Pin) -> Int { pin.row * @stride + pin.column / 64 }

@@ -570,7 +570,8 @@ fn Driver.report_pin(edit self, pin: Pin) {
 
   proof bitmap.spare_bits_of_row(@picture.width, pin.row, pin.column / 64)
   proof bitmap.word_has_its_own_pins(@picture, pin.row, pin.column / 64)
-  @histories[pin.row * @picture.stride + pin.column / 64].report(pin.column % 64)
+  (at, bit) = @picture.locate(pin)
+  @histories[at].report(bit)
 }
 
 // Empties the list of faults, drops any reports and gives every pin a fresh three pulses, as after
@@ -747,8 +748,8 @@ fn Driver.has_had_turn(self, pin: Pin) -> Bool {
   proved require @picture.is_on_grid(pin)
   claim result == @state(pin).has_had_turn
 
-  history = @histories[pin.row * @picture.stride + pin.column / 64]
-  (history.had_turn >> (pin.column % 64)) & 1 == 1
+  (at, bit) = @picture.locate(pin)
+  (@histories[at].had_turn >> bit) & 1 == 1
 }
 
 fn Driver.record(edit self, pulse: Pulse, is_confirmed: Bool) {
