@@ -156,30 +156,69 @@ internal inline fn Bitmap.locate(self, pin: Pin) -> (Int, Int) {
   (pin.row * @stride + pin.column / 64, pin.column % 64)
 }
 
-// The pins whose bits are set, in reading order.
-internal fn Bitmap.pins(self) -> List<Pin> {
-  claim every pin: Pin { result.has(pin) == @has(pin) }
+// The pins that `pick` picks, in reading order. It's given each word's position and the word, and
+// returns the bits to take.
+internal inline fn Bitmap.pick_pins(self, pick: fn(Int, u64) -> u64) -> List<Pin> {
+  proved require every at, word in @words { pick(at, word) & spare_bits(@width, at) == 0 }
+  claim every pin: Pin { result.has(pin) == @is_picked(pin, pick) }
   claim is_in_reading_order(result)
 
-  var pins = List<Pin>()
+  @map_pins(pick, (pin, _, _) => pin)
+}
+
+// The same, but it makes an item from each pin, the position of its word, and its bit. Every idle
+// step comes here, so it builds no bitmap or list but its result.
+internal inline fn Bitmap.map_pins<T: Plain + Equal>(
+  self,
+  pick: fn(Int, u64) -> u64,
+  make: fn(Pin, Int, Int) -> T,
+) -> List<T> {
+  proved require every at, word in @words { pick(at, word) & spare_bits(@width, at) == 0 }
+  claim any pins: List<Pin> {
+    (every pin: Pin { pins.has(pin) == @is_picked(pin, pick) })
+      and is_in_reading_order(pins)
+      and @are_made_from(result, pins, make)
+  }
+
+  var items = List<T>()
+  spec var pins: [Pin] = []
   for row in 0..@height {
-    for index, word in @row(row) {
+    for index in 0..@stride {
+      invariant is_in_reading_order(pins) and @are_made_from(items, pins, make)
       invariant every pin: Pin {
-        pins.has(pin) == (@has(pin) and comes_before(pin, row, 64 * index))
+        pins.has(pin) == (@is_picked(pin, pick) and comes_before(pin, row, 64 * index))
       }
 
-      if word == 0 { continue }
-      for bit in 0..64 {
-        invariant every pin: Pin {
-          pins.has(pin) == (@has(pin) and comes_before(pin, row, 64 * index + bit))
+      at = row * @stride + index
+      var left = pick(at, @words[at])
+      spec picked = left
+      spec var done = 0
+      proof spare_bits_of_row(@width, row, index)
+      while left != 0 {
+        decreases 64 - done
+        invariant 0 <= done <= 64
+        invariant every bit in 0..64 {
+          has_bit(left, bit) == (has_bit(picked, bit) and bit >= done)
         }
 
-        if (word >> bit) & 1 == 1 { pins.push(Pin { row, column: 64 * index + bit }) }
+        invariant is_in_reading_order(pins) and @are_made_from(items, pins, make)
+        invariant every pin: Pin {
+          pins.has(pin) == (@is_picked(pin, pick) and comes_before(pin, row, 64 * index + done))
+        }
+
+        proof lowest_bit(left)
+        bit = left.trailing_zeros()
+        pin = Pin { row, column: 64 * index + bit }
+        prove @is_on_grid(pin) and @word_of(pin) == at and pin.column % 64 == bit
+        items.push(make(pin, at, bit))
+        left &= left - 1
+        spec pins = pins + [pin]
+        spec done = bit + 1
       }
     }
   }
 
-  pins
+  items
 }
 
 // Returns a bitmap of the same size, made from each word and its position.
@@ -188,6 +227,24 @@ internal inline fn Bitmap.map_words(self, make: fn(Int, u64) -> u64) -> Bitmap {
 
   words = List.filled_by(@words.size, at => make(at, @words[at]))
   Bitmap { width: @width, height: @height, stride: @stride, words }
+}
+
+internal spec fn Bitmap.is_picked(self, pin: Pin, pick: fn(Int, u64) -> u64) -> Bool {
+  at = @word_of(pin)
+  @is_on_grid(pin) and @words.get(at) is some(word) and has_bit(pick(at, word), pin.column % 64)
+}
+
+// Each item is what `make` gives for the pin in the same position.
+internal spec fn Bitmap.are_made_from<T: Plain + Equal>(
+  self,
+  items: [T],
+  pins: [Pin],
+  make: fn(Pin, Int, Int) -> T,
+) -> Bool {
+  items.size == pins.size and every position, pin in pins {
+    at = @word_of(pin)
+    @is_on_grid(pin) and 0 <= at < @words.size and items[position] == make(pin, at, pin.column % 64)
+  }
 }
 
 // Each pin comes before all those that follow it, so none is there twice.

@@ -35,8 +35,8 @@ test "setting a pin changes no other, on either side of a word's edge" {
 
 test "pins are given in reading order, on either side of a word's edge" {
   pins = [(0, 63), (0, 64), (0, 129), (2, 0), (2, 128)].map(((row, column)) => Pin { row, column })
-  expect Bitmap.drawn_by(130, 3, pin => pins.has(pin)).pins() == pins
-  expect Bitmap(each(0, 130), each(0, 3)).pins() == []
+  expect Bitmap.drawn_by(130, 3, pin => pins.has(pin)).pick_pins((_, word) => word) == pins
+  expect Bitmap(each(0, 130), each(0, 3)).pick_pins((_, word) => word) == []
 }
 
 test "a row's bits past the last column are dropped" {

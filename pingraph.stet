@@ -459,51 +459,14 @@ pub fn Driver.faults(self) -> List<Fault> {
 
   claim every fault in result { @is_accurate(fault) and @picture.is_on_grid(fault.pin) }
 
-  var faults = List<Fault>()
-  for row in 0..@picture.height {
-    for index in 0..@picture.stride {
-      invariant every pin: Pin {
-        if @is_listed(pin) and (pin.row < row or (pin.row == row and pin.column < 64 * index)) {
-          is_among(pin, faults)
-        }
-      }
-
-      @list_faults(row, index, edit faults)
-    }
-  }
-
-  faults
-}
-
-// Adds the faults of one word of a row.
-fn Driver.list_faults(self, row: Int, index: Int, edit faults: List<Fault>) {
-  require 0 <= row < @picture.height, 0 <= index < @picture.stride
-  claim every pin: Pin {
-    if is_among(pin, old faults) { is_among(pin, faults) }
-  }
-
-  claim every pin: Pin {
-    if @is_listed(pin) and pin.row == row and pin.column / 64 == index { is_among(pin, faults) }
-  }
-
-  claim if every fault in old faults { @is_accurate(fault) } {
-    every fault in faults { @is_accurate(fault) }
-  }
-
-  history = @histories[row * @picture.stride + index]
-  if history.listed == 0 { return }
-  for bit in 0..64 {
-    invariant every pin: Pin {
-      if @is_listed(pin) and pin.row == row and 64 * index <= pin.column < 64 * index + bit {
-        is_among(pin, faults)
-      }
-    }
-
-    if (history.listed >> bit) & 1 == 0 { continue }
-    pin = Pin { row, column: 64 * index + bit }
-    is_raised = (history.raised >> bit) & 1 == 1
-    faults.push(Fault { pin, is_raised, is_misleading: is_raised != @picture.has(pin) })
-  }
+  @picture.map_pins(
+    (at, _) => @histories[at].listed,
+    (pin, at, bit) => {
+      is_raised = (@histories[at].raised >> bit) & 1 == 1
+      is_wanted = (@picture.words[at] >> bit) & 1 == 1
+      Fault { pin, is_raised, is_misleading: is_raised != is_wanted }
+    },
+  )
 }
 
 // The pins that are listed, or whose reports still stand, in reading order. These are the ones to
@@ -513,7 +476,7 @@ pub fn Driver.suspect_pins(self) -> List<Pin> {
   claim is_in_reading_order(result)
 
   proof bitmap.pins_have_bits(@picture)
-  @picture.map_words((at, _) => @histories[at].suspect()).pins()
+  @picture.pick_pins((at, _) => @histories[at].suspect())
 }
 
 // The pins that aren't listed, and that the last reading showed the other way from the picture, in
@@ -526,7 +489,7 @@ pub fn Driver.unfinished_pins(self) -> List<Pin> {
   claim is_in_reading_order(result)
 
   proof bitmap.pins_have_bits(@picture)
-  @picture.map_words((at, wanted) => @histories[at].unfinished(wanted)).pins()
+  @picture.pick_pins((at, wanted) => @histories[at].unfinished(wanted))
 }
 
 // Reports pins that are known to be stuck. Each is listed by the next step whose reading shows no

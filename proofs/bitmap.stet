@@ -55,3 +55,16 @@ proof fn blank_has_no_pins(bitmap: Bitmap) {
     word_has_a_pin(bitmap, at, bitmap.words[at])
   }
 }
+
+// Subtracting 1 and masking clears the lowest bit that's set, and no other.
+proof fn lowest_bit(word: u64) {
+  require word != 0
+
+  spec lowest = word.trailing_zeros()
+
+  claim 0 <= lowest < 64 and has_bit(word, lowest)
+  claim every bit in 0..lowest { not has_bit(word, bit) }
+  claim every bit in 0..64 {
+    has_bit(word & (word - 1), bit) == (has_bit(word, bit) and bit > lowest)
+  }
+}
