@@ -13,7 +13,7 @@
 
 pub module
 
-part terms, proofs/pingraph
+part terms, step_terms, proofs/pingraph
 
 import ./bitmap { Bitmap, Pin, is_in_reading_order, spare_bits }
 import ./hand { Hand }
@@ -62,7 +62,7 @@ pub type Driver {
   claim every pub method except [step] {
     every pin: Pin { @state(pin).is_raised == (old self).state(pin).is_raised }
   }
-  // A report stands until its pin is listed or the faults are forgotten.
+  // Rule 12 of NOTES.md: a report stands until its pin is listed or the faults are forgotten.
   claim every pub method except [forget_faults] {
     every pin: Pin {
       if (old self).is_reported(pin) { @is_reported(pin) or @is_listed(pin) }
@@ -186,7 +186,7 @@ pub fn Driver.zoom(edit self, scale: Int) fails ZoomRefusal {
   claim @sheet == earlier.sheet and @is_retargeted_from(earlier)
   claim if succeeds { @view.scale == scale }
 
-  // The spot stays under the same pin, and at a new scale it's that pin's top left dot.
+  // Rule 10: the spot stays under the same pin, and at a new scale it's that pin's top left dot.
   claim every spot: Dot {
     every pin: Pin {
       if earlier.is_spot(spot) and earlier.view.covers(pin, spot) {
@@ -276,22 +276,17 @@ fn Driver.retarget(edit self, next: Bitmap) {
 }
 
 // Reads the sensors, and sends the next pulse if there's one to send. After a failure it's safe to
-// step again.
+// step again. Its longer claims are spelled out in step_terms.stet.
 pub fn Driver.step(edit self) -> Progress fails Problem uses Tablet {
+  // What it answers. It fails just when the tablet lets it down.
   claim Tablet.read.calls.size == 1 and Tablet.pulse.calls.size <= 1
-
-  // It fails just when the tablet lets it down.
   claim succeeds == (was_read(old @picture) and (Tablet.pulse never called or was_confirmed()))
-
-  // The pulse that it reports is the one that it sent, and otherwise it sent none.
-  claim if succeeds {
-    if result is :pulsed(pulse) {
-      last Tablet.pulse(sent) returned :sent and sent == pulse
-    } else {
-      Tablet.pulse never called
-    }
+  claim if succeeds { tells_what_it_sent(result) }
+  claim if succeeds and result is :waiting(count) {
+    count > 0 and only_waits_for_fingers(old self, self)
   }
 
+  // Rules 1 and 2 of NOTES.md: a pulse is safe. It also leaves out listed and blocked pins.
   claim before Tablet.pulse(pulse) { power_needed(pulse) <= old @pin_limit }
   claim before Tablet.pulse(pulse) { has_right_masks(pulse, old @picture) }
   claim before Tablet.pulse(pulse) {
@@ -299,29 +294,26 @@ pub fn Driver.step(edit self) -> Progress fails Problem uses Tablet {
       and only_corrects(pulse, reading.raised, old @picture)
   }
 
-  // A pulse leaves out listed and blocked pins.
   claim before Tablet.pulse(pulse) {
     last Tablet.read returned :sensed(reading) and every pin: Pin {
       if is_driven(pulse, pin) { (old self).is_due_on(pin, reading) }
     }
   }
 
-  // Of the pins that it may start from, it includes one that's nearest to the hand. It's a repeat
-  // just if that pin had had its turn.
-  claim Tablet.pulse never called
-    or (last Tablet.pulse(pulse) returned _
-      and last Tablet.read returned :sensed(reading)
-      and any first: Pin {
-        is_driven(pulse, first)
-          and (old self).may_start_on(first, reading)
-          and @is_after_repeat() == (old self).has_had_turn_on(first, reading)
-          and every other: Pin {
-            if (old self).may_start_on(other, reading) { @is_as_near(first, other) }
-          }
-      })
+  // Rule 3: complete means complete.
+  claim if succeeds and result is :complete(faults) { has_just_the_listed_pins(faults, self) }
+  claim if succeeds and result is :complete(faults) {
+    last Tablet.read returned :sensed(reading)
+      and is_accounted_for(reading.raised, @picture, faults)
+  }
 
-  // So at least every second pulse includes a due pin that's nearest to the hand: only the pulse
-  // after a repeat may leave it out, that pulse is never a repeat, and nothing else makes one.
+  claim if succeeds and result is :complete(faults) {
+    last Tablet.read returned :sensed(reading) and is_marked_truly(faults, reading.raised, @picture)
+  }
+
+  // Rule 5: at least every second pulse includes a due pin that's nearest to the hand. Only the
+  // pulse after a repeat may leave it out, that one is never a repeat, and nothing else makes one.
+  claim Tablet.pulse never called or started_from_nearest_allowed(old self, self)
   claim if Tablet.pulse never called {
     @is_after_repeat() == (old self).is_after_repeat()
   } else if (old self).is_after_repeat() {
@@ -330,84 +322,21 @@ pub fn Driver.step(edit self) -> Progress fails Problem uses Tablet {
     included_nearest(old self, self)
   }
 
-  // It only waits if there's work left, and all of it is under a finger and has been tried.
-  claim if succeeds and result is :waiting(count) {
-    last Tablet.read returned :sensed(reading)
-      and count > 0
-      and (any pin: Pin { @is_unfinished(pin) })
-      and every pin: Pin {
-        if reading.raised.has(pin) != @picture.has(pin) and not @is_listed(pin) {
-          reading.touching.has(pin) and (old self).state(pin).is_blocked
-        }
-      }
-  }
+  // Rules 4 and 7: no pin is listed under a finger, or without a report or its three pulses.
+  claim only_lists_with_cause(old self, self)
 
-  claim if succeeds and result is :complete(faults) {
-    last Tablet.read returned :sensed(reading)
-      and is_accounted_for(reading.raised, @picture, faults)
-  }
+  // Rule 12: a report is never lost.
+  claim lists_reported_pins(old self, self)
 
-  // Its list has just the listed pins, including those that this picture happens to agree with.
-  claim if succeeds and result is :complete(faults) {
-    (every fault in faults { @is_accurate(fault) }) and every pin: Pin {
-      if @is_listed(pin) { is_among(pin, faults) }
-    }
-  }
+  // Rule 13: no finger takes a warning away.
+  claim only_unlists_pins_that_moved(old self, self)
 
-  claim if succeeds and result is :complete(faults) {
-    last Tablet.read returned :sensed(reading) and is_marked_truly(faults, reading.raised, @picture)
-  }
+  // Rule 15: the unfinished pins go by the last reading.
+  claim pins_follow_the_reading(old self, self)
 
-  // A pin is only newly listed on a reading that shows no finger on it, then or since the last one.
-  // Unless it was reported, it has had its three pulses, and that reading shows it wrong.
-  claim every pin: Pin {
-    if @is_listed(pin) and not (old self).is_listed(pin) {
-      last Tablet.read returned :sensed(reading)
-        and is_untouched(pin, reading)
-        and ((old self).is_reported(pin)
-          or ((old self).state(pin).pulses == 3 and reading.raised.has(pin) != @picture.has(pin)))
-    }
-  }
-
-  // Any such reading lists a reported pin as it shows it, and uses up the report.
-  claim every pin: Pin {
-    if (old self).is_reported(pin)
-        and last Tablet.read returned :sensed(reading)
-        and is_readable(reading, @picture)
-        and is_untouched(pin, reading) {
-      @is_listed(pin) and @state(pin).is_raised == reading.raised.has(pin) and not @is_reported(pin)
-    }
-  }
-
-  // A pin only comes off the list on a reading that shows no finger on it, then or since the last
-  // one, and shows it the other way from the last such reading.
-  claim every pin: Pin {
-    if (old self).is_listed(pin) and not @is_listed(pin) {
-      last Tablet.read returned :sensed(reading)
-        and is_readable(reading, @picture)
-        and is_untouched(pin, reading)
-        and reading.raised.has(pin) != (old self).state(pin).was_raised_untouched
-    }
-  }
-
-  // A pin is taken to be where the last reading that arrived showed it, even after a pulse.
-  claim every pin: Pin {
-    if last Tablet.read returned :sensed(reading) and is_readable(reading, @picture) {
-      @state(pin).is_raised == reading.raised.has(pin)
-    } else {
-      @state(pin).is_raised == (old self).state(pin).is_raised
-    }
-  }
-
+  // All that it remembers, which the rules in proved.stet build on, and what it leaves alone.
   claim every pin: Pin { @state(pin) == (old self).state_after_step(pin) }
-  claim every pin: Pin {
-    if last Tablet.read returned :sensed(reading) and is_readable(reading, @picture) {
-      @is_hand_on(pin) == (old self).is_felt(pin, reading)
-    } else {
-      @is_hand_on(pin) == (old self).is_hand_on(pin)
-    }
-  }
-
+  claim hand_follows_the_reading(old self, self)
   claim @picture == old @picture and @pin_limit == old @pin_limit
   claim @sheet == old @sheet and @view == old @view
 
@@ -472,6 +401,7 @@ pub fn Driver.faults(self) -> List<Fault> {
 // The pins that are listed, or whose reports still stand, in reading order. These are the ones to
 // save, and to report on the next run.
 pub fn Driver.suspect_pins(self) -> List<Pin> {
+  // Rule 14.
   claim every pin: Pin { result.has(pin) == (@is_listed(pin) or @is_reported(pin)) }
   claim is_in_reading_order(result)
 
@@ -482,6 +412,7 @@ pub fn Driver.suspect_pins(self) -> List<Pin> {
 // The pins that aren't listed, and that the last reading showed the other way from the picture, in
 // reading order. Before any reading, every pin counts as down.
 pub fn Driver.unfinished_pins(self) -> List<Pin> {
+  // Rule 15.
   claim every pin: Pin {
     result.has(pin) == (not @is_listed(pin) and @state(pin).is_raised != @picture.has(pin))
   }

@@ -173,14 +173,3 @@ spec fn Driver.may_start(self, pin: Pin) -> Bool {
 
 // The hand is at least as near to `pin` as it is to `other`, in a straight line.
 pub spec fn Driver.is_as_near(self, pin: Pin, other: Pin) -> Bool { @hand.is_as_near(pin, other) }
-
-// The last pulse included a pin that was due on the last reading, and no due pin was nearer.
-pub spec fn included_nearest(earlier: Driver, later: Driver) -> Bool {
-  last Tablet.pulse(pulse) returned _
-    and last Tablet.read returned :sensed(reading)
-    and any first: Pin {
-      is_driven(pulse, first) and earlier.is_due_on(first, reading) and every other: Pin {
-        if earlier.is_due_on(other, reading) { later.is_as_near(first, other) }
-      }
-    }
-}
