@@ -3,32 +3,6 @@
 
 part of proved
 
-fn advance(edit driver: Driver) -> Progress {
-  claim driver.picture == old driver.picture
-  claim if is_undisturbed(driver.picture) {
-    succeeds
-      and (result is :complete(_) or (result is :pulsed(_) and has_advanced(old driver, driver)))
-  }
-
-  spec earlier = driver
-  progress = driver.step()
-
-  // Counts only start over on a touch, a lost reading or a step that sends no pulse.
-  prove every pin: Pin {
-    if is_undisturbed(driver.picture) and progress is :pulsed(_) {
-      earlier.state(pin).pulses <= driver.state(pin).pulses
-    }
-  }
-
-  prove every pin: Pin {
-    if is_undisturbed(driver.picture) and progress is :pulsed(pulse) and is_driven(pulse, pin) {
-      driver.picture.is_on_grid(pin) and earlier.state(pin).pulses < driver.state(pin).pulses
-    }
-  }
-
-  progress
-}
-
 // How many more pulses the pins could take before each had had three.
 spec fn pulses_left(driver: Driver) -> Int {
   opaque

@@ -117,88 +117,3 @@ spec fn is_no_worse(earlier: PinState, later: PinState) -> Bool {
       earlier.is_listed and later.was_raised_untouched == earlier.was_raised_untouched
     }
 }
-
-// Takes a step. If it passes the pin over, there's less time left to wait.
-fn step_past(edit driver: Driver, pin: Pin) {
-  claim driver.picture == old driver.picture and readings(driver.picture) <= 1
-  claim every Tablet.read returned answer {
-    if answer is :sensed(reading)
-        and is_readable(reading, driver.picture)
-        and (old driver).is_reported(pin)
-        and is_untouched(pin, reading) {
-      driver.is_listed(pin) and not (old driver).is_listed(pin)
-    }
-  }
-
-  claim if is_passed_over(old driver, pin) {
-    is_no_worse((old driver).state(pin), driver.state(pin))
-  }
-
-  claim if is_passed_over(old driver, pin) {
-    readings(driver.picture) + wait_left(driver, pin) <= wait_left(old driver, pin)
-  }
-
-  spec earlier = driver
-  _ = driver.step() catch _ {}
-  proof fewer_turns_are_left(earlier, driver)
-  proof some_turn_is_taken(driver)
-  spec has_reading = was_read(driver.picture)
-  spec is_passed = has_reading and is_passed_over(earlier, pin)
-  spec is_new_round =
-    last Tablet.read returned :sensed(reading) and earlier.is_round_over_on(reading)
-  prove readings(driver.picture) == if has_reading { 1 } else { 0 }
-
-  // Only a new round takes a turn back.
-  prove every other: Pin {
-    if earlier.state(other).has_had_turn and not driver.state(other).has_had_turn {
-      has_reading and is_new_round
-    }
-  }
-
-  prove if not has_reading or not is_new_round { keeps_turns(earlier, driver) }
-
-  // The pin is due, so there was a pulse.
-  prove if is_passed {
-    last Tablet.read returned :sensed(reading) and earlier.is_due_on(pin, reading)
-  }
-
-  prove if is_passed {
-    last Tablet.pulse(pulse) returned _ and not is_driven(pulse, pin)
-  }
-
-  // It's due and wasn't pulsed, so it's neither blocked nor listed.
-  prove if is_passed {
-    not driver.state(pin).is_blocked and not driver.is_listed(pin)
-  }
-
-  prove if is_passed { driver.state(pin).pulses <= earlier.state(pin).pulses }
-
-  // A round only ends once the pin has had its turn.
-  prove if is_passed and is_new_round {
-    earlier.state(pin).has_had_turn and not driver.state(pin).has_had_turn
-  }
-
-  // Within a round, a pulse is either a repeat, which can't follow another, or some pin's turn.
-  prove if is_passed and not is_new_round {
-    earlier.state(pin).has_had_turn == driver.state(pin).has_had_turn
-  }
-
-  prove if is_passed and driver.is_after_repeat() { not earlier.is_after_repeat() }
-  prove if last Tablet.pulse(pulse) returned _
-      and not is_new_round
-      and not driver.is_after_repeat() {
-    any first: Pin {
-      is_driven(pulse, first) and not earlier.state(first).has_had_turn
-    }
-  }
-
-  prove every other: Pin {
-    if last Tablet.pulse(pulse) returned _ and is_driven(pulse, other) {
-      driver.picture.is_on_grid(other) and driver.state(other).has_had_turn
-    }
-  }
-
-  prove if is_passed and not is_new_round and not driver.is_after_repeat() {
-    gives_a_turn(earlier, driver)
-  }
-}
