@@ -150,20 +150,10 @@ pub fn while_a_pin_is_due(edit driver: Driver, pin: Pin, calls: [Call]) uses Tab
     }
 
     spec earlier = driver
-    match call {
-      :step => {
-        was_listed = is_in_faults(driver, pin)
-        step_tracking_wait(edit driver, pin)
-        if is_in_faults(driver, pin) and not was_listed { return }
-      }
-      :change(change) => {
-        change_picture(edit driver, change)
-        if driver.picture.has(pin) != is_wanted { return }
-      }
-      :forget_faults => driver.forget_faults()
-      :report(pins) => driver.report_stuck(pins) catch _ {}
-    }
-
+    was_listed = is_in_faults(driver, pin)
+    make_call(edit driver, call, (edit stepped) => step_tracking_wait(edit stepped, pin))
+    if is_in_faults(driver, pin) and not was_listed { return }
+    if driver.picture.has(pin) != is_wanted { return }
     proof fewer_turns_are_left(earlier, driver)
   }
 }
@@ -215,13 +205,8 @@ pub fn after_a_report(edit driver: Driver, pins: [Pin], pin: Pin, calls: [Call])
       driver.is_reported(pin) and is_always_touched(pin, old driver.picture)
     }
 
-    match call {
-      :step => step_tracking_report(edit driver, pin)
-      :change(change) => change_picture(edit driver, change)
-      :forget_faults => return false
-      :report(more) => driver.report_stuck(more) catch _ {}
-    }
-
+    if call is :forget_faults { return false }
+    make_call(edit driver, call, (edit stepped) => step_tracking_report(edit stepped, pin))
     if is_in_faults(driver, pin) { return false }
   }
 
@@ -251,12 +236,8 @@ pub fn while_a_pin_stays_put(edit driver: Driver, pin: Pin, is_up: Bool, calls: 
         and is_never_pulsed(pin)
     }
 
-    match call {
-      :step => step_tracking_warning(edit driver, pin, is_up)
-      :change(change) => change_picture(edit driver, change)
-      :forget_faults => break
-      :report(pins) => driver.report_stuck(pins) catch _ {}
-    }
+    if call is :forget_faults { break }
+    make_call(edit driver, call, (edit stepped) => step_tracking_warning(edit stepped, pin, is_up))
   }
 
   true

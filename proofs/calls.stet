@@ -2,6 +2,17 @@
 
 part of proved
 
+// Makes one call, and goes on if it's refused. Each rule takes its steps by its own function from
+// steps.stet.
+inline fn make_call(edit driver: Driver, call: Call, take_step: fn(edit Driver)) {
+  match call {
+    :step => take_step(edit driver)
+    :change(change) => change_picture(edit driver, change)
+    :forget_faults => driver.forget_faults()
+    :report(pins) => driver.report_stuck(pins) catch _ {}
+  }
+}
+
 // Makes the calls. Only a report, or the pulses that the tablet confirms, can get a pin listed.
 fn make_calls_counting_pulses(edit driver: Driver, pin: Pin, calls: [Call]) {
   spec grid = old driver.picture
@@ -23,12 +34,7 @@ fn make_calls_counting_pulses(edit driver: Driver, pin: Pin, calls: [Call]) {
       is_reported or (old driver).state(pin).pulses + confirmed_pulses(pin) >= 3
     }
 
-    match call {
-      :step => step_counting_pulses(edit driver, pin)
-      :change(change) => change_picture(edit driver, change)
-      :forget_faults => driver.forget_faults()
-      :report(pins) => driver.report_stuck(pins) catch _ {}
-    }
+    make_call(edit driver, call, (edit stepped) => step_counting_pulses(edit stepped, pin))
   }
 }
 
