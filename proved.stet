@@ -206,7 +206,10 @@ pub fn after_a_report(edit driver: Driver, pins: [Pin], pin: Pin, calls: [Call])
     }
 
     if call is :forget_faults { return false }
-    make_call(edit driver, call, (edit stepped) => step_tracking_report(edit stepped, pin))
+    make_call(edit driver, call, (edit stepped) => {
+      _ = stepped.step() catch _ {}
+    })
+
     if is_in_faults(driver, pin) { return false }
   }
 

@@ -2,8 +2,8 @@
 
 part of proved
 
-// Makes one call, and goes on if it's refused. Each rule takes its steps by its own function from
-// steps.stet.
+// Makes one call, and goes on if it's refused. The rule says how to take a step, since most need
+// their own function from steps.stet.
 inline fn make_call(edit driver: Driver, call: Call, take_step: fn(edit Driver)) {
   match call {
     :step => take_step(edit driver)

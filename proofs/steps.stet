@@ -1,4 +1,7 @@
 // Each of these takes one step, and claims just what one proof in proved.stet needs of it.
+//
+// They all run the same call, but the prover needs them apart. Its search reaches its limit if
+// those rules call `step` directly, and also if the first two are made into one function.
 
 part of proved
 
@@ -24,16 +27,6 @@ fn step_counting_pulses(edit driver: Driver, pin: Pin) {
   prove if last Tablet.pulse(pulse) returned :sent and is_driven(pulse, pin) {
     confirmed_pulses(pin) >= 1
   }
-}
-
-// For rule 12. It says what the step does to one pin's report.
-fn step_tracking_report(edit driver: Driver, pin: Pin) {
-  claim driver.picture == old driver.picture
-  claim if (old driver).is_reported(pin) and not driver.is_listed(pin) {
-    driver.is_reported(pin) and is_always_touched(pin, driver.picture)
-  }
-
-  _ = driver.step() catch _ {}
 }
 
 // For rule 13. It says what the step does to one pin's warning.
