@@ -1,20 +1,20 @@
 // Where each rule of NOTES.md is claimed. The claims on Driver are in pingraph.stet, and a comment
 // there gives the rule's number.
 //
-//   1, 2  A pulse is safe               Driver.step
-//   3     Complete means complete       Driver.step
-//   4     No touched pin is listed      Driver.step, after_a_touch
-//   5     The nearest pins go first     Driver.step
-//   6     The picture gets finished     after_the_hand_lifts
-//   7     Three pulses come first       Driver.step, from_the_start, after_a_pause, after_a_cleaning
-//   8     No pin is held up             while_a_pin_is_due
-//   9     No line vanishes              when_complete
-//   10    A zoom keeps the spot         Driver.zoom
-//   11    A view leaves the list alone  change_picture
-//   12    No report is lost             Driver, Driver.step, after_a_report
-//   13    No finger takes a warning     Driver.step, while_a_pin_stays_put
-//   14    The suspect pins              Driver.suspect_pins
-//   15    The unfinished pins           Driver.unfinished_pins, Driver.step
+// 1, 2  A pulse is safe               Driver.step
+// 3     Complete means complete       Driver.step
+// 4     No touched pin is listed      Driver.step, after_a_touch
+// 5     The nearest pins go first     Driver.step
+// 6     The picture gets finished     after_the_hand_lifts
+// 7     Three pulses come first       Driver.step, from_the_start, after_a_pause, after_a_cleaning
+// 8     No pin is held up             while_a_pin_is_due
+// 9     No line vanishes              when_complete
+// 10    A zoom keeps the spot         Driver.zoom
+// 11    A view leaves the list alone  change_picture
+// 12    No report is lost             Driver, Driver.step, after_a_report
+// 13    No finger takes a warning     Driver.step, while_a_pin_stays_put
+// 14    The suspect pins              Driver.suspect_pins
+// 15    The unfinished pins           Driver.unfinished_pins, Driver.step
 //
 // This file has the rules that span many calls, in that order. Each function uses a real Driver as
 // a program would, and is proved for any tablet. They're only for the prover, and never run. Their
