@@ -31,11 +31,9 @@ None.
     other way from the present picture.
 
 ## Other rules
-- A pin under a finger is pulsed once, since a light touch may let it move. If it doesn't, it isn't
-  retried until the finger is off it, even if the pressure eases. The driver says "waiting", not
-  "complete", until then, and its count is of the unfinished pins.
-- Raising and lowering take separate pulses, and the same limit applies to both. Every selected pin
-  is taken to move and to draw power.
+- A pin under a finger gets one confirmed pulse, since a light touch may let it move. If it doesn't,
+  it isn't retried when the pressure only eases.
+- Every pin that a pulse selects is taken to move and to draw power, whether it's raised or lowered.
 - Distance is measured to the nearest pin of my hand, so both hands count.
 - A pin's three pulses only start over at the times that README.md gives. A report neither adds to
   them nor starts them over. Nor does moving, even off the list, so a pin that has had its three and

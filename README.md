@@ -1,31 +1,37 @@
 # pingraph
-A driver for a slow tactile display, written in Stet. Give it a dot picture, and it moves the
-tablet's pins until they match. It groups changes into shared pulses within a power budget, starts
-beside the reader's hand, retries pins that a finger held down, and lists the ones that are stuck.
-You can report the pins that you already know are stuck, and zoom and pan over a graph that's bigger
+This Stet package draws pictures on a tactile display, which is a tablet of thousands of pins that
+move up and down. It's for programs that serve someone who reads by touch, such as a mathematics
+teacher with low vision who needs to feel a graph. This page calls that person the *reader*.
+
+Such a tablet is slow, and has only enough power to move a few pins at once. Fingers get in the way,
+and pins stick. You give the driver a picture, and it moves the pins until they match. It starts
+beside the reader's fingers, comes back to any pin that a finger held down, and tells you which pins
+seem to be stuck, so that nobody misreads them. It can also zoom and pan over a graph that's bigger
 than the tablet.
 
-To watch it draw two graphs around a finger and a jammed pin:
+## Drawing a picture
+Make a `Driver` with your picture, and call `step()` until it says that the picture is complete.
+Each step takes a *reading* of the tablet's sensors, and then sends at most one *pulse*. A pulse
+selects some rows and some columns, and either raises or lowers all the pins where they cross.
 
-    stet build demo/main.stet -o tmp/demo && tmp/demo
-
-## Using it
-Add this folder to your program with `stet add PATH/TO/pingraph local/pingraph`.
+This program, which is example/main.stet, draws a small graph on a simulated tablet:
 
 ```stet
+import pingraph { Driver }
 import tasks
-import local/pingraph { Driver }
-import local/pingraph/bitmap { Bitmap, Pin }
-import local/pingraph/simulator { Simulator }
-import local/pingraph/tablet { Tablet }
+import pingraph/bitmap { Bitmap, Pin }
+import pingraph/simulator { Simulator }
+import pingraph/tablet { Tablet }
 
 fn main() {
-  picture = Bitmap.parse("#...#\n#..#.\n#.#..\n#####\n")
-  var driver = Driver(picture, 4)  // No pulse will move more than 4 pins.
-  var grid = Simulator(5, 4, 4)
-  grid.set_jammed(Pin { row: 1, column: 3 }, true)
+  picture = Bitmap.parse("#...#\n#..#.\n#.#..\n#####\n")  // Each # is a raised dot.
+  var driver = Driver(picture, 4)                         // No pulse will move more than 4 pins.
 
-  with Tablet = edit grid {
+  // This simulated tablet has the same limit, and one pin that's jammed down.
+  var device = Simulator(picture.width, picture.height, 4)
+  device.set_jammed(Pin { row: 1, column: 3 }, true)
+
+  with Tablet = edit device {
     loop {
       match driver.step() {
         :pulsed(_) => {}
@@ -41,61 +47,116 @@ fn main() {
     }
   }
 
-  Console.print(grid.raised.drawing())
+  Console.print(device.raised.drawing().trim_end())
 }
 ```
 
+Run it from this folder:
+
+    stet run example/main.stet
+
+It prints the pin that it couldn't raise, and then the tablet, with a # for each pin that's up:
+
+```text
+Stuck: row 1, column 3
+#...#
+#....
+#.#..
+#####
+```
+
+To watch two larger graphs being drawn around a finger, run `stet run demo/main.stet`.
+
+To use the package in your own program, run `stet add PATH/TO/pingraph local/pingraph` there, and
+write `local/pingraph` in place of `pingraph` in the imports.
+
+### What a step says
+The driver keeps a list of the pins that it takes to be stuck. A pin on that list is *listed*, and
+its entry is a *fault*. A pin is *wrong* if the last reading showed it the other way from the
+picture, and otherwise it's *in place*.
+
+| Answer | What it means | What to do |
+|-|-|-|
+| `:pulsed(pulse)` | The step sent this pulse. | Step again at once. |
+| `:waiting(count)` | This many pins still have to move, and fingers are in the way of them all. | Step again after a pause. |
+| `:complete(faults)` | Every pin is in place or is listed. | Warn the reader of the faults. Keep stepping now and then, so that pins that get knocked down are raised again. |
+
+If the tablet doesn't answer, the step fails, and you can step again.
+
+### The main calls
 | Call | What it does |
 |-|-|
-| `Driver(picture, pin_limit)` | Makes a driver for a tablet of the picture's size, which can be any size. |
-| `step()` | Reads the sensors and sends at most one pulse. If the tablet doesn't answer it fails, and you can step again. |
+| `Bitmap.parse`, `Bitmap.drawn_by` | Make a picture from a drawing, or from a test of each pin. |
+| `Driver(picture, pin_limit)` | Makes a driver for a tablet of the picture's size, which can be any size. No pulse selects more than `pin_limit` pins. |
+| `step()` | Reads the sensors and sends at most one pulse. |
 | `show(picture)` | Changes the picture, even halfway through the last one. It has to be the tablet's size. Only the pins that differ move. |
-| `faults()` | Lists the stuck pins. One `is_misleading` if this picture needs it the other way. |
-| `unfinished_pins()` | Gives each pin that isn't listed, and that the last reading showed the other way from the present picture. |
+| `faults()` | Gives a fault for each listed pin. Its `is_raised` says where the pin is, and `is_misleading` says that the picture needs it the other way. |
+| `unfinished_pins()` | Gives each pin that's wrong and isn't listed. |
+
+## Using real hardware
+In place of the simulator, provide the two operations of the `Tablet` port in tablet.stet.
+- `pulse` gets a direction and two bitmasks, and moves the pins where the selected rows and columns
+  cross. The pulse is *confirmed* if it answers `:sent`.
+- `read` says which pins are up, which are touched now, and which were touched at any moment since
+  the last reading. `Bitmap.set_row` loads those from registers. A reading that doesn't arrive is
+  *lost*, and one of the wrong size has the same effect.
+
+**The tablet has to remember touches.** If it can't, a finger that comes and goes during three
+pulses running can get a sound pin listed as stuck. The same goes if other code calls `read`, since
+the driver never sees the touches that were reported there.
+
+## Which pins move first
+*The hand* is the pins where a step last felt a touch, even if the reader has lifted it since.
+Before any touch, it's the top left pin. A pin is *blocked* if it had a confirmed pulse toward its
+place, and every reading since has shown it wrong and under a finger. A pin is *due* if it's wrong,
+and is neither listed nor blocked. Only due pins get pulses.
+
+Pulses start at the hand, but they go in *rounds*, so that the pins there can't hold up the rest.
+- A pin has *had its turn* once a pulse of this round has selected it, confirmed or not. It keeps
+  its turn until the round ends, even if a new picture wants it the other way. So a blinking pin
+  can't stop the graph.
+- A pulse starts from the due pin that's nearest to the hand. If that pin had had its turn, the
+  pulse is a *repeat*, and the next one starts from the nearest due pin that hasn't.
+- A pulse fills its spare budget with any due pins that can share it, however far from the hand, and
+  whether or not they've had their turn.
+- A new round begins when a reading leaves no due pin that hasn't had its turn, and only then.
+
+## Stuck pins
+A reading shows a pin *untouched* if no finger is on it, or has been since the reading before. The
+driver lists a pin that has had three confirmed pulses, when a reading shows it wrong and untouched.
+You can also *report* a pin that you already know is stuck.
+
+| Call | What it does |
+|-|-|
 | `report_stuck(pins)` | Reports pins that you know are stuck, so that they're listed with no pulses first. |
 | `suspect_pins()` | Gives each pin that's listed, or whose report still stands. These are the ones to save. |
-| `forget_faults()` | Tries the stuck pins again, drops any reports, and gives every pin a fresh three pulses. Call it after a cleaning. |
-| `Bitmap.parse`, `Bitmap.drawn_by` | Make a picture from a drawing, or from a test of each pin. |
+| `forget_faults()` | Empties the list, drops any reports, and gives every pin a fresh three pulses. Call it after a cleaning. |
 
-A wrong pin that a finger keeps coming back to may never be listed, so use `unfinished_pins()` to
-tell the reader which dots and gaps are false. Before any reading, every pin counts as down. A pulse
-or a lost reading doesn't change the answer, and a new picture or view changes it at once. You can
-ask for the unfinished or the suspect pins at any time. Each comes once, in reading order, and
-asking doesn't use the tablet or change anything.
+A pin's count of pulses starts over at these times:
+- A reading shows a finger on the pin, or is lost.
+- A step says `:complete` or `:waiting` with the pin in place.
+- A new picture wants the pin the other way.
+- You forget the faults. So if you do that before every step, no stuck pin is ever found.
 
-Keep stepping now and then after `:complete`, and pins that get knocked down are raised again. When
-a step says `:complete` or `:waiting`, every pin that's in place gets a fresh three pulses. Until
-then, pulses that worked count too, so a pin that keeps slipping during a drawing is listed as
+Until then, pulses that worked count too, so a pin that keeps slipping during a drawing is listed as
 stuck. That leaves two limits:
 - A pin that only slips after the picture is finished is raised each time, and is only listed if you
   report it.
 - Anything that the tablet can't feel, such as a book, gets a pin listed if it holds it down through
   three pulses. The pin is then left down until it comes off the list.
 
-A reading shows a pin *untouched* if no finger is on it, or has been since the reading before.
 Unless you call `forget_faults()`, a pin only comes off the list on a reading that shows it
-untouched, and the other way from the last reading that did. So one that gives under your finger and
+untouched, and the other way from the last reading that did. So one that gives under a finger and
 springs back keeps its warning. While it's listed it gets no pulses, and its `is_raised` and
 `is_misleading` go by the latest reading, touched or not.
 
-Pulses go in *rounds*, so that the pins at the hand can't hold up the rest. A pin is *due* if it's
-wrong, and is neither listed nor blocked by a finger.
-- A pin has *had its turn* once a pulse of this round has selected it, confirmed or not. It keeps
-  its turn until the round ends, even if a new picture, sheet or view wants it the other way. So a
-  blinking pin can't stop the graph, but after a pan during a drawing, the pins at your hand may get
-  only every second pulse.
-- A pulse starts from the due pin that's nearest to the hand. If that pin had had its turn, the
-  pulse is a *repeat*, and the next one starts from the nearest due pin that hasn't.
-- A new round begins when a reading leaves no due pin that hasn't had its turn, and only then.
+A wrong pin that a finger keeps coming back to may never be listed, so use `unfinished_pins()` to
+tell the reader which dots and gaps are false. Before any reading, every pin counts as down. A pulse
+or a lost reading doesn't change the answer, and a new picture changes it at once. You can ask for
+the unfinished or the suspect pins at any time. Each comes once, in *reading order*, which is row by
+row from the top left. Asking doesn't use the tablet or change anything.
 
-For real hardware, provide the two operations of the `Tablet` port in tablet.stet. `pulse` gets a
-direction and two bitmasks, and moves the pins where the selected rows and columns cross. `read`
-says which pins are up, which are touched now, and which were touched at any moment since the last
-reading. `Bitmap.set_row` loads those from registers. If your tablet can't remember a touch, a
-finger that comes and goes during three pulses running can get a sound pin listed as stuck. The same
-goes if other code calls `read`, since the driver never sees the touches that were reported there.
-
-## Reporting stuck pins
+### Reporting stuck pins
 A new driver knows of no faults. **Save `suspect_pins()` between runs,** and report them at any
 time, even before the first step. Don't save `faults()`, which leaves out a reported pin until a
 reading has shown it untouched.
@@ -111,8 +172,8 @@ driver.report_stuck([Pin { row: 1, column: 3 }]) catch refusal { Console.print("
 - **A touched pin isn't listed, even if you reported it.** Its report stands until a reading shows
   no finger on it, then or since the reading before. Until then it's driven like any other pin. So
   keep stepping after `:complete`, and use `suspect_pins()` to warn of it meanwhile.
-- A lost reading, or a new picture, sheet or view, leaves a report standing. `forget_faults()` drops
-  it.
+- A lost reading or a new picture leaves a report standing. `forget_faults()` drops it.
+- A report is taken on trust. A sound pin that you report is listed too, even if it has moved since.
 - Once a pin is listed, its report is used up, and it's a fault like any other.
 
 ## Zooming and panning
@@ -123,6 +184,8 @@ adjoining squares of *scale* by scale dots, and the top left pin's square starts
 A pin is wanted up if it covers any raised dot, so no line vanishes. But **close lines merge when
 zoomed out:** two that pass under the same pin, or under pins that are side by side, feel like one.
 Zoom in to tell them apart.
+
+These lines, which would go inside a program like the one above, open a sheet and move around it:
 
 ```stet
 var driver = Driver(Bitmap(120, 60), 24)  // A blank picture gives the tablet's size.
@@ -138,27 +201,27 @@ Console.print("Moved {moved.rows} pins down, at scale {driver.view.scale}")
 |-|-|
 | `open(sheet)` | Shows a sheet. One of the same size as the last keeps the view, and any other opens at its overview. A picture that you give to `Driver` or `show` becomes the sheet too. |
 | `show_overview()` | Goes back to the *overview*: corner (0, 0), and the smallest scale at which the whole sheet fits. That's 1 if the sheet or the tablet has no rows or no columns. |
-| `spot()` | The first raised dot under the hand, in the sheet's reading order, or else the first dot of the sheet that's under it. It's none if the hand covers none of the sheet. |
+| `spot()` | Gives the *spot*, which is the first raised dot under the hand, in the sheet's reading order, or else the first dot of the sheet that's under it. It's none if the hand covers none of the sheet. |
 | `zoom(scale)` | Changes to any scale from 1 to the overview's, and makes the spot the top left dot of the pin that covered it. A zoom to the present scale changes nothing. It fails with `:bad_scale` or `:no_spot`, and then changes nothing. |
 | `pan(rows, columns)` | Moves the view by that many pins, and returns how many it really moved. Positive numbers bring in more from below and from the right. It goes no further once the view reaches the sheet's edge. |
 | `view.scale`, `view.corner`, `overview_scale()` | Say where you are. `sheet` is the sheet, and `picture` is the pins that the view wants up. |
 
 A new view or sheet is a new picture under all the rules on this page, even halfway through a
-drawing. Faults belong to the tablet's pins, and `is_misleading` follows the view at once.
+drawing. Faults belong to the tablet's pins, and `is_misleading` and the unfinished pins follow the
+view at once. Pins keep their turns, so after a pan during a drawing, those at the hand may get only
+every second pulse.
 
 Zooming has two limits:
-- A zoom may go to your other hand, since the spot is the first raised dot under either. It may also
-  go to the start of a stroke that you lifted from between two steps, since the whole stroke then
-  counts as your hand.
+- A zoom may go to the reader's other hand, since the spot is the first raised dot under either. It
+  may also go to the start of a stroke that the reader lifted from between two steps, since the
+  whole stroke then counts as the hand.
 - Zooming out to the overview's scale may leave part of the sheet out of view, since the spot stays
   under its pin. Use `show_overview()` to get all of it back.
 
 ## What's proved
-These hold for every picture, sheet, size and limit, within the gaps under "Where the proofs stop".
-The claims are on `Driver` in pingraph.stet, and those that span many calls are in proved.stet.
-
-A pin is *listed* if `faults()` has it. *The hand* is where a step last felt a touch, even if you've
-lifted it since. Before any touch, it's the top left pin.
+Stet's prover has checked the statements below for every picture, sheet, size and limit, apart from
+the gaps under "Where the proofs stop". They're written in the code as *claims*. The top of
+proved.stet says where to find the claims for each rule in NOTES.md.
 
 ### Drawing
 - **Pulses are safe.** A pulse never selects more pins than the limit, or a pin that's correct,
@@ -180,7 +243,7 @@ lifted it since. Before any touch, it's the top left pin.
 - **No pin is held up for ever.** A pin that stays due, and is wanted the same way, is passed over
   on at most 4 x width x height readings before it's sent a pulse. That's so whatever the hand, the
   other pins and the rest of the picture do, and whichever readings or confirmations are lost.
-- **The picture gets finished once you lift your hand.** If you make no call but `step`, every
+- **The picture gets finished once the hand is lifted.** If you make no call but `step`, every
   reading arrives and shows no finger, and every pulse is confirmed, then a step says `:complete`
   within 3 x width x height pulses, however pins stick or slip.
 - **A step doesn't panic,** unless the tablet does, or a distance overflows on a tablet with a side
@@ -241,9 +304,10 @@ lifted it since. Before any touch, it's the top left pin.
   them to look at pins and sizes, as the code does.
 
 ## What's only tested
-Random sessions of fingers, jams, new pictures, sheets, zooms, pans, reports, forgotten faults, lost
-readings, and lost or unconfirmed pulses are checked against a plain pin-by-pin version, on a
-simulator that refuses bad pulses. They and the other tests also cover these:
+The tests play random sessions of fingers, jams, new pictures, sheets, zooms, pans, reports,
+forgotten faults, lost readings, and lost or unconfirmed pulses. They compare the driver with a
+plain pin-by-pin version, on a simulator that refuses bad pulses. The following have tests, but no
+proof:
 - How pins are grouped. A picture takes no more pulses than sending it a row at a time would, if no
   pin resists. Spare budget goes to any due pins, whether or not they've had their turn.
 - The exact count in `:waiting`, which failure a step reports, that faults are listed once each in
@@ -266,3 +330,13 @@ A thin curve shares far less, and takes about one pulse for each row and directi
 A step never looks at the sheet, and took as long with one of 12,000 by 6,000 dots as with one of
 the tablet's size. The slowest zoom or pan of a 4,000 by 2,000 sheet took under a millisecond.
 test/large_sheet.stet measures that, and fails at a tenth of a second.
+
+## Working on the package
+These commands check the proofs and run all the tests:
+
+    stet prove --thorough
+    stet test --thorough --scripts
+
+Start with pingraph.stet, which has the driver. NOTES.md has the rules that a change has to keep,
+and a few fine points that this page leaves out. The driver's tests are in tests/, with a file for
+each subject. tests/support/ has their rig, the plain version and the checks for harm.
