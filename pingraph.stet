@@ -405,7 +405,6 @@ pub fn Driver.suspect_pins(self) -> List<Pin> {
   claim every pin: Pin { result.has(pin) == (@is_listed(pin) or @is_reported(pin)) }
   claim is_in_reading_order(result)
 
-  proof bitmap.pins_have_bits(@picture)
   @picture.pick_pins((at, _) => @histories[at].suspect())
 }
 
